@@ -1,0 +1,84 @@
+// The line timings of one performance, and the silences between its lines.
+import unicode
+import ./clock { Millis }
+import ./sheet
+
+// A line of the script. Its label is what identifies it from one performance to the next.
+pub data Line { label: Text, speaker: Text = "", text: Text = "" }
+
+pub data Timing { line: Line, start: Millis, end: Millis }
+
+pub data Silence { start: Millis, length: Millis }
+
+// The timings are in the order that their lines began, and no two have the same label.
+pub data Performance { name: Text, timings: List<Timing> }
+
+// Two labels name the same line if they have the same key.
+pub fn label_key(label: Str) -> Text { unicode.name_key(label) }
+
+pub fn read(name: Str, text: Str) -> Performance {
+  var timings = List<Timing>(), seen_at = Map<Text, Int>()
+  for row in sheet.rows(text, ["line", "start", "end"]) {
+    timing = read_timing(row)
+    label = timing.line.label
+    if seen_at.get(label_key(label)) is some(earlier) {
+      fail row.mistake("\"{label}\" is on line {earlier} too. Give a repeat a label of its own")
+    }
+
+    seen_at[label_key(label)] = row.line
+    timings.push(timing)
+  }
+
+  if timings.size < 2 {
+    fail sheet.Mistake { line: 1, message: "it takes two timed lines to make a pause" }
+  }
+
+  timings.sort_by(timing => timing.start)
+  Performance { name, timings }
+}
+
+fn read_timing(row: sheet.Row) -> Timing {
+  label = row.required("line")
+
+  // Lines are rounded outward, so that rounding never makes a pause longer.
+  start = read_time(row, "start", :down)
+  end = read_time(row, "end", :up)
+  if end < start { fail row.mistake("\"{label}\" ends before it starts") }
+
+  line = Line { label, speaker: row.optional("speaker"), text: row.optional("text") }
+  Timing { line, start, end }
+}
+
+fn read_time(row: sheet.Row, column: Str, rounding: clock.Rounding) -> Millis {
+  cell = row.required(column)
+  clock.parse(cell, rounding)
+    else fail row.mistake("the {column} \"{cell}\" isn't a time such as 75.5, 1:15.5 or 0:01:15.5")
+}
+
+// Returns the silence after each line but the last. Where lines overlap, it only begins once
+// everybody has stopped, so it may have no length.
+pub fn silences(timings: [Timing]) -> List<Silence> {
+  claim result.size == max(timings.size - 1, 0)
+
+  // Every line so far has ended when a silence starts, and it starts as one of them ends.
+  claim every i, silence in result {
+    every j in 0..i + 1 { timings[j].end <= silence.start }
+  }
+
+  claim every i, silence in result {
+    any j in 0..i + 1 { timings[j].end == silence.start }
+  }
+
+  // It lasts until the next line starts.
+  claim every i, silence in result {
+    silence.length == max(timings[i + 1].start - silence.start, 0)
+  }
+
+  var found = List<Silence>(), quiet_from: Millis = 0
+  for next in 1..timings.size {
+    quiet_from = max(quiet_from, timings[next - 1].end)
+    found.push(Silence { start: quiet_from, length: max(timings[next].start - quiet_from, 0) })
+  }
+
+  found
+}

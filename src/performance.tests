@@ -1,0 +1,53 @@
+fn lengths(rows: Str) -> List<Int> {
+  silences(read("night", "line,start,end\n{rows}").timings).map(silence => Int(silence.length))
+}
+
+fn mistake_in(text: Str) -> Text {
+  _ = read("night", text) catch mistake { return "{mistake.line}: {mistake.message}" }
+  "no mistake"
+}
+
+test "a silence runs from the end of one line to the start of the next" {
+  expect lengths("a,0,1\nb,3.5,4\nc,4,5") == [2500, 0]
+}
+
+test "rows may come in any order" { expect lengths("c,9,10\na,0,1\nb,2,4") == [1000, 5000] }
+
+test "an interjection doesn't open a pause inside a long speech" {
+  expect lengths("speech,0,10\naside,2,3\nreply,11,12") == [0, 1000]
+}
+
+test "rounding never lengthens a pause" { expect lengths("a,0,1.0001\nb,2.9999,4") == [1998] }
+
+test "a spreadsheet's export is read as it comes" {
+  text =
+    "\u{feff}End; LINE ;Start;Text;Notes\r\n1,5;a;0;\"Who's\n there?\";x\r\n;;;;\r\n4;b;3;;\r\n"
+  expect read("night", text).timings == [
+    Timing { line: Line { label: "a", text: "Who's there?" }, start: 0, end: 1500 },
+    Timing { line: Line { label: "b" }, start: 3000, end: 4000 },
+  ]
+}
+
+test "each mistake is reported with its line" {
+  expect mistake_in("") == `1: the header has no column named "line"`
+  expect mistake_in("line,start\na,1") == `1: the header has no column named "end"`
+  expect mistake_in("line,start,end\na,0,1") == "1: it takes two timed lines to make a pause"
+  expect mistake_in("line,start,end\n,0,1") == `2: the "line" cell is blank`
+  expect mistake_in("line,start,end\na,2,1") == `2: "a" ends before it starts`
+  expect mistake_in("line,start,end\n\"a,2,1") == "2: a quote isn't closed"
+  expect mistake_in("line,start,end\na,0,1\n\nb,soon,3")
+    == `4: the start "soon" isn't a time such as 75.5, 1:15.5 or 0:01:15.5`
+  expect mistake_in("line,start,end\na,0,1\nA,2,3")
+    == `3: "A" is on line 2 too. Give a repeat a label of its own`
+}
+
+test "nobody speaks during a silence" (spans: List<(u8, u8)>) {
+  var text = "line,start,end\nfirst,0,0\nlast,600,600\n"
+  for index, (start, length) in spans { text.add("{index},{start},{Int(start) + length}\n") }
+
+  timings = read("night", text).timings
+  for silence in silences(timings) {
+    end = silence.start + silence.length
+    expect timings.all(timing => min(timing.end, end) <= max(timing.start, silence.start))
+  }
+}
