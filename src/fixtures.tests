@@ -1,0 +1,27 @@
+// Short ways to write the inputs of a test.
+import ./performance { Performance }
+
+// Turns "a 2.5 b 0 c" into a sheet of one-second lines, with those pauses between them.
+pub fn timing_sheet(outline: Str) -> Text {
+  var text = "line,start,end\n", now = 0.0
+  for index, word in outline.words().list() {
+    if index % 2 == 0 {
+      text.add("{word},{now.to_fixed(3)},{(now + 1.0).to_fixed(3)}\n")
+      now += 1.0
+    } else {
+      now += word.to_float() else panic("every other word is a pause")
+    }
+  }
+
+  text
+}
+
+// The performances are named night1, night2 and so on.
+pub fn nights(outlines: [Str]) -> List<Performance> {
+  var performances = List<Performance>()
+  for index, outline in outlines {
+    performances.push(performance.read("night{index + 1}", timing_sheet(outline)))
+  }
+
+  performances
+}

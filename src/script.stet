@@ -1,0 +1,99 @@
+// The running order of the lines, pieced together from the performances.
+import ./performance { Line, Performance, label_key }
+
+// Elsewhere, a line is known by its position in `lines`.
+pub type Script { pub readonly lines: List<Line>, positions: Map<Text, Size> }
+
+// Follows the first performance. A line that it lacks goes after the line that it followed in the
+// first performance that has it.
+pub fn Script.of(performances: [Performance]) -> Script {
+  var script = Script { lines: [], positions: Map() }
+  for performance in performances { script = script.with_lines_of(performance) }
+  script
+}
+
+pub fn Script.find(self, label: Str) -> Size? { try @positions.get(label_key(label)) }
+
+fn Script.with_lines_of(self, performance: Performance) -> Script {
+  // New lines are collected under the known line that they go in front of, or else at the end.
+  var additions = List.filled(@lines.size + 1, List<Line>())
+  has_known_line = performance.timings.any(timing => @find(timing.line.label) is not none)
+  var place = if has_known_line { 0 } else { @lines.size }
+  for timing in performance.timings {
+    if @find(timing.line.label) is some(known) {
+      place = known + 1
+    } else {
+      additions[place].push(timing.line)
+    }
+  }
+
+  var lines = List<Line>()
+  for position, line in @lines {
+    lines.extend(additions[position])
+    lines.push(line)
+  }
+
+  lines.extend(additions[@lines.size])
+
+  var positions = Map<Text, Size>()
+  for position, line in lines { positions[label_key(line.label)] = position }
+
+  // It's enough for one of the sheets to have the words.
+  for timing in performance.timings {
+    edit line = lines[positions[label_key(timing.line.label)]]
+    if line.speaker.is_empty() { line.speaker = timing.line.speaker }
+    if line.text.is_empty() { line.text = timing.line.text }
+  }
+
+  Script { lines, positions }
+}
+
+// Returns the positions of a performance's lines, in the order that they were spoken.
+pub fn Script.spoken_order(self, performance: Performance) -> List<Size> {
+  performance.timings.map(
+    timing => @find(timing.line.label) else panic("the script has every line")
+  )
+}
+
+// Says of each line that was spoken whether it kept its place among all the others.
+pub fn kept_places(spoken: [Size]) -> List<Bool> {
+  claim result.size == spoken.size
+  claim every i in 0..spoken.size {
+    if result[i] { follows_earlier(spoken, i) and precedes_later(spoken, i) }
+  }
+
+  var kept = List.filled(spoken.size, true), highest = -1, lowest = Int.max_value()
+  for at, line in spoken {
+    invariant every i in 0..at { spoken[i] <= highest }
+    invariant every i in 0..at {
+      if kept[i] { follows_earlier(spoken, i) }
+    }
+
+    if line <= highest { kept[at] = false }
+    highest = max(highest, line)
+  }
+
+  for at, line in reverse spoken {
+    invariant every i in at..spoken.size { lowest <= spoken[i] }
+    invariant every i in 0..spoken.size {
+      if kept[i] { follows_earlier(spoken, i) }
+    }
+
+    invariant every i in at..spoken.size {
+      if kept[i] { precedes_later(spoken, i) }
+    }
+
+    if line >= lowest { kept[at] = false }
+    lowest = min(lowest, line)
+  }
+
+  kept
+}
+
+spec fn follows_earlier(spoken: [Size], i: Int) -> Bool {
+  0 <= i < spoken.size and every j in 0..i { spoken[j] < spoken[i] }
+}
+
+spec fn precedes_later(spoken: [Size], i: Int) -> Bool {
+  0 <= i < spoken.size and every j in i + 1..spoken.size { spoken[i] < spoken[j] }
+}

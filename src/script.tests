@@ -1,0 +1,29 @@
+import ./fixtures { nights }
+
+fn running_order(outlines: [Str]) -> Text {
+  Script.of(nights(outlines)).lines.map(line => line.label).join(" ")
+}
+
+test "the first performance sets the order" {
+  expect running_order(["a 1 b 1 c", "A 1 C 1 B"]) == "a b c"
+}
+
+test "a line that it lacks goes after the one that it followed" {
+  expect running_order(["a 1 d", "x 1 a 1 b 1 c 1 d 1 e"]) == "x a b c d e"
+}
+
+test "a performance with no line in common comes last" {
+  expect running_order(["a 1 b", "c 1 d"]) == "a b c d"
+}
+
+test "a line's words come from the first sheet that has them" {
+  worded = performance.read("worded", "line,start,end,speaker,text\na,0,1,Ann,Hello\nb,2,3,,")
+  reworded = performance.read("reworded", "line,start,end,text\na,0,1,Hi\nb,2,3,Bye")
+  expect Script.of(nights(["a 1 b"]) + [worded, reworded]).lines
+    == [Line { label: "a", speaker: "Ann", text: "Hello" }, Line { label: "b", text: "Bye" }]
+}
+
+test "a line loses its place only if it changed sides with another" {
+  expect kept_places([0, 2, 5]) == [true, true, true]
+  expect kept_places([0, 3, 1, 2, 4]) == [true, false, false, false, true]
+}
