@@ -1,0 +1,70 @@
+// One pause between two lines, as each of the performances had it.
+import ./clock { Millis }
+
+// The silence after a line in one performance, and the line that broke it.
+pub data Gap { next: Size, start: Millis, length: Millis }
+
+// `cue` and `next` are positions in the script. There's an entry in `gaps` for each performance,
+// which is none if it lacked the cue or ended on it. Only a gap that `next` broke is a recording of
+// this pause.
+pub type Pause {
+  pub readonly cue: Size,
+  pub readonly next: Size,
+  pub readonly gaps: List<Gap?>,
+  pub readonly shortest: Millis,
+  pub readonly typical: Millis,
+  pub readonly longest: Millis,
+  pub readonly keeps_order: Bool,  // No performance had the cue out of order with another line.
+}
+  claim @shortest <= @typical <= @longest
+  claim every gap in @gaps {
+    if gap is some(heard) and heard.next == @next { @shortest <= heard.length <= @longest }
+  }
+  claim any gap in @gaps {
+    gap is some(heard) and heard.next == @next and heard.length == @shortest
+  }
+  claim any gap in @gaps {
+    gap is some(heard) and heard.next == @next and heard.length == @longest
+  }
+
+// Returns the pause that follows a cue, or none if no line ever followed it.
+pub fn Pause.after(cue: Size, gaps: [Gap?], keeps_order: Bool) -> Pause? {
+  claim (result is none) == gaps.all(gap => gap is none)
+  claim if result is some(found) { found.cue == cue and found.gaps == gaps }
+
+  next = try usual_next_line(gaps)
+  lengths = lengths_before(next, gaps)
+  shortest = lengths.min() else panic("that line came next at least once")
+  longest = lengths.max() else panic("that line came next at least once")
+  Pause { cue, next, gaps, shortest, typical: median(lengths), longest, keeps_order }
+}
+
+// Picks the line that came next most often, and in a tie, the one that left the least time.
+fn usual_next_line(gaps: [Gap?]) -> Size? {
+  heard = gaps.filter_map(gap => gap)
+  usual = try heard.min_by(gap => (-heard.count(other => other.next == gap.next), gap.length))
+  usual.next
+}
+
+fn lengths_before(next: Size, gaps: [Gap?]) -> List<Millis> {
+  gaps.filter_map(gap => if gap is some(heard) and heard.next == next {
+    heard.length
+  } else {
+    none
+  })
+}
+
+fn median(lengths: [Millis]) -> Millis {
+  require lengths.size > 0
+
+  ordered = lengths.sorted()
+  (ordered[(ordered.size - 1) / 2] + ordered[ordered.size / 2]) / 2
+}
+
+// Returns the pause's length in each performance that had it.
+pub fn Pause.lengths(self) -> List<Millis> { lengths_before(@next, @gaps) }
+
+// A pause is dependable if its two lines were neighbors in every performance.
+pub fn Pause.is_dependable(self) -> Bool {
+  @gaps.all(gap => gap is some(heard) and heard.next == @next)
+}
