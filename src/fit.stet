@@ -1,0 +1,82 @@
+// How long words take to say, and whether they fit in a pause.
+import unicode
+import ./clock { Millis }
+import ./pause { Pause }
+
+// Words a minute. The limit only keeps a rate times a length inside an Int.
+pub type Rate = Int where 1 <= it <= 10_000
+
+pub type Verdict =
+  | safe(spare: Int)
+  | overrun(cut: Int)
+  | unsure  // It fits whenever the pause came, but the pause didn't always come.
+
+// Counts what would be spoken: a dash separates words, and punctuation alone isn't one.
+pub fn count_words(text: Str) -> Size {
+  spaced = text.replace("--", " ").replace("...", " ")
+  unicode
+    .split_where(spaced, c => c.is_space() or c is '—' | '–' | '…' | '/')
+    .count(word => word.char_list().any(c => is_spoken(c)))
+}
+
+fn is_spoken(c: Char) -> Bool {
+  unicode.is_letter(c) or unicode.is_digit(c) or c is '&' | '%' | '+' | '=' | '@'
+}
+
+// Whether this many words take no longer than `length`, with nothing rounded.
+pub spec fn can_say(words: Int, length: Int, rate: Int) -> Bool { words * 60_000 <= length * rate }
+
+// Whether they can be said in every recording of the pause.
+pub spec fn fits_as_recorded(words: Int, pause: Pause, rate: Int) -> Bool {
+  every gap in pause.gaps {
+    if gap is some(heard) and heard.next == pause.next { can_say(words, heard.length, rate) }
+  }
+}
+
+// Whether every performance had the pause, and long enough to say them.
+pub spec fn fits_every_night(words: Int, pause: Pause, rate: Int) -> Bool {
+  every gap in pause.gaps {
+    gap is some(heard) and heard.next == pause.next and can_say(words, heard.length, rate)
+  }
+}
+
+// Returns the most whole words that can be said in a length of time.
+pub fn words_within(length: Millis, rate: Rate) -> Int {
+  claim result >= 0 and can_say(result, length, rate) and not can_say(result + 1, length, rate)
+
+  length * rate / 60_000
+}
+
+// Rounds up to a millisecond, so that it's longer than a pause just when the words don't fit.
+pub fn speaking_time(words: Int, rate: Rate) -> Int {
+  claim can_say(words, result, rate) and not can_say(words, result - 1, rate)
+
+  (words * 60_000).ceil_div(rate)
+}
+
+// Judges a description of `words` words, which has to wait for `ahead` others in the same pause.
+pub fn judge(words: Size, ahead: Size, pause: Pause, rate: Rate) -> Verdict {
+  claim is_right(result, words, ahead, pause, rate)
+
+  spare = words_within(pause.shortest, rate) - ahead - words
+  if spare < 0 { return :overrun(min(-spare, words)) }
+  if pause.is_dependable() { :safe(spare) } else { :unsure }
+}
+
+pub spec fn is_right(verdict: Verdict, words: Int, ahead: Int, pause: Pause, rate: Int) -> Bool {
+  total = ahead + words
+  match verdict {
+    :safe(spare) => spare >= 0
+      and fits_every_night(total, pause, rate)
+      and fits_every_night(total + spare, pause, rate)
+      and not fits_as_recorded(total + spare + 1, pause, rate)
+
+    // If the words ahead fill the pause by themselves, the whole description has to go.
+    :overrun(cut) => 0 <= cut <= words
+      and not fits_as_recorded(total, pause, rate)
+      and (cut == words or fits_as_recorded(total - cut, pause, rate))
+      and not fits_as_recorded(total - cut + 1, pause, rate)
+
+    :unsure => fits_as_recorded(total, pause, rate) and not fits_every_night(total, pause, rate)
+  }
+}

@@ -1,0 +1,42 @@
+import ./fixtures { nights }
+import ./show { Show }
+
+fn first_pause(outlines: [Str]) -> Pause { Show.of(nights(outlines)).pauses[0] }
+
+test "words are counted as they're spoken" {
+  expect count_words("Nora's red-haired son waves.") == 4
+  expect count_words("She turns—then stops… and/or sits--slowly...down") == 9
+  expect count_words(" Ann & Zoë - 2 chairs ! ") == 5
+  expect count_words("Она\u{a0}уходит") == 2
+  expect count_words("… —") == 0
+}
+
+test "it's the shortest recording that decides" {
+  pause = first_pause(["a 9 b", "a 2 b", "a 9 b"])
+  expect judge(3, 0, pause, 150) == :safe(2)
+  expect judge(5, 0, pause, 150) == :safe(0)
+  expect judge(6, 0, pause, 150) == :overrun(1)
+}
+
+test "a millisecond too long costs a whole word" {
+  expect judge(5, 0, first_pause(["a 1.999 b"]), 150) == :overrun(1)
+  expect judge(1, 0, first_pause(["a 0.428 b"]), 140) == :overrun(1)
+  expect judge(1, 0, first_pause(["a 0.429 b"]), 140) == :safe(0)
+  expect speaking_time(1, 140) == 429
+}
+
+test "descriptions in one pause share it" {
+  pause = first_pause(["a 2 b"])
+  expect judge(3, 3, pause, 150) == :overrun(1)
+  expect judge(3, 9, pause, 150) == :overrun(3)
+}
+
+test "nothing is safe in a pause that didn't always come" {
+  pause = first_pause(["a 2 b", "a 2 b", "a 60 c"])
+  expect judge(5, 0, pause, 150) == :unsure
+  expect judge(7, 0, pause, 150) == :overrun(2)
+}
+
+test "the longest pause at the fastest rate doesn't overflow" {
+  expect words_within(100_000_000_000_000, 10_000) == 16_666_666_666_666
+}
