@@ -1,0 +1,35 @@
+import ./fixtures { nights }
+
+fn drafts(rows: Str) -> List<Draft> {
+  read("cue,earliest,text\n{rows}", Show.of(nights(["a 1 b 1 c 1 d"])))
+}
+
+fn mistake_in(rows: Str) -> Text {
+  _ = drafts(rows) catch mistake { return "{mistake.line}: {mistake.message}" }
+  "no mistake"
+}
+
+test "drafts are put in running order, and keep the sheet's within a cue" {
+  expect drafts("c,a,She goes.\nB,,Wow.\nb,,He sits down.") == [
+    Draft { text: "Wow.", words: 1, pause: 1, earliest: 1 },
+    Draft { text: "He sits down.", words: 3, pause: 1, earliest: 1 },
+    Draft { text: "She goes.", words: 2, pause: 2, earliest: 0 },
+  ]
+}
+
+test "the earliest column may be left out" {
+  expect read("cue,text\nb,Dusk.", Show.of(nights(["a 1 b 1 c"])))[0].earliest == 1
+}
+
+test "each mistake is reported with its line" {
+  expect mistake_in("a,,Dusk.\nz,,Dawn.") == `3: no performance has a line "z"`
+  expect mistake_in("a,z,Dusk.") == `2: no performance has a line "z"`
+  expect mistake_in("d,,Dusk.") == `2: no pause follows "d". Time what ends it, such as a blackout`
+  expect mistake_in("a,b,Dusk.") == `2: the cue "a" comes before the earliest, "b"`
+  expect mistake_in("a,,") == `2: the "text" cell is blank`
+  expect mistake_in("a,,...") == "2: the description has no words"
+}
+
+test "an unquoted comma can't shorten a description unnoticed" {
+  expect mistake_in("a,,He sits, then stands.").starts_with("2: ")
+}
