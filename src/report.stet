@@ -1,0 +1,19 @@
+// The findings as plain text, which a screen reader can read.
+import ./plan { Plan }
+import ./wording
+
+pub fn text(plan: Plan) -> Text {
+  show = plan.show
+  var report = ""
+  for found in plan.findings {
+    pause = show.pauses[found.draft.pause]
+    report.add(
+      "{show.line(pause.cue).label}: {wording.verdict(found.verdict)}: {found.draft.text}\n"
+    )
+    report.add("  Pause before {show.line(pause.next).label}: {wording.lengths(pause)}.\n")
+    for sentence in wording.departures(show, pause) { report.add("  {sentence}\n") }
+    report.add("  {wording.reason(plan, found)}\n\n")
+  }
+
+  report + "{wording.evidence(show)}\n{wording.totals(plan)}\n"
+}

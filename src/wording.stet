@@ -1,0 +1,72 @@
+// The sentences that the report and the chart have in common.
+import ./clock { seconds }
+import ./fit { Verdict }
+import ./pause { Pause }
+import ./plan { Plan }
+import ./review { Finding }
+import ./show { Show }
+
+pub fn words(count: Int) -> Text { count.with_noun("word", "words") }
+
+pub fn verdict(verdict: Verdict) -> Text {
+  match verdict {
+    :safe(_) => "SAFE"
+    :overrun(cut) => "CUT {words(cut).upper_ascii()}"
+    :unsure => "UNSURE"
+  }
+}
+
+pub fn lengths(pause: Pause) -> Text {
+  "shortest {seconds(pause.shortest)}, typical {seconds(pause.typical)}, "
+    + "longest {seconds(pause.longest)}"
+}
+
+// Says what happened in each performance that didn't have the pause.
+pub fn departures(show: Show, pause: Pause) -> List<Text> {
+  cue = show.line(pause.cue).label
+  var sentences = List<Text>()
+  for night, gap in pause.gaps {
+    name = show.performance_names[night]
+    if gap is not some(heard) {
+      sentences.push("In {name}, no pause was timed after {cue}.")
+    } else if heard.next != pause.next {
+      next = show.line(heard.next).label
+      sentences.push("In {name}, {next} came next, after {seconds(heard.length)}.")
+    }
+  }
+
+  sentences
+}
+
+// Gives the numbers behind a verdict.
+pub fn reason(plan: Plan, found: Finding) -> Text {
+  time = seconds(fit.speaking_time(found.draft.words, plan.rate))
+  waiting = if found.ahead > 0 { ", after {words(found.ahead)} in the same pause" } else { "" }
+  pause = plan.show.pauses[found.draft.pause]
+  outcome = match found.verdict {
+    :safe(0) => "That just fits."
+    :safe(spare) => "That leaves room for {spare} more."
+    :overrun(_) => "The shortest pause holds {fit.words_within(pause.shortest, plan.rate)}."
+    :unsure => "That fits, but not every performance had this pause."
+  }
+
+  "{words(found.draft.words)} in {time}{waiting}. {outcome}"
+}
+
+pub fn totals(plan: Plan) -> Text {
+  safe = plan.findings.count(found => found.verdict is :safe(_))
+  overruns = plan.findings.count(found => found.verdict is :overrun(_))
+  unsure = plan.findings.count(found => found.verdict is :unsure)
+  "{plan.findings.size.with_noun("description", "descriptions")} at {words(plan.rate)} a minute: "
+    + "{safe} safe, {overruns} too long, {unsure} unsure."
+}
+
+pub fn evidence(show: Show) -> Text {
+  if show.performance_names.size == 1 {
+    return "Only one performance was timed, so nothing shows how its pauses vary."
+  }
+
+  dependable = show.pauses.count(pause => pause.is_dependable())
+  "{dependable.with_commas()} of {show.pauses.size.with_noun("pause", "pauses")} came in all "
+    + "{show.performance_names.size} performances."
+}
