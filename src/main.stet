@@ -17,12 +17,17 @@ data Options {
   performances: Files,
   rate: fit.Rate,           // how many words you speak in a minute
   descriptions: cli.File?,  // a CSV file with the columns cue and text, and maybe earliest
+  reach: Seconds = 30,      // how far a description may be moved
 }
 
 type Files = List<cli.File> where it.size > 0
+type Seconds = Int where 0 <= it <= 100_000_000_000
 
 Options is cli.Cli {
-  performances as "PERFORMANCE", rate as "-r --rate WORDS", descriptions as "-d --descriptions FILE"
+  performances as "PERFORMANCE",
+  rate as "-r --rate WORDS",
+  descriptions as "-d --descriptions FILE",
+  reach as "--reach SECONDS"
 }
 
 table Trouble | exit_code: u8 {
@@ -65,7 +70,7 @@ fn read_plan(options: Options) -> Plan {
     drafts = draft.read(text, matched) catch e { fail mistake_in(file, e) }
   }
 
-  Plan.of(matched, drafts, options.rate)
+  Plan.of(matched, drafts, options.rate, options.reach * 1000)
 }
 
 fn run(options: Options) {

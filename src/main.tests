@@ -30,11 +30,13 @@ test "the report gives each description's verdict" with scenarios {
     b: CUT 3 WORDS: He hides the letter behind the clock.
       Pause before c: shortest 2 s, typical 2.5 s, longest 4 s.
       7 words in 3.5 s. The shortest pause holds 4.
+      Move it later, to the pause after c, which holds 8 words.
 
     d: UNSURE: Dusk falls.
       Pause before e: shortest 3 s, typical 3.5 s, longest 4 s.
       In sat, oh came next, after 0.2 s.
       2 words in 1 s. That fits, but not every performance had this pause.
+      No pause within 30 s can take it.
 
     3 of 5 pauses came in all 3 performances.
     3 descriptions at 120 words a minute: 1 safe, 1 too long, 1 unsure.
@@ -42,6 +44,13 @@ test "the report gives each description's verdict" with scenarios {
     """
   with_tool(() => {
     expect run_command(command) == CommandResult { stdout: expected }
+  })
+}
+
+test "--reach limits how far a description is moved" with scenarios {
+  with_tool(() => {
+    expect run_command("{command} --reach 5").stdout.contains("Move it later")
+    expect run_command("{command} --reach 4").stdout.contains("holds 4.\n  No pause within 4 s")
   })
 }
 
@@ -102,7 +111,7 @@ test "a damaged sheet is read or refused, with no panic" (position: u16, new_byt
   second = performance.read("sat", timing_text) catch _ { return }
   matched = Show.of([performance.read("fri", timings), second])
   drafts = draft.read(draft_text, matched) catch _ { return }
-  expect report.text(Plan.of(matched, drafts, 120)).ends_with("unsure.\n")
+  expect report.text(Plan.of(matched, drafts, 120, 30_000)).ends_with("unsure.\n")
 }
 
 test "a reader that goes away ends the tool with 141" with scenarios {

@@ -1,12 +1,42 @@
 // Everything that's been worked out about a show and its descriptions.
+import ./clock { Millis }
 import ./draft { Draft }
 import ./fit { Rate }
+import ./moves
 import ./review { Finding }
 import ./show { Show }
 
-pub data Plan { show: Show, rate: Rate, findings: List<Finding> }
+pub type Plan {
+  pub readonly show: Show,
+  pub readonly rate: Rate,
+  pub readonly reach: Millis,
+  pub readonly findings: List<Finding>,
+}
 
-pub fn Plan.of(take show: Show, drafts: [Draft], rate: Rate) -> Plan {
-  findings = review.judge_all(drafts, show.pauses, rate)
-  Plan { show, rate, findings }
+// `reach` is how far from its own pause a description may be moved.
+pub fn Plan.of(take show: Show, drafts: [Draft], rate: Rate, reach: Millis) -> Plan {
+  proved require draft.in_order(drafts)
+
+  // Each description gets the right verdict, given those ahead of it in its pause.
+  claim result.findings.size == drafts.size
+  claim every i, found in result.findings {
+    ahead = review.words_in(drafts[..i], drafts[i].pause)
+    found.draft == drafts[i]
+      and fit.is_right(
+        found.verdict,
+        drafts[i].words,
+        ahead,
+        result.show.pauses[drafts[i].pause],
+        rate,
+      )
+  }
+
+  claim moves.stay_in_order(result.findings)
+  claim every found in result.findings {
+    moves.is_allowed(found, result.findings, result.show.pauses, rate)
+  }
+
+  var findings = review.judge_all(drafts, show.pauses, rate)
+  moves.suggest(edit findings, show.pauses, rate, reach)
+  Plan { show, rate, reach, findings }
 }

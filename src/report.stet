@@ -12,7 +12,9 @@ pub fn text(plan: Plan) -> Text {
     )
     report.add("  Pause before {show.line(pause.next).label}: {wording.lengths(pause)}.\n")
     for sentence in wording.departures(show, pause) { report.add("  {sentence}\n") }
-    report.add("  {wording.reason(plan, found)}\n\n")
+    report.add("  {wording.reason(plan, found)}\n")
+    if wording.advice(plan, found) is some(advice) { report.add("  {advice}\n") }
+    report.add("\n")
   }
 
   report + "{wording.evidence(show)}\n{wording.totals(plan)}\n"

@@ -3,12 +3,13 @@ import ./draft { Draft }
 import ./fit { Rate, Verdict }
 import ./pause { Pause }
 
-// `ahead` counts the words that come before this description in its pause.
-pub data Finding { draft: Draft, ahead: Size, verdict: Verdict }
+// `ahead` counts the words that come before this description in its pause. `move` is another pause
+// that's suggested for it.
+pub data Finding { draft: Draft, ahead: Size, verdict: Verdict, move: Size? = none }
 
 pub fn judge_all(drafts: [Draft], pauses: [Pause], rate: Rate) -> List<Finding> {
   require drafts.all(each => each.pause < pauses.size)
-  claim result.size == drafts.size
+  claim result.size == drafts.size and result.all(found => found.move is none)
   claim every i, found in result {
     found.draft == drafts[i] and found.ahead == words_in(drafts[..i], drafts[i].pause)
   }

@@ -53,6 +53,16 @@ pub fn reason(plan: Plan, found: Finding) -> Text {
   "{words(found.draft.words)} in {time}{waiting}. {outcome}"
 }
 
+// Says where a description that isn't safe could go.
+pub fn advice(plan: Plan, found: Finding) -> Text? {
+  if found.verdict is :safe(_) { return none }
+  target = found.move else return "No pause within {seconds(plan.reach)} can take it."
+  pause = plan.show.pauses[target]
+  direction = if target < found.draft.pause { "earlier" } else { "later" }
+  "Move it {direction}, to the pause after {plan.show.line(pause.cue).label}, which holds "
+    + "{words(fit.words_within(pause.shortest, plan.rate))}."
+}
+
 pub fn totals(plan: Plan) -> Text {
   safe = plan.findings.count(found => found.verdict is :safe(_))
   overruns = plan.findings.count(found => found.verdict is :overrun(_))

@@ -1,0 +1,113 @@
+// Nearby pauses with room for the descriptions that aren't safe where they are.
+//
+// The describer may take any of the suggestions and leave the rest. So a description that has one
+// counts as being in both pauses, and no suggestion relies on another.
+import ./clock { Millis }
+import ./fit { Rate }
+import ./pause { Pause }
+import ./review { Finding }
+
+// The findings have to be in running order. Earlier descriptions choose first.
+pub fn suggest(edit findings: List<Finding>, pauses: [Pause], rate: Rate, reach: Millis) {
+  proved require every found in findings { found.move is none and found.draft.pause < pauses.size }
+  proved require stay_in_order(findings)
+
+  claim findings.size == (old findings).size
+  claim every i, found in findings { found == Finding { ..(old findings)[i], move: found.move } }
+  claim stay_in_order(findings)
+  claim every found in findings { is_allowed(found, findings, pauses, rate) }
+
+  var used = List<Int>.filled(pauses.size, 0)
+  for at, found in findings {
+    invariant every pause, words in used { words == most_words_in(findings[..at], pause) }
+
+    used[found.draft.pause] += found.draft.words
+  }
+
+  for at in 0..findings.size {
+    invariant findings.size == (old findings).size
+    invariant every i, found in findings {
+      found == Finding { ..(old findings)[i], move: found.move }
+    }
+
+    invariant every i in at..findings.size { findings[i].move is none }
+    invariant every pause, words in used { words == most_words_in(findings, pause) }
+    invariant stay_in_order(findings)
+    invariant every found in findings { is_allowed(found, findings, pauses, rate) }
+
+    if findings[at].verdict is :safe(_) { continue }
+    draft = findings[at].draft
+    first = if at == 0 { draft.earliest } else { max(draft.earliest, last_place(findings[at - 1])) }
+    last = if at + 1 == findings.size { pauses.size - 1 } else { findings[at + 1].draft.pause }
+
+    var best: Size? = none, best_distance = reach + 1
+    for target in first..last + 1 {
+      if target == draft.pause { continue }
+      if not has_room(pauses[target], used[target] + draft.words, rate) { continue }
+      away = distance(pauses[draft.pause], pauses[target])
+      if away < best_distance {
+        best = target
+        best_distance = away
+      }
+    }
+
+    if best is some(target) {
+      used[target] += draft.words
+      findings[at].move = target
+    }
+  }
+}
+
+// A pause that some performance played out of order could reorder a description on that night.
+fn has_room(pause: Pause, words: Int, rate: Rate) -> Bool {
+  claim if result {
+    pause.keeps_order and fit.fits_every_night(words, pause, rate)
+  }
+
+  pause.keeps_order and pause.is_dependable() and words <= fit.words_within(pause.shortest, rate)
+}
+
+// Returns the most time that any performance put between the starts of two pauses.
+pub fn distance(from: Pause, to: Pause) -> Int {
+  var most = 0
+  for night, gap in from.gaps {
+    if gap is some(here) and to.gaps[night] is some(there) {
+      most = max(most, (there.start - here.start).abs())
+    }
+  }
+
+  most
+}
+
+fn last_place(found: Finding) -> Size { max(found.draft.pause, found.move else found.draft.pause) }
+
+// Of any two descriptions, the first is no later than the second, whether neither, one or both
+// move.
+pub spec fn stay_in_order(findings: [Finding]) -> Bool {
+  every j in 0..findings.size {
+    every i in 0..j { never_passes(findings[i], findings[j]) }
+  }
+}
+
+pub spec fn never_passes(first: Finding, second: Finding) -> Bool {
+  first_moved = first.move else first.draft.pause
+  second_moved = second.move else second.draft.pause
+  first.draft.pause <= second.draft.pause
+    and first_moved <= second.draft.pause
+    and first.draft.pause <= second_moved
+    and first_moved <= second_moved
+}
+
+pub spec fn is_allowed(found: Finding, findings: [Finding], pauses: [Pause], rate: Int) -> Bool {
+  target = found.move else return true
+  found.draft.earliest <= target < pauses.size
+    and pauses[target].keeps_order
+    and fit.fits_every_night(most_words_in(findings, target), pauses[target], rate)
+}
+
+// The words in a pause if everything that's suggested for it comes, and nothing leaves.
+pub spec fn most_words_in(findings: [Finding], pause: Int) -> Int {
+  findings.sum(found => {
+    if found.draft.pause == pause or found.move == pause { found.draft.words } else { 0 }
+  })
+}

@@ -1,0 +1,61 @@
+import ./draft
+import ./fixtures { nights }
+import ./plan { Plan }
+import ./show { Show }
+
+// Each draft is a cue, an earliest cue and a number of words, which take a second each. Returns
+// the cue that each is moved to, or "-".
+fn moved(outlines: [Str], drafts: [(Str, Str, Int)], reach: Millis = 60_000) -> Text {
+  var text = "cue,earliest,text\n"
+  for (cue, earliest, words) in drafts { text.add("{cue},{earliest},{"word ".repeat(words)}\n") }
+  matched = Show.of(nights(outlines))
+  Plan.of(matched, draft.read(text, matched), 60, reach).findings
+    .map(found => {
+      if found.move is some(to) { "{matched.line(matched.pauses[to].cue).label}" } else { "-" }
+    })
+    .join(" ")
+}
+
+test "an overrun goes to the nearest pause with room" {
+  expect moved(["a 5 b 1 c 2 d 5 e 9 f"], [("b", "", 5)]) == "d"
+  expect moved(["a 5 b 1 c 2 d 4 e 9 f"], [("b", "", 5)]) == "e"
+}
+
+test "a safe description stays where it is" { expect moved(["a 5 b 9 c"], [("a", "", 5)]) == "-" }
+
+test "it only goes earlier as far as its earliest cue" {
+  outline = "a 5 b 1 c 1 d"
+  expect moved([outline], [("c", "a", 3)]) == "a"
+  expect moved([outline], [("c", "b", 3)]) == "-"
+  expect moved([outline], [("c", "", 3)]) == "-"
+}
+
+test "it may join its neighbor's pause, but not pass it or crowd it" {
+  expect moved(["a 1 b 5 c 9 d"], [("a", "", 3), ("b", "", 2)]) == "b -"
+  expect moved(["a 1 b 5 c 9 d"], [("a", "", 3), ("b", "", 3)]) == "- -"
+  expect moved(["a 9 b 5 c 1 d"], [("b", "", 3), ("c", "a", 3)]) == "- -"
+}
+
+test "two moves never cross, or claim the same room" {
+  expect moved(["a 1 b 4 c 6 d 1 e"], [("a", "", 5), ("d", "a", 3)]) == "c -"
+  expect moved(["a 1 b 4 c 8 d 1 e"], [("a", "", 5), ("d", "a", 3)]) == "c c"
+}
+
+test "no move relies on another being taken" {
+  expect moved(["a 1 b 3 c 9 d"], [("a", "", 3), ("b", "", 5)]) == "- c"
+}
+
+test "an unsure description moves, and only to a dependable pause" {
+  expect moved(["a 5 b 5 c 5 d", "a 5 c 5 d"], [("a", "", 3)]) == "c"
+}
+
+test "nothing moves into a passage that was played out of order" {
+  outlines = ["a 1 b 1 c 9 d 1 e 9 f", "c 9 d 1 a 1 b 1 e 9 f"]
+  expect moved(outlines, [("a", "", 3)]) == "e"
+}
+
+test "a pause has to be within reach in every performance" {
+  outlines = ["a 1 b 0 c 5 d", "a 1 b 7 c 5 d"]
+  expect moved(outlines, [("a", "", 3)], 10_000) == "c"
+  expect moved(outlines, [("a", "", 3)], 9_999) == "-"
+}
