@@ -7,8 +7,15 @@ import ./fit { Rate }
 import ./pause { Pause }
 import ./review { Finding }
 
-// The findings have to be in running order. Earlier descriptions choose first.
-pub fn suggest(edit findings: List<Finding>, pauses: [Pause], rate: Rate, reach: Millis) {
+// The findings have to be in running order. Earlier descriptions choose first, from the pauses
+// that are `steady`.
+pub fn suggest(
+  edit findings: List<Finding>,
+  pauses: [Pause],
+  steady: [Bool],
+  rate: Rate,
+  reach: Millis,
+) {
   proved require every found in findings { found.move is none and found.draft.pause < pauses.size }
   proved require stay_in_order(findings)
 
@@ -40,35 +47,40 @@ pub fn suggest(edit findings: List<Finding>, pauses: [Pause], rate: Rate, reach:
     first = if at == 0 { draft.earliest } else { max(draft.earliest, last_place(findings[at - 1])) }
     last = if at + 1 == findings.size { pauses.size - 1 } else { findings[at + 1].draft.pause }
 
-    var best: Size? = none, best_distance = reach + 1
+    var open = List<Size>()
     for target in first..last + 1 {
-      if target == draft.pause { continue }
-      if not has_room(pauses[target], used[target] + draft.words, rate) { continue }
-      away = distance(pauses[draft.pause], pauses[target])
-      if away < best_distance {
-        best = target
-        best_distance = away
+      invariant every each in open {
+        first <= each <= last
+          and each != draft.pause
+          and fit.fits_every_night(used[each] + draft.words, pauses[each], rate)
       }
+
+      if target == draft.pause or not steady[target] { continue }
+      if has_room(pauses[target], used[target] + draft.words, rate) { open.push(target) }
     }
 
-    if best is some(target) {
-      used[target] += draft.words
-      findings[at].move = target
-    }
+    target = nearest(pauses, draft.pause, open, reach) else continue
+    used[target] += draft.words
+    findings[at].move = target
   }
 }
 
-// A pause that some performance played out of order could reorder a description on that night.
-fn has_room(pause: Pause, words: Int, rate: Rate) -> Bool {
-  claim if result {
-    pause.keeps_order and fit.fits_every_night(words, pause, rate)
-  }
+// In a tie, this picks the earlier pause.
+fn nearest(pauses: [Pause], from: Size, open: [Size], reach: Millis) -> Size? {
+  claim if result is some(target) { open.has(target) }
 
-  pause.keeps_order and pause.is_dependable() and words <= fit.words_within(pause.shortest, rate)
+  target = try open.min_by(each => distance(pauses[from], pauses[each]))
+  if distance(pauses[from], pauses[target]) <= reach { target } else { none }
+}
+
+fn has_room(pause: Pause, words: Int, rate: Rate) -> Bool {
+  claim if result { fit.fits_every_night(words, pause, rate) }
+
+  pause.is_dependable() and words <= fit.words_within(pause.shortest, rate)
 }
 
 // Returns the most time that any performance put between the starts of two pauses.
-pub fn distance(from: Pause, to: Pause) -> Int {
+fn distance(from: Pause, to: Pause) -> Int {
   var most = 0
   for night, gap in from.gaps {
     if gap is some(here) and to.gaps[night] is some(there) {
@@ -101,7 +113,6 @@ pub spec fn never_passes(first: Finding, second: Finding) -> Bool {
 pub spec fn is_allowed(found: Finding, findings: [Finding], pauses: [Pause], rate: Int) -> Bool {
   target = found.move else return true
   found.draft.earliest <= target < pauses.size
-    and pauses[target].keeps_order
     and fit.fits_every_night(most_words_in(findings, target), pauses[target], rate)
 }
 

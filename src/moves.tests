@@ -54,6 +54,11 @@ test "nothing moves into a passage that was played out of order" {
   expect moved(outlines, [("a", "", 3)]) == "e"
 }
 
+test "the same ad lib in two places doesn't rule out the pauses between them" {
+  outlines = ["a 1 oh 1 b 1 c 9 d 1 e", "a 1 b 1 c 9 d 1 oh 1 e"]
+  expect moved(outlines, [("b", "", 3)]) == "c"
+}
+
 test "a pause has to be within reach in every performance" {
   outlines = ["a 1 b 0 c 5 d", "a 1 b 7 c 5 d"]
   expect moved(outlines, [("a", "", 3)], 10_000) == "c"

@@ -14,7 +14,6 @@ pub type Pause {
   pub readonly shortest: Millis,
   pub readonly typical: Millis,
   pub readonly longest: Millis,
-  pub readonly keeps_order: Bool,  // No performance had the cue out of order with another line.
 }
   claim @shortest <= @typical <= @longest
   claim every gap in @gaps {
@@ -28,7 +27,7 @@ pub type Pause {
   }
 
 // Returns the pause that follows a cue, or none if no line ever followed it.
-pub fn Pause.after(cue: Size, gaps: [Gap?], keeps_order: Bool) -> Pause? {
+pub fn Pause.after(cue: Size, gaps: [Gap?]) -> Pause? {
   claim (result is none) == gaps.all(gap => gap is none)
   claim if result is some(found) { found.cue == cue and found.gaps == gaps }
 
@@ -36,7 +35,7 @@ pub fn Pause.after(cue: Size, gaps: [Gap?], keeps_order: Bool) -> Pause? {
   lengths = lengths_before(next, gaps)
   shortest = lengths.min() else panic("that line came next at least once")
   longest = lengths.max() else panic("that line came next at least once")
-  Pause { cue, next, gaps, shortest, typical: median(lengths), longest, keeps_order }
+  Pause { cue, next, gaps, shortest, typical: median(lengths), longest }
 }
 
 // Picks the line that came next most often, and in a tie, the one that left the least time.

@@ -37,6 +37,7 @@ pub fn Plan.of(take show: Show, drafts: [Draft], rate: Rate, reach: Millis) -> P
   }
 
   var findings = review.judge_all(drafts, show.pauses, rate)
-  moves.suggest(edit findings, show.pauses, rate, reach)
+  steady = show.steady_pauses(drafts.map(each => each.pause) + drafts.map(each => each.earliest))
+  moves.suggest(edit findings, show.pauses, steady, rate, reach)
   Plan { show, rate, reach, findings }
 }

@@ -4,30 +4,33 @@ import ./performance { Line, Performance }
 import ./script { Script }
 
 // The pauses are in running order, and there's one after each line that another ever followed.
-pub data Show { performance_names: List<Text>, script: Script, pauses: List<Pause> }
+// `spoken` has each performance's lines, in the order that it had them.
+pub data Show {
+  performance_names: List<Text>,
+  script: Script,
+  spoken: List<List<Size>>,
+  pauses: List<Pause>,
+}
 
 pub fn Show.of(performances: [Performance]) -> Show {
   lines = Script.of(performances)
+  spoken = performances.map(played => lines.spoken_order(played))
   no_gaps = List<Gap?>.filled(performances.size, none)
-  var gaps = List.filled(lines.lines.size, no_gaps), keeps_order = List.filled(gaps.size, true)
+  var gaps = List.filled(lines.lines.size, no_gaps)
   for night, played in performances {
-    spoken = lines.spoken_order(played)
+    order = spoken[night]
     for at, silence in performance.silences(played.timings) {
-      gap = Gap { next: spoken[at + 1], start: silence.start, length: silence.length }
-      gaps[spoken[at]][night] = gap
-    }
-
-    for at, kept_place in script.kept_places(spoken) {
-      if not kept_place { keeps_order[spoken[at]] = false }
+      gap = Gap { next: order[at + 1], start: silence.start, length: silence.length }
+      gaps[order[at]][night] = gap
     }
   }
 
   var pauses = List<Pause>()
   for cue in 0..gaps.size {
-    if Pause.after(cue, gaps[cue], keeps_order[cue]) is some(found) { pauses.push(found) }
+    if Pause.after(cue, gaps[cue]) is some(found) { pauses.push(found) }
   }
 
-  Show { performance_names: performances.map(played => played.name), script: lines, pauses }
+  Show { performance_names: performances.map(played => played.name), script: lines, spoken, pauses }
 }
 
 pub fn Show.line(self, position: Size) -> read Line { @script.lines[position] }
@@ -36,4 +39,25 @@ pub fn Show.line(self, position: Size) -> read Line { @script.lines[position] }
 pub fn Show.pause_after(self, line: Size) -> Size? {
   at = @pauses.partition_point(pause => pause.cue < line)
   if @pauses.get(at)?.cue == line { at } else { none }
+}
+
+// Says of each pause whether a description could be moved there and stay in order on every night.
+// It has to be dependable, and to have kept its place among the other dependable pauses and the
+// `named` ones. Any other line that wandered, such as an ad lib, makes no difference.
+pub fn Show.steady_pauses(self, named: [Size]) -> List<Bool> {
+  claim result.size == @pauses.size
+
+  var matters = List.filled(@script.lines.size, false)
+  for pause in @pauses { matters[pause.cue] = pause.is_dependable() }
+  for at in named { matters[@pauses[at].cue] = true }
+
+  var wandered = Set<Size>()
+  for order in @spoken {
+    cues = order.filter(line => matters[line])
+    for at, kept_place in script.kept_places(cues) {
+      if not kept_place { wandered.add(cues[at]) }
+    }
+  }
+
+  @pauses.map(pause => pause.is_dependable() and not wandered.has(pause.cue))
 }

@@ -36,7 +36,13 @@ test "a recording that stops early can't vouch for the rest" {
 test "a passage that was played out of order keeps its pauses, but not its order" {
   show = Show.of(nights(["a 1 b 1 c 1 d 1 e 1 f 1 g", "a 1 d 1 e 1 b 1 c 1 f 1 g"]))
   expect show.pauses.map(pause => pause.is_dependable()) == [false, true, false, true, false, true]
-  expect show.pauses.map(pause => pause.keeps_order) == [true, false, false, false, false, true]
+  expect show.steady_pauses([]) == [false, false, false, false, false, true]
+}
+
+test "a line that wanders only unsettles the pauses around it if a description names it" {
+  show = Show.of(nights(["a 1 oh 1 b 1 c 1 d 1 e 1 f", "a 1 b 1 c 1 d 1 oh 1 e 1 f"]))
+  expect show.steady_pauses([]) == [false, false, true, true, false, true]
+  expect show.steady_pauses([1]) == [false, false, false, false, false, true]
 }
 
 test "no pause follows a line that always came last" {
