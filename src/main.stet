@@ -1,10 +1,12 @@
-// The command: it reads the sheets that it's given, and reports on the descriptions.
+// The command: it reads the sheets that it's given, saves the chart and prints the report.
 import cli
 import io
 import printf
 import system
+import ./chart
 import ./draft
 import ./fit
+import ./folder
 import ./performance { Performance }
 import ./plan { Plan }
 import ./report
@@ -15,9 +17,12 @@ import ./show { Show }
 // Each PERFORMANCE is a CSV file with the columns line, start and end, and maybe speaker and text.
 data Options {
   performances: Files,
-  rate: fit.Rate,           // how many words you speak in a minute
+  rate: fit.Rate,  // how many words you speak in a minute
   descriptions: cli.File?,  // a CSV file with the columns cue and text, and maybe earliest
-  reach: Seconds = 30,      // how far a description may be moved
+  reach: Seconds = 30,  // how far a description may be moved
+  out: cli.File?,  // where to save the chart, as page-001.svg and so on
+  title: Text = "Room Between the Lines",  // the chart's heading
+  all: Bool,  // also chart the pauses that never reach a second
 }
 
 type Files = List<cli.File> where it.size > 0
@@ -27,7 +32,8 @@ Options is cli.Cli {
   performances as "PERFORMANCE",
   rate as "-r --rate WORDS",
   descriptions as "-d --descriptions FILE",
-  reach as "--reach SECONDS"
+  reach as "--reach SECONDS",
+  out as "-o --out FOLDER"
 }
 
 table Trouble | exit_code: u8 {
@@ -75,6 +81,13 @@ fn read_plan(options: Options) -> Plan {
 
 fn run(options: Options) {
   worked_out = read_plan(options)
+  if options.out is some(out) {
+    pages = chart.pages(worked_out, chart.Options { title: options.title, shows_all: options.all })
+    folder.save_pages(out.path(), pages) catch e {
+      fail Failure { trouble: :unwritable, message: "the chart is incomplete: {e}" }
+    }
+  }
+
   io.with_stdout(add => add(report.text(worked_out))) catch e {
     fail Failure { trouble: :unwritable, message: "the report is incomplete: {e}" }
   }

@@ -1,5 +1,7 @@
 // These tests run the real main on a simulated machine.
-import server/scenarios { CommandResult, run_command, start_command, write_file }
+import server/scenarios {
+  CommandResult, check_concurrent, read_file, run_command, start_command, write_file,
+}
 import ./fixtures { timing_sheet }
 
 const descriptions = """
@@ -91,6 +93,55 @@ test "a wrong command line or a missing file exits with 2" with scenarios {
     }
 
     expect run_command("--help").stdout.contains("usage")
+  })
+}
+
+// A performance with enough pauses for three pages.
+fn long_sheet() -> Text {
+  timing_sheet(List.filled_by(35, at => "line{at}").join(" 2 "))
+}
+
+fn page(number: Int) -> Text {
+  read_file("out/page-00{number}.svg") else panic("no such page")
+}
+
+test "the chart is saved beside the report" with scenarios {
+  with_tool(() => {
+    expect run_command("{command} -o out --title Hamlet") == run_command(command)
+    expect page(1).contains("<title>Hamlet. Page 1 of 1</title>")
+    expect page(1).contains(">shortest 1.5 s, typical 2 s, longest 3 s<")
+    expect page(1).contains(">Dependable for 3 words<")
+    expect page(1).contains(">Only in 2 of 3 performances<")
+  })
+}
+
+test "pages from an earlier draft are removed, and nothing else is" with scenarios {
+  with_tool(() => {
+    write_file("long.csv", long_sheet())
+    expect run_command("long.csv -r 120 -o out").exit_code == 0
+    expect page(3).contains("Page 3 of 3")
+    write_file("out/page-004.svg", "the set design")
+    write_file("out/page-3.svg", page(3))
+
+    expect run_command("{command} -o out").exit_code == 0
+    expect page(1).contains("Page 1 of 1")
+    expect read_file("out/page-002.svg") is none and read_file("out/page-003.svg") is none
+    expect page(4) == "the set design" and read_file("out/page-3.svg") is not none
+  })
+}
+
+test "two runs at once don't mix their pages" with scenarios {
+  with_tool(() => {
+    write_file("long.csv", long_sheet())
+    check_concurrent("long.csv -r 120 -o out", "{command} -o out")
+  })
+}
+
+test "a chart that can't be saved exits with 3" with scenarios {
+  with_tool(() => {
+    write_file("out", "a file, and not a folder")
+    outcome = run_command("{command} -o out")
+    expect outcome.exit_code == 3 and outcome.stderr.starts_with("room: the chart is incomplete")
   })
 }
 

@@ -10,13 +10,13 @@ import ./typeset
 import ./wording
 
 pub const margin = 36
+pub const lines_left = margin + 44
 pub const plot_left = 296
 pub const plot_width = 464
 pub const plot_right = plot_left + plot_width
 pub const bar_top = 24
 pub const bar_height = 22
 
-const lines_left = margin + 44
 const lines_width = plot_left - lines_left - 14
 
 // The drawing's top is at 0. `pause` is a position in the show's pauses.

@@ -1,4 +1,4 @@
-// The few shapes that the chart is made of.
+// The few shapes that the chart is made of. Their looks are in style.html.
 import markup
 
 pub fn box(class: Str, x: Int, y: Int, width: Int, height: Int) -> Html {
@@ -19,4 +19,6 @@ pub fn text(class: Str, x: Int, y: Int, words: Str) -> Html {
 
 pub fn group(class: Str, parts: Html) -> Html { "<g class='{class}'>\n{parts}</g>\n" }
 
-pub fn lowered(by: Int, parts: Html) -> Html { "<g transform='translate(0 {by})'>\n{parts}</g>\n" }
+pub fn shifted(x: Int, y: Int, parts: Html) -> Html {
+  "<g transform='translate({x} {y})'>\n{parts}</g>\n"
+}

@@ -1,0 +1,115 @@
+// The chart's pages, as SVG files the shape of an A4 sheet.
+import markup
+import ./clock
+import ./layout { Layout }
+import ./plan { Plan }
+import ./row { Row, Scale, margin, plot_left }
+import ./svg
+import ./typeset
+import ./wording
+
+const style: Html = embed "style.html"
+
+// Every page says this.
+pub const signature = "Drawn by Room Between the Lines"
+
+const page_width = 840
+const page_height = 1188
+const right = page_width - margin
+const rows_top = 196
+const footer_height = 48
+const room_for_rows = page_height - rows_top - footer_height
+
+pub data Options { title: Text, shows_all: Bool }
+
+pub fn pages(plan: Plan, options: Options) -> List<Text> {
+  laid_out = Layout.of(plan, options.shows_all, room_for_rows)
+  common = Html.join([header(plan, options.title), legend(), axis(laid_out.scale)])
+  note = footnote(plan, options)
+
+  var files = List<Text>()
+  for at, rows in laid_out.pages {
+    height = rows_top + max(rows.sum(each => each.height), room_for_rows) + footer_height
+    number = "Page {at + 1} of {laid_out.pages.size}"
+    drawing = Html.join([
+      common,
+      stacked(rows),
+      svg.text("small", margin, height - 26, note),
+      svg.text("small end", right, height - 26, number),
+    ])
+    files.push(document("{options.title}. {number}", height, drawing))
+  }
+
+  files
+}
+
+fn document(title: Str, height: Int, drawing: Html) -> Text {
+  file: Html = """
+    <svg xmlns="http://www.w3.org/2000/svg" viewBox="0 0 {page_width} {height}" width="{page_width}" height="{height}">
+    <title>{title}</title>
+    <desc>{signature}</desc>
+    {style}{svg.box("paper", 0, 0, page_width, height)}{drawing}</svg>
+
+    """
+  file.xml()
+}
+
+fn header(plan: Plan, title: Str) -> Html {
+  Html.join([
+    svg.text("title", margin, 50, typeset.keep_start(title, 24, right - margin)),
+    svg.text("lead", margin, 72, wording.evidence(plan.show)),
+  ])
+}
+
+fn legend() -> Html {
+  y = rows_top - 38
+  entries: List<(Html, Text)> = [
+    (svg.box("shortest", 0, 0, 14, 10), "shortest"),
+    (svg.box("typical", 0, 0, 14, 10), "typical"),
+    (svg.box("longest", 0, 0, 14, 10), "longest"),
+    (svg.dot("night", 10, 5), "a performance"),
+    (svg.group("patchy", svg.box("longest", 0, 0, 14, 10)), "not in every performance"),
+  ]
+
+  var drawing: Html = "", x = margin
+  for (sample, meaning) in entries {
+    drawing.add(svg.shifted(x, y, sample))
+    drawing.add(svg.text("small", x + 19, y + 9, meaning))
+    x += 28 + (typeset.width(meaning, 10).to_int() else panic("these words are short"))
+  }
+
+  drawing
+}
+
+fn axis(scale: Scale) -> Html {
+  var drawing = svg.line("rule", margin, rows_top, row.plot_right, rows_top)
+  drawing.add(svg.text("small", margin, rows_top - 7, "Time"))
+  drawing.add(svg.text("small", row.lines_left, rows_top - 7, "The cue, and the next line"))
+  for millis in 0..=scale.span by 2000 {
+    x = scale.x(millis)
+    drawing.add(svg.line("rule", x, rows_top - 4, x, rows_top))
+    drawing.add(svg.text("small middle", x, rows_top - 7, "{millis / 1000} s"))
+  }
+
+  drawing
+}
+
+fn stacked(rows: [Row]) -> Html {
+  if rows.is_empty() {
+    return svg.text("lead", plot_left, rows_top + 30, "No pause is long enough to chart.")
+  }
+
+  var drawing: Html = "", y = rows_top
+  for each in rows {
+    drawing.add(svg.shifted(0, y, each.drawing))
+    y += each.height
+  }
+
+  drawing
+}
+
+fn footnote(plan: Plan, options: Options) -> Text {
+  source = "Times are from {typeset.keep_start(plan.show.performance_names[0], 10, 240)}."
+  if options.shows_all { return source }
+  "{source} Unused pauses that never reach {clock.seconds(layout.least_charted)} are left out."
+}

@@ -1,0 +1,27 @@
+// The folder that the chart's pages are saved in.
+import io
+import ./chart
+
+// Each page is replaced whole. Pages beyond the last are removed, since what an earlier draft
+// marked safe may not be any more.
+pub fn save_pages(folder: Path, pages: [Text]) {
+  io.make_folders(folder)
+  _lock = io.lock("{folder}/")
+  for at, page in pages { io.save("{folder}/{page_name(at + 1)}", page) }
+
+  for name in io.list_names(folder) {
+    if page_number(name) is some(number) and number > pages.size and is_ours("{folder}/{name}") {
+      io.remove("{folder}/{name}")
+    }
+  }
+}
+
+fn page_name(number: Int) -> Text { "page-{number.zero_pad(3)}.svg" }
+
+fn page_number(name: Str) -> Int? {
+  number = try name.trim_prefix("page-").trim_suffix(".svg").to_int()
+  if name == page_name(number) { number } else { none }
+}
+
+// Somebody else's picture may have a name like ours.
+fn is_ours(file: Path) -> Bool { io.read(file).contains(chart.signature) }

@@ -1,0 +1,20 @@
+<style>
+  text { font-family: Helvetica, Arial, "Liberation Sans", sans-serif; font-size: 11px; fill: #1f2a30 }
+  .paper { fill: #fff }
+  .title { font-size: 22px; font-weight: bold }
+  .lead { font-size: 13px }
+  .small { font-size: 10px; fill: #55626a }
+  .strong { font-weight: bold }
+  .end { text-anchor: end }
+  .middle { text-anchor: middle }
+  .rule { stroke: #c9d1d4 }
+  .grid { stroke: #dfe5e7 }
+  .night { fill: #fff; stroke: #1f2a30 }
+  .shortest { fill: #14606e }
+  .typical { fill: #7db8c0 }
+  .longest { fill: #cfe6e9 }
+  .dependable { fill: #14606e }
+  .patchy .shortest { fill: #70777b }
+  .patchy .typical { fill: #b4b9bc }
+  .patchy .longest { fill: #e2e4e5; stroke: #55626a; stroke-dasharray: 3 2 }
+</style>
