@@ -58,6 +58,7 @@ fn header(plan: Plan, title: Str) -> Html {
   Html.join([
     svg.text("title", margin, 50, typeset.keep_start(title, 24, right - margin)),
     svg.text("lead", margin, 72, wording.evidence(plan.show)),
+    svg.text("lead strong", margin, 90, wording.totals(plan)),
   ])
 }
 
@@ -69,6 +70,9 @@ fn legend() -> Html {
     (svg.box("longest", 0, 0, 14, 10), "longest"),
     (svg.dot("night", 10, 5), "a performance"),
     (svg.group("patchy", svg.box("longest", 0, 0, 14, 10)), "not in every performance"),
+    (svg.box("fits", 0, 1, 14, 8), "a word"),
+    (svg.box("spills", 0, -1, 14, 12), "a word to cut"),
+    (svg.box("could-come", 0, 1, 14, 8), "could move here"),
   ]
 
   var drawing: Html = "", x = margin

@@ -12,13 +12,15 @@ pub data Layout { scale: Scale, pages: List<List<Row>> }
 
 // A page has `room` for rows.
 pub fn Layout.of(plan: Plan, shows_all: Bool, room: Int) -> Layout {
+  occupants = plan.occupants()
   var charted = List<Size>()
   for at, pause in plan.show.pauses {
-    if shows_all or pause.longest >= least_charted { charted.push(at) }
+    if shows_all or pause.longest >= least_charted or occupants[at].words() > 0 { charted.push(at) }
   }
 
-  scale = scale_for(charted.map(at => row.extent(plan, at)))
-  Layout { scale, pages: paginate(charted.map(at => row.draw(plan, at, scale)), room) }
+  scale = scale_for(charted.map(at => row.extent(plan, at, occupants[at])))
+  rows = charted.map(at => row.draw(plan, at, occupants[at], scale))
+  Layout { scale, pages: paginate(rows, room) }
 }
 
 // One scale serves every page, so that bars can be compared. It ends on an even second.

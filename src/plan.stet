@@ -41,3 +41,21 @@ pub fn Plan.of(take show: Show, drafts: [Draft], rate: Rate, reach: Millis) -> P
   moves.suggest(edit findings, show.pauses, steady, rate, reach)
   Plan { show, rate, reach, findings }
 }
+
+// The descriptions that were drafted for a pause, and those that could move to it.
+pub data Occupants { drafted: List<Finding> = [], arriving: List<Finding> = [] }
+
+pub fn Occupants.words(self) -> Int {
+  @drafted.sum(found => found.draft.words) + @arriving.sum(found => found.draft.words)
+}
+
+// Returns the occupants of each of the show's pauses.
+pub fn Plan.occupants(self) -> List<Occupants> {
+  var by_pause = List.filled(@show.pauses.size, Occupants {})
+  for found in @findings {
+    by_pause[found.draft.pause].drafted.push(found)
+    if found.move is some(target) { by_pause[target].arriving.push(found) }
+  }
+
+  by_pause
+}

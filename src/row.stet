@@ -1,10 +1,12 @@
-// One pause's row in the chart: its two lines on the left, and its lengths on the right.
+// One pause's row in the chart: its two lines on the left, and on the right its lengths, with
+// its descriptions laid over them.
 import markup
 import ./clock
 import ./fit
 import ./pause { Pause }
 import ./performance { Line }
-import ./plan { Plan }
+import ./plan { Occupants, Plan }
+import ./review { Finding }
 import ./svg
 import ./typeset
 import ./wording
@@ -17,6 +19,8 @@ pub const plot_right = plot_left + plot_width
 pub const bar_top = 24
 pub const bar_height = 22
 
+const badge_width = 92
+const text_left = plot_left + badge_width + 8
 const lines_width = plot_left - lines_left - 14
 
 // The drawing's top is at 0. `pause` is a position in the show's pauses.
@@ -32,40 +36,46 @@ pub fn Scale.width(self, millis: Int) -> Int {
 pub fn Scale.x(self, millis: Int) -> Int { plot_left + @width(millis) }
 
 // Returns how much time a pause's row has to show.
-pub fn extent(plan: Plan, at: Size) -> Int { plan.show.pauses[at].longest }
+pub fn extent(plan: Plan, at: Size, occupants: Occupants) -> Int {
+  max(plan.show.pauses[at].longest, fit.speaking_time(occupants.words(), plan.rate))
+}
 
-pub fn draw(plan: Plan, at: Size, page_scale: Scale) -> Row {
+pub fn draw(plan: Plan, at: Size, occupants: Occupants, page_scale: Scale) -> Row {
   pause = plan.show.pauses[at]
 
   // Something as long as an interval is shrunk by itself, and not at the cost of every other row.
-  shrink = max(extent(plan, at).ceil_div(page_scale.span), 1)
+  shrink = max(extent(plan, at, occupants).ceil_div(page_scale.span), 1)
   scale = Scale { span: page_scale.span * shrink }
 
   var drawing = lines(plan, pause)
   drawing.add(heading(plan, pause))
   if shrink == 1 { drawing.add(grid(scale)) }
   drawing.add(bars(pause, scale))
+  drawing.add(overlay(occupants, plan.rate, scale))
 
   var y = bar_top + bar_height + 4
   if shrink > 1 {
-    drawing.add(paragraph("small", "Drawn at 1/{shrink} of the scale.", 10, edit y))
+    drawing.add(paragraph("small", "Drawn at 1/{shrink} of the scale.", 10, plot_left, edit y))
   }
 
   for sentence in wording.departures(plan.show, pause) {
-    drawing.add(paragraph("small", sentence, 10, edit y))
+    drawing.add(paragraph("small", sentence, 10, plot_left, edit y))
   }
+
+  for found in occupants.drafted { drawing.add(description(plan, found, edit y)) }
+  for found in occupants.arriving { drawing.add(arrival(plan, found, edit y)) }
 
   height = max(y + 8, 64)
   drawing.add(svg.line("rule", margin, height, plot_right, height))
   Row { pause: at, height, drawing }
 }
 
-// Writes text across the plot below `y`, and moves `y` down past it.
-fn paragraph(class: Str, text: Str, size: Int, edit y: Int) -> Html {
+// Writes text from `left` to the plot's right edge, below `y`, and moves `y` down past it.
+fn paragraph(class: Str, text: Str, size: Int, left: Int, edit y: Int) -> Html {
   var drawing: Html = ""
-  for words in typeset.wrap(text, size, plot_width) {
+  for words in typeset.wrap(text, size, plot_right - left) {
     y += size + 3
-    drawing.add(svg.text(class, plot_left, y, words))
+    drawing.add(svg.text(class, left, y, words))
   }
 
   drawing
@@ -127,4 +137,75 @@ fn bars(pause: Pause, scale: Scale) -> Html {
   }
 
   svg.group(if pause.is_dependable() { "" } else { "patchy" }, drawing)
+}
+
+// Lays the descriptions end to end over the bars, and then any that could join them.
+fn overlay(occupants: Occupants, rate: fit.Rate, scale: Scale) -> Html {
+  var drawing: Html = "", said = 0
+  for found in occupants.drafted {
+    cut = if found.verdict is :overrun(words) { words } else { 0 }
+    end = said + found.draft.words
+    drawing.add(word_cells("fits", said, end - cut, rate, scale))
+    drawing.add(word_cells("spills", end - cut, end, rate, scale))
+    said = end
+  }
+
+  drawing.add(word_cells("could-come", said, occupants.words(), rate, scale))
+  drawing
+}
+
+// Draws a cell for each word from `from` up to `to`, or one for them all if they'd be too narrow to
+// tell apart.
+fn word_cells(class: Str, from: Int, to: Int, rate: fit.Rate, scale: Scale) -> Html {
+  step = if scale.width(fit.speaking_time(1, rate)) >= 4 { 1 } else { max(to - from, 1) }
+
+  // Words that spill stand taller, so that they show without color.
+  inset = if class == "spills" { 5 } else { 7 }
+  var drawing: Html = ""
+  for word in from..to by step {
+    left = scale.x(fit.speaking_time(word, rate))
+    right = scale.x(fit.speaking_time(word + step, rate))
+    drawing.add(svg.box(class, left, bar_top + inset, max(right - left, 1), bar_height - 2 * inset))
+  }
+
+  drawing
+}
+
+fn description(plan: Plan, found: Finding, edit y: Int) -> Html {
+  y += 4
+  var drawing = badge(verdict_class(found.verdict), wording.verdict(found.verdict), y)
+  drawing.add(paragraph("spoken", found.draft.text, 12, text_left, edit y))
+  drawing.add(paragraph("small", wording.reason(plan, found), 10, text_left, edit y))
+  if wording.advice(plan, found) is some(advice) {
+    class = if found.move is none { "small" } else { "small advice" }
+    drawing.add(paragraph(class, advice, 10, text_left, edit y))
+  }
+
+  drawing
+}
+
+fn arrival(plan: Plan, found: Finding, edit y: Int) -> Html {
+  y += 4
+  cue = plan.show.line(plan.show.pauses[found.draft.pause].cue)
+  var drawing = badge("offer", "ROOM FOR", y)
+  offer = "{wording.words(found.draft.words)} from after {cue.label}: {found.draft.text}"
+  y += 1
+  drawing.add(paragraph("small advice", offer, 10, text_left, edit y))
+  y += 2
+  drawing
+}
+
+pub fn verdict_class(verdict: fit.Verdict) -> Str {
+  match verdict {
+    :safe(_) => "safe"
+    :overrun(_) => "overrun"
+    :unsure => "unsure"
+  }
+}
+
+fn badge(class: Str, label: Str, y: Int) -> Html {
+  svg.group("badge {class}", Html.join([
+    svg.box("", plot_left, y + 3, badge_width, 15),
+    svg.text("middle", plot_left + badge_width / 2, y + 14, label),
+  ]))
 }

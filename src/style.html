@@ -17,4 +17,16 @@
   .patchy .shortest { fill: #70777b }
   .patchy .typical { fill: #b4b9bc }
   .patchy .longest { fill: #e2e4e5; stroke: #55626a; stroke-dasharray: 3 2 }
+  .fits { fill: #fff6dc; stroke: #1f2a30; stroke-width: 0.75 }
+  .spills { fill: #c62f22; stroke: #fff }
+  .could-come { fill: #e4d7fa; stroke: #6436b0; stroke-dasharray: 2 1.5 }
+  .spoken { font-size: 12px; font-style: italic }
+  .advice { fill: #6436b0 }
+  .safe { fill: #23753a }
+  .overrun { fill: #c62f22 }
+  .unsure { fill: #f2b632 }
+  .offer rect { fill: #e4d7fa; stroke: #6436b0; stroke-dasharray: 2 1.5 }
+  .badge text { font-size: 9.5px; font-weight: bold; fill: #fff }
+  .badge.unsure text { fill: #1f2a30 }
+  .badge.offer text { fill: #6436b0 }
 </style>

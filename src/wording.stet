@@ -24,15 +24,19 @@ pub fn lengths(pause: Pause) -> Text {
 // Says what happened in each performance that didn't have the pause.
 pub fn departures(show: Show, pause: Pause) -> List<Text> {
   cue = show.line(pause.cue).label
-  var sentences = List<Text>()
+  var sentences = List<Text>(), untimed = List<Text>()
   for night, gap in pause.gaps {
     name = show.performance_names[night]
     if gap is not some(heard) {
-      sentences.push("In {name}, no pause was timed after {cue}.")
+      untimed.push(name)
     } else if heard.next != pause.next {
       next = show.line(heard.next).label
       sentences.push("In {name}, {next} came next, after {seconds(heard.length)}.")
     }
+  }
+
+  if not untimed.is_empty() {
+    sentences.push("In {untimed.join(", ")}, no pause was timed after {cue}.")
   }
 
   sentences
