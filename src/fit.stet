@@ -7,7 +7,7 @@ import ./pause { Pause }
 pub type Rate = Int where 1 <= it <= 10_000
 
 pub type Verdict =
-  | safe(spare: Int)
+  | safe
   | overrun(cut: Int)
   | unsure  // It fits whenever the pause came, but the pause didn't always come.
 
@@ -60,16 +60,13 @@ pub fn judge(words: Size, ahead: Size, pause: Pause, rate: Rate) -> Verdict {
 
   spare = words_within(pause.shortest, rate) - ahead - words
   if spare < 0 { return :overrun(min(-spare, words)) }
-  if pause.is_dependable() { :safe(spare) } else { :unsure }
+  if pause.is_dependable() { :safe } else { :unsure }
 }
 
 pub spec fn is_right(verdict: Verdict, words: Int, ahead: Int, pause: Pause, rate: Int) -> Bool {
   total = ahead + words
   match verdict {
-    :safe(spare) => spare >= 0
-      and fits_every_night(total, pause, rate)
-      and fits_every_night(total + spare, pause, rate)
-      and not fits_as_recorded(total + spare + 1, pause, rate)
+    :safe => fits_every_night(total, pause, rate)
 
     // If the words ahead fill the pause by themselves, the whole description has to go.
     :overrun(cut) => 0 <= cut <= words

@@ -13,15 +13,15 @@ test "words are counted as they're spoken" {
 
 test "it's the shortest recording that decides" {
   pause = first_pause(["a 9 b", "a 2 b", "a 9 b"])
-  expect judge(3, 0, pause, 150) == :safe(2)
-  expect judge(5, 0, pause, 150) == :safe(0)
+  expect judge(3, 0, pause, 150) == :safe
+  expect judge(5, 0, pause, 150) == :safe
   expect judge(6, 0, pause, 150) == :overrun(1)
 }
 
 test "a millisecond too long costs a whole word" {
   expect judge(5, 0, first_pause(["a 1.999 b"]), 150) == :overrun(1)
   expect judge(1, 0, first_pause(["a 0.428 b"]), 140) == :overrun(1)
-  expect judge(1, 0, first_pause(["a 0.429 b"]), 140) == :safe(0)
+  expect judge(1, 0, first_pause(["a 0.429 b"]), 140) == :safe
   expect speaking_time(1, 140) == 429
 }
 

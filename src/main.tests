@@ -27,7 +27,7 @@ test "the report gives each description's verdict" with scenarios {
   expected = """
     a: SAFE: She sits.
       Pause before b: shortest 1.5 s, typical 2 s, longest 3 s.
-      2 words in 1 s. That leaves room for 1 more.
+      2 words in 1 s. The shortest pause holds 3.
 
     b: CUT 3 WORDS: He hides the letter behind the clock.
       Pause before c: shortest 2 s, typical 2.5 s, longest 4 s.
@@ -37,7 +37,7 @@ test "the report gives each description's verdict" with scenarios {
     d: UNSURE: Dusk falls.
       Pause before e: shortest 3 s, typical 3.5 s, longest 4 s.
       In sat, oh came next, after 0.2 s.
-      2 words in 1 s. That fits, but not every performance had this pause.
+      2 words in 1 s. The shortest pause holds 6, but it didn't always come.
       No pause within 30 s can take it.
 
     3 of 5 pauses came in all 3 performances.
@@ -110,7 +110,7 @@ test "the chart is saved beside the report" with scenarios {
     expect run_command("{command} -o out --title Hamlet") == run_command(command)
     expect page(1).contains("<title>Hamlet. Page 1 of 1</title>")
     expect page(1).contains(">shortest 1.5 s, typical 2 s, longest 3 s<")
-    expect page(1).contains(">Dependable for 3 words<")
+    expect page(1).contains(">Dependable for 3 words, 1 to spare<")
     expect page(1).contains(">Only in 2 of 3 performances<")
   })
 }

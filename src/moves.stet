@@ -42,7 +42,7 @@ pub fn suggest(
     invariant stay_in_order(findings)
     invariant every found in findings { is_allowed(found, findings, pauses, rate) }
 
-    if findings[at].verdict is :safe(_) { continue }
+    if findings[at].verdict is :safe { continue }
     draft = findings[at].draft
     first = if at == 0 { draft.earliest } else { max(draft.earliest, last_place(findings[at - 1])) }
     last = if at + 1 == findings.size { pauses.size - 1 } else { findings[at + 1].draft.pause }

@@ -94,8 +94,8 @@ test "a safe description is never spoken over an actor, and no other is withheld
   wishes = run.drafts()
   for at, found in run.plan().findings {
     words = wishes[..at + 1].sum(wish => if wish.cue == wishes[at].cue { wish.words } else { 0 })
-    if run.always_has_time(wishes[at].cue, words) { expect found.verdict is :safe(_) }
-    if found.verdict is :safe(_) {
+    if run.always_has_time(wishes[at].cue, words) { expect found.verdict is :safe }
+    if found.verdict is :safe {
       for night in run.nights() {
         line = position(night, wishes[at].cue) else panic("the cue wasn't spoken")
         expect line + 1 < night.size and words * 60_000 <= night[line].pause * run.rate()
@@ -178,7 +178,7 @@ test "each move is the nearest that's open, and none is missed" (run: Run) {
       }
     }
 
-    if worked_out.findings[i].verdict is :safe(_) { open.clear() }
+    if worked_out.findings[i].verdict is :safe { open.clear() }
     expect suggested[i].map(cue => Int(cue)) == open.min()?.1
   }
 }

@@ -48,7 +48,7 @@ pub fn draw(plan: Plan, at: Size, occupants: Occupants, page_scale: Scale) -> Ro
   scale = Scale { span: page_scale.span * shrink }
 
   var drawing = lines(plan, pause)
-  drawing.add(heading(plan, pause))
+  drawing.add(heading(plan, pause, occupants))
   if shrink == 1 { drawing.add(grid(scale)) }
   drawing.add(bars(pause, scale))
   drawing.add(overlay(occupants, plan.rate, scale))
@@ -100,14 +100,16 @@ fn name(line: Line) -> Text {
   typeset.keep_start(both, 12, lines_width)
 }
 
-fn heading(plan: Plan, pause: Pause) -> Html {
+fn heading(plan: Plan, pause: Pause, occupants: Occupants) -> Html {
   room = fit.words_within(pause.shortest, plan.rate)
+  spare = room - occupants.drafted.sum(found => found.draft.words)
+  left_over = if 0 < spare < room { ", {spare} to spare" } else { "" }
   (class, standing) = if not pause.is_dependable() {
     ("small strong end", "Only in {pause.lengths().size} of {pause.gaps.size} performances")
   } else if room == 0 {
     ("small end", "No room for a word")
   } else {
-    ("small strong end dependable", "Dependable for {wording.words(room)}")
+    ("small strong end dependable", "Dependable for {wording.words(room)}{left_over}")
   }
 
   Html.join([
@@ -197,7 +199,7 @@ fn arrival(plan: Plan, found: Finding, edit y: Int) -> Html {
 
 pub fn verdict_class(verdict: fit.Verdict) -> Str {
   match verdict {
-    :safe(_) => "safe"
+    :safe => "safe"
     :overrun(_) => "overrun"
     :unsure => "unsure"
   }

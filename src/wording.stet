@@ -10,7 +10,7 @@ pub fn words(count: Int) -> Text { count.with_noun("word", "words") }
 
 pub fn verdict(verdict: Verdict) -> Text {
   match verdict {
-    :safe(_) => "SAFE"
+    :safe => "SAFE"
     :overrun(cut) => "CUT {words(cut).upper_ascii()}"
     :unsure => "UNSURE"
   }
@@ -45,21 +45,16 @@ pub fn departures(show: Show, pause: Pause) -> List<Text> {
 // Gives the numbers behind a verdict.
 pub fn reason(plan: Plan, found: Finding) -> Text {
   time = seconds(fit.speaking_time(found.draft.words, plan.rate))
-  waiting = if found.ahead > 0 { ", after {words(found.ahead)} in the same pause" } else { "" }
+  waiting = if found.ahead > 0 { ", with {found.ahead} ahead of it" } else { "" }
   pause = plan.show.pauses[found.draft.pause]
-  outcome = match found.verdict {
-    :safe(0) => "That just fits."
-    :safe(spare) => "That leaves room for {spare} more."
-    :overrun(_) => "The shortest pause holds {fit.words_within(pause.shortest, plan.rate)}."
-    :unsure => "That fits, but not every performance had this pause."
-  }
-
-  "{words(found.draft.words)} in {time}{waiting}. {outcome}"
+  room = fit.words_within(pause.shortest, plan.rate)
+  doubt = if found.verdict is :unsure { ", but it didn't always come" } else { "" }
+  "{words(found.draft.words)} in {time}{waiting}. The shortest pause holds {room}{doubt}."
 }
 
 // Says where a description that isn't safe could go.
 pub fn advice(plan: Plan, found: Finding) -> Text? {
-  if found.verdict is :safe(_) { return none }
+  if found.verdict is :safe { return none }
   target = found.move else return "No pause within {seconds(plan.reach)} can take it."
   pause = plan.show.pauses[target]
   direction = if target < found.draft.pause { "earlier" } else { "later" }
@@ -68,7 +63,7 @@ pub fn advice(plan: Plan, found: Finding) -> Text? {
 }
 
 pub fn totals(plan: Plan) -> Text {
-  safe = plan.findings.count(found => found.verdict is :safe(_))
+  safe = plan.findings.count(found => found.verdict is :safe)
   overruns = plan.findings.count(found => found.verdict is :overrun(_))
   unsure = plan.findings.count(found => found.verdict is :unsure)
   "{plan.findings.size.with_noun("description", "descriptions")} at {words(plan.rate)} a minute: "
