@@ -1,5 +1,6 @@
 // The chart's pages, as SVG files the shape of an A4 sheet.
 import markup
+import ./arrows
 import ./clock
 import ./layout { Layout }
 import ./plan { Plan }
@@ -25,6 +26,7 @@ pub data Options { title: Text, shows_all: Bool }
 pub fn pages(plan: Plan, options: Options) -> List<Text> {
   laid_out = Layout.of(plan, options.shows_all, room_for_rows)
   common = Html.join([header(plan, options.title), legend(), axis(laid_out.scale)])
+  margins = arrows.draw(plan, laid_out.pages)
   note = footnote(plan, options)
 
   var files = List<Text>()
@@ -34,6 +36,7 @@ pub fn pages(plan: Plan, options: Options) -> List<Text> {
     drawing = Html.join([
       common,
       stacked(rows),
+      svg.shifted(0, rows_top, margins[at]),
       svg.text("small", margin, height - 26, note),
       svg.text("small end", right, height - 26, number),
     ])

@@ -39,6 +39,16 @@ test "a suggested move is drawn in the room that it would take" {
   expect page.contains(">1 word from after a: one<")
 }
 
+test "an arrow points to the suggested pause, even on another page" {
+  [page] = chart_of(["a 0 b 8 c"], "a,,one") else panic("one page")
+  expect page.count("class='arrow'") == 1 and not page.contains(">p. ")
+
+  filler = List.filled_by(20, at => "n{at} 1").join(" ")
+  [first, second] = chart_of(["{filler} x 1 y 8 z"], "n9,,one two") else panic("two pages")
+  expect first.count("class='arrow'") == 1 and first.contains(">p. 2<")
+  expect second.count("class='arrow'") == 1 and second.contains(">p. 1<")
+}
+
 test "an interval is shrunk by itself" {
   [page] = chart_of(["a 4 b 900 c"], "b,,one two three") else panic("one page")
   expect boxes(page, "longest") == [(0, 464), (0, 464)]

@@ -22,6 +22,7 @@
   .could-come { fill: #e4d7fa; stroke: #6436b0; stroke-dasharray: 2 1.5 }
   .spoken { font-size: 12px; font-style: italic }
   .advice { fill: #6436b0 }
+  .arrow { fill: none; stroke: #6436b0; stroke-width: 1.75 }
   .safe { fill: #23753a }
   .overrun { fill: #c62f22 }
   .unsure { fill: #f2b632 }

@@ -13,6 +13,8 @@ pub fn dot(class: Str, x: Int, y: Int) -> Html {
   "<circle class='{class}' cx='{x}' cy='{y}' r='2.5'/>\n"
 }
 
+pub fn path(class: Str, steps: Str) -> Html { "<path class='{class}' d='{steps}'/>\n" }
+
 pub fn text(class: Str, x: Int, y: Int, words: Str) -> Html {
   "<text class='{class}' x='{x}' y='{y}'>{words}</text>\n"
 }
