@@ -3,6 +3,7 @@ import markup
 import ./arrows
 import ./clock
 import ./layout { Layout }
+import ./overview { Overview }
 import ./plan { Plan }
 import ./row { Row, Scale, margin, plot_left }
 import ./svg
@@ -17,7 +18,7 @@ pub const signature = "Drawn by Room Between the Lines"
 const page_width = 840
 const page_height = 1188
 const right = page_width - margin
-const rows_top = 196
+const rows_top = 202
 const footer_height = 48
 const room_for_rows = page_height - rows_top - footer_height
 
@@ -27,6 +28,7 @@ pub fn pages(plan: Plan, options: Options) -> List<Text> {
   laid_out = Layout.of(plan, options.shows_all, room_for_rows)
   common = Html.join([header(plan, options.title), legend(), axis(laid_out.scale)])
   margins = arrows.draw(plan, laid_out.pages)
+  whole_show = Overview.of(plan, laid_out.scale)
   note = footnote(plan, options)
 
   var files = List<Text>()
@@ -35,6 +37,7 @@ pub fn pages(plan: Plan, options: Options) -> List<Text> {
     number = "Page {at + 1} of {laid_out.pages.size}"
     drawing = Html.join([
       common,
+      whole_show.for_page(rows),
       stacked(rows),
       svg.shifted(0, rows_top, margins[at]),
       svg.text("small", margin, height - 26, note),
