@@ -35,7 +35,7 @@ test "a suggested move is drawn in the room that it would take" {
   [page] = chart_of(["a 0 b 8 c"], "a,,one\nb,,two") else panic("one page")
   expect boxes(page, "fits") == [(0, 58)]
   expect boxes(page, "could-come") == [(58, 116)]
-  expect page.contains(">Move it later, to the pause after b, which holds 8 words.<")
+  expect page.contains(">Move it later, to the pause after b, which holds 8 words.")
   expect page.contains(">1 word from after a: one<")
 }
 

@@ -38,7 +38,7 @@ test "the report gives each description's verdict" with scenarios {
       Pause before e: shortest 3 s, typical 3.5 s, longest 4 s.
       In sat, oh came next, after 0.2 s.
       2 words in 1 s. The shortest pause holds 6, but it didn't always come.
-      No pause within 30 s can take it.
+      There's no move to suggest within 30 s.
 
     3 of 5 pauses came in all 3 performances.
     3 descriptions at 120 words a minute: 1 safe, 1 too long, 1 unsure.
@@ -52,7 +52,8 @@ test "the report gives each description's verdict" with scenarios {
 test "--reach limits how far a description is moved" with scenarios {
   with_tool(() => {
     expect run_command("{command} --reach 5").stdout.contains("Move it later")
-    expect run_command("{command} --reach 4").stdout.contains("holds 4.\n  No pause within 4 s")
+    expect run_command("{command} --reach 4").stdout
+      .contains("holds 4.\n  There's no move to suggest within 4 s")
   })
 }
 

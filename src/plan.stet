@@ -42,6 +42,11 @@ pub fn Plan.of(take show: Show, drafts: [Draft], rate: Rate, reach: Millis) -> P
   Plan { show, rate, reach, findings }
 }
 
+pub fn Plan.is_drafted_for(self, pause: Size) -> Bool {
+  first = @findings.partition_point(found => found.draft.pause < pause)
+  @findings.get(first)?.draft.pause == pause
+}
+
 // The descriptions that were drafted for a pause, and those that could move to it.
 pub data Occupants { drafted: List<Finding> = [], arriving: List<Finding> = [] }
 

@@ -55,11 +55,17 @@ pub fn reason(plan: Plan, found: Finding) -> Text {
 // Says where a description that isn't safe could go.
 pub fn advice(plan: Plan, found: Finding) -> Text? {
   if found.verdict is :safe { return none }
-  target = found.move else return "No pause within {seconds(plan.reach)} can take it."
+  target = found.move else return "There's no move to suggest within {seconds(plan.reach)}."
   pause = plan.show.pauses[target]
-  direction = if target < found.draft.pause { "earlier" } else { "later" }
+  (direction, side) = if target < found.draft.pause {
+    ("earlier", "after")
+  } else {
+    ("later", "before")
+  }
+
+  turn = if plan.is_drafted_for(target) { " Say it {side} what's there." } else { "" }
   "Move it {direction}, to the pause after {plan.show.line(pause.cue).label}, which holds "
-    + "{words(fit.words_within(pause.shortest, plan.rate))}."
+    + "{words(fit.words_within(pause.shortest, plan.rate))}.{turn}"
 }
 
 pub fn totals(plan: Plan) -> Text {
