@@ -163,7 +163,10 @@ test "a damaged sheet is read or refused, with no panic" (position: u16, new_byt
   second = performance.read("sat", timing_text) catch _ { return }
   matched = Show.of([performance.read("fri", timings), second])
   drafts = draft.read(draft_text, matched) catch _ { return }
-  expect report.text(Plan.of(matched, drafts, 120, 30_000)).ends_with("unsure.\n")
+  worked_out = Plan.of(matched, drafts, 120, 30_000)
+  expect report.text(worked_out).ends_with("unsure.\n")
+  pages = chart.pages(worked_out, chart.Options { title: "", shows_all: true })
+  expect pages[0].ends_with("</svg>\n")
 }
 
 test "a reader that goes away ends the tool with 141" with scenarios {

@@ -1,0 +1,31 @@
+#!/bin/sh
+# Charts far more than any real run: 20 performances of 20,000 lines, with 4,000 descriptions.
+set -e
+
+for night in $(seq 1 20); do
+  awk -v night="$night" 'BEGIN {
+    print "line,start,end,speaker,text"
+    for (i = 0; i < 20000; i++) {
+      if (night > 1 && i % 997 == night) continue
+      printf "L%d,%.2f,%.2f,CHORUS,And so the long day wears on toward its close\n", i, now, now + 2
+      now += 2 + (i % 7 == 0 ? 5 : i % 3 * 0.4) + (i * night) % 5 / 10
+    }
+  }' > "night$night.csv"
+done
+
+awk 'BEGIN {
+  print "cue,earliest,text"
+  for (i = 4; i < 19999; i += 5) printf "L%d,L%d,She crosses to the window and waits.\n", i, i - 3
+  print "L0,,Dawn."
+}' > drafts.csv
+
+"$PROGRAM" night*.csv --rate 150 --descriptions drafts.csv --out chart > report
+grep -q '^4,000 descriptions at 150 words a minute' report
+
+# The chart and the report agree on every verdict.
+for verdict in SAFE UNSURE CUT; do
+  reported=$(grep -c "^L[0-9]*: $verdict" report)
+  charted=$(cat chart/page-*.svg | grep -c ">$verdict")
+  [ "$reported" -gt 0 ]
+  [ "$reported" = "$charted" ]
+done
