@@ -103,7 +103,9 @@ fn name(line: Line) -> Text {
 fn heading(plan: Plan, pause: Pause, occupants: Occupants) -> Html {
   room = fit.words_within(pause.shortest, plan.rate)
   spare = room - occupants.drafted.sum(found => found.draft.words)
-  left_over = if 0 < spare < room { ", {spare} to spare" } else { "" }
+
+  // The heading of something as long as an interval has no room for more.
+  left_over = if 0 < spare < room < 1000 { ", {spare} to spare" } else { "" }
   (class, standing) = if not pause.is_dependable() {
     ("small strong end", "Only in {pause.lengths().size} of {pause.gaps.size} performances")
   } else if room == 0 {

@@ -8,7 +8,7 @@
   .end { text-anchor: end }
   .middle { text-anchor: middle }
   .rule { stroke: #c9d1d4 }
-  .here { fill: #fdf1cf }
+  .here { fill: #fdf1cf; stroke: #d9a520 }
   .grid { stroke: #dfe5e7 }
   .night { fill: #fff; stroke: #1f2a30 }
   .shortest { fill: #14606e }

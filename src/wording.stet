@@ -73,7 +73,7 @@ pub fn totals(plan: Plan) -> Text {
   overruns = plan.findings.count(found => found.verdict is :overrun(_))
   unsure = plan.findings.count(found => found.verdict is :unsure)
   "{plan.findings.size.with_noun("description", "descriptions")} at {words(plan.rate)} a minute: "
-    + "{safe} safe, {overruns} too long, {unsure} unsure."
+    + "{safe.with_commas()} safe, {overruns.with_commas()} too long, {unsure.with_commas()} unsure."
 }
 
 pub fn evidence(show: Show) -> Text {
