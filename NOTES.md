@@ -19,3 +19,30 @@
 5. A move never has me give an event away before its earliest cue.
 6. A move goes to a dependable pause with room for it, and crowds out nothing that's there.
 7. Every description that I wrote is on the chart, and no page is left from an earlier draft.
+
+## Other rules
+- Labels and column names match whatever their case. A label that's twice in one performance is refused.
+- Cells may be separated by commas, semicolons, tabs or bars. Blank rows and unknown columns are ignored.
+- A time's fraction may follow a comma. Below a millisecond, it's rounded to make the pause shorter.
+- Lines are taken in the order that they start. Where they overlap, a pause begins when all have ended.
+- A line that the first performance lacks goes after the one that it followed where it first appears.
+- If different lines followed a cue, its pause is the one before the commonest, and in a tie the
+  tightest. The others are noted beside it, and don't count toward its lengths.
+- With an even number of recordings, the typical length is halfway between the middle two.
+- One performance is enough, with a warning that nothing shows how its pauses vary.
+- Spaces, dashes, ellipses and slashes separate words, and a hyphen doesn't. A number is one word, so
+  spell out a long one. Each Chinese or Japanese character is one. Other scripts need spaces.
+- No time is allowed for a breath. To leave some, give a lower rate.
+- Descriptions go in the order of their cues, and with the same cue, in the sheet's order. They share
+  its pause, and the cuts fall on the later ones.
+- A description is refused if its cue or its earliest cue is unknown or has no line after it, if its cue
+  comes before its earliest, or if it has no words.
+- Unsure descriptions get moves too. A move is for the whole description, uncut.
+- Two pauses are as far apart as their starts were in any performance. In a tie the earlier one is
+  suggested, and earlier descriptions choose first.
+- Nothing is moved to a pause that, in some performance, changed sides with a dependable pause or with a
+  description's cue or earliest cue.
+- All pages have one scale, of up to 20 seconds. A longer row is shrunk by itself, and says so.
+- A row that's too tall for a page gets a taller page.
+- The rate is a whole number up to 10,000, and a time is at most 100 billion seconds. Those limits only
+  keep the arithmetic exact.
