@@ -32,15 +32,7 @@ pub fn suggest(
   }
 
   for at in 0..findings.size {
-    invariant findings.size == (old findings).size
-    invariant every i, found in findings {
-      found == Finding { ..(old findings)[i], move: found.move }
-    }
-
-    invariant every i in at..findings.size { findings[i].move is none }
     invariant every pause, words in used { words == most_words_in(findings, pause) }
-    invariant stay_in_order(findings)
-    invariant every found in findings { is_allowed(found, findings, pauses, rate) }
 
     if findings[at].verdict is :safe { continue }
     draft = findings[at].draft

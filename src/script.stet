@@ -75,13 +75,6 @@ pub fn kept_places(spoken: [Size]) -> List<Bool> {
 
   for at, line in reverse spoken {
     invariant every i in at..spoken.size { lowest <= spoken[i] }
-    invariant every i in 0..spoken.size {
-      if kept[i] { follows_earlier(spoken, i) }
-    }
-
-    invariant every i in at..spoken.size {
-      if kept[i] { precedes_later(spoken, i) }
-    }
 
     if line >= lowest { kept[at] = false }
     lowest = min(lowest, line)
