@@ -14,10 +14,16 @@ pub type Verdict =
 // Counts what would be spoken: a dash separates words, and punctuation alone isn't one.
 pub fn count_words(text: Str) -> Size {
   spaced = text.replace("--", " ").replace("...", " ")
-  unicode
-    .split_where(spaced, c => c.is_space() or c is '—' | '–' | '…' | '/')
-    .count(word => word.char_list().any(c => is_spoken(c)))
+  pieces = unicode.split_where(spaced, c => separates(c) or is_unspaced(c))
+  pieces.count(piece => piece.char_list().any(c => is_spoken(c)))
+    + text.char_list().count(c => is_unspaced(c))
 }
+
+fn separates(c: Char) -> Bool { c.is_space() or c is '—' | '–' | '…' | '/' }
+
+// Chinese and Japanese have no spaces, so each character counts. Otherwise a whole sentence would
+// pass for one word, and be marked safe.
+fn is_unspaced(c: Char) -> Bool { unicode.script(c) is :han | :hiragana | :katakana }
 
 fn is_spoken(c: Char) -> Bool {
   unicode.is_letter(c) or unicode.is_digit(c) or c is '&' | '%' | '+' | '=' | '@'

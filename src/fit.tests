@@ -8,6 +8,7 @@ test "words are counted as they're spoken" {
   expect count_words("She turns—then stops… and/or sits--slowly...down") == 9
   expect count_words(" Ann & Zoë - 2 chairs ! ") == 5
   expect count_words("Она\u{a0}уходит") == 2
+  expect count_words("Mara走到窗前。") == 5
   expect count_words("… —") == 0
 }
 
