@@ -17,6 +17,8 @@ pub type Plan {
 pub fn Plan.of(take show: Show, drafts: [Draft], rate: Rate, reach: Millis) -> Plan {
   proved require draft.in_order(drafts)
 
+  claim result.show.pauses == (old show).pauses and result.rate == rate
+
   // Each description gets the right verdict, given those ahead of it in its pause.
   claim result.findings.size == drafts.size
   claim every i, found in result.findings {
