@@ -26,6 +26,7 @@
 - A time's fraction may follow a comma. Below a millisecond, it's rounded to make the pause shorter.
 - Lines are taken in the order that they start. Where they overlap, a pause begins when all have ended.
 - A line that the first performance lacks goes after the one that it followed where it first appears.
+  If that recording opens with it, it goes just before the recording's first known line, or else last.
 - If different lines followed a cue, its pause is the one before the commonest, and in a tie the
   tightest. The others are noted beside it, and don't count toward its lengths.
 - With an even number of recordings, the typical length is halfway between the middle two.

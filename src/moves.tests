@@ -59,6 +59,11 @@ test "the same ad lib in two places doesn't rule out the pauses between them" {
   expect moved(outlines, [("b", "", 3)]) == "c"
 }
 
+test "nothing moves past a description whose cue first turns up in a partial recording" {
+  outlines = ["a 1 b 1 c 1 e 9 f", "d 5 e 9 f", "a 1 b 1 c 1 d 5 e 9 f"]
+  expect moved(outlines, [("b", "", 4), ("d", "", 2)]) == "- e"
+}
+
 test "a pause has to be within reach in every performance" {
   outlines = ["a 1 b 0 c 5 d", "a 1 b 7 c 5 d"]
   expect moved(outlines, [("a", "", 3)], 10_000) == "c"

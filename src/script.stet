@@ -5,7 +5,8 @@ import ./performance { Line, Performance, label_key }
 pub type Script { pub readonly lines: List<Line>, positions: Map<Text, Size> }
 
 // Follows the first performance. A line that it lacks goes after the line that it followed in the
-// first performance that has it.
+// first performance that has it. If that one opened with it, it goes in front of the first known
+// line that came after it, since a recording may start in the middle of the play.
 pub fn Script.of(performances: [Performance]) -> Script {
   var script = Script { lines: [], positions: Map() }
   for performance in performances { script = script.with_lines_of(performance) }
@@ -17,15 +18,19 @@ pub fn Script.find(self, label: Str) -> Size? { try @positions.get(label_key(lab
 fn Script.with_lines_of(self, performance: Performance) -> Script {
   // New lines are collected under the known line that they go in front of, or else at the end.
   var additions = List.filled(@lines.size + 1, List<Line>())
-  has_known_line = performance.timings.any(timing => @find(timing.line.label) is not none)
-  var place = if has_known_line { 0 } else { @lines.size }
+  var opening = List<Line>(), first_known: Size? = none, last_known: Size? = none
   for timing in performance.timings {
     if @find(timing.line.label) is some(known) {
-      place = known + 1
+      first_known = first_known else known
+      last_known = known
+    } else if last_known is some(known) {
+      additions[known + 1].push(timing.line)
     } else {
-      additions[place].push(timing.line)
+      opening.push(timing.line)
     }
   }
+
+  additions[first_known else @lines.size].extend(opening)
 
   var lines = List<Line>()
   for position, line in @lines {

@@ -12,6 +12,15 @@ test "a line that it lacks goes after the one that it followed" {
   expect running_order(["a 1 d", "x 1 a 1 b 1 c 1 d 1 e"]) == "x a b c d e"
 }
 
+test "a recording that starts midway, on a line that's new, doesn't put it at the top of the play" {
+  expect running_order(["a 1 b 1 c 1 e 1 f", "d 1 e 1 f"]) == "a b c d e f"
+  expect running_order(["a 1 b 1 e", "c 1 d 1 e"]) == "a b c d e"
+}
+
+test "new lines that share a place each stay beside the line that they were played with" {
+  expect running_order(["a 1 d", "c 1 d 1 a 1 b"]) == "a b c d"
+}
+
 test "a performance with no line in common comes last" {
   expect running_order(["a 1 b", "c 1 d"]) == "a b c d"
 }
