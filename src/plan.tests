@@ -1,111 +1,72 @@
 // These tests make up a run of performances, and check the plan against what happened on stage.
-// They go from the sheets to the findings, so they also cover the reading and matching that the
-// claims take as given.
-import ./fixtures
+// They go from the sheets to the findings, so they also cover the reading that the claims take as
+// given.
+import ./runs { Description, Run, Stage }
 
-const labels: List<Text> = ["a", "b", "c", "d", "e", "f", "g", "h"]
-
-type Cue = Int where 0 <= it <= 6
-type Few = Int where 1 <= it <= 6
-type Slip = faithful | dropped(Cue) | ad_lib(Cue) | swapped(Cue)
-
-data Night { half_seconds: [Few; 9], slip: Slip }
-data Wish { cue: Cue, earliest: Cue, words: Few }
-
-// The first performance follows the script, and at most two more follow it.
-data Run { first: [Few; 9], others: [Night?; 2], wishes: [Wish?; 4], is_fast: Bool }
-
-// A line as it was played. Each takes a second, and the times are in milliseconds.
-data Played { label: Text, end: Int, pause: Int }
-
-fn Night.played(self) -> List<Played> {
-  var order = copy labels
-  match @slip {
-    :faithful => {}
-    :dropped(at) => _ = order.remove(at)
-    :ad_lib(at) => order.insert(at + 1, "oh")
-    :swapped(at) => order.swap(at, at + 1)
-  }
-
-  var lines = List<Played>(), now = 0
-  for at, label in order {
-    lines.push(Played { label, end: now + 1000, pause: @half_seconds[at] * 500 })
-    now += 1000 + @half_seconds[at] * 500
-  }
-
-  lines
-}
-
-fn Run.nights(self) -> List<List<Played>> {
-  [Night { half_seconds: @first, slip: :faithful }.played()]
-    + @others.filter_map(night => night).map(night => night.played())
-}
-
-fn Run.rate(self) -> Rate {
-  if @is_fast { 170 } else { 100 }
-}
-
-fn Run.drafts(self) -> List<Wish> {
-  @wishes
-    .filter_map(wish => wish)
-    .map(wish => Wish { ..wish, earliest: min(wish.earliest, wish.cue) })
-    .sorted_by(wish => wish.cue)
-}
-
-const reach = 9000
-
-fn Run.plan(self) -> Plan {
-  outlines = @nights().map(night => {
-    night.map(line => "{line.label} {F64(line.pause) / 1000.0}").join(" ")
-  })
-
-  matched = Show.of(fixtures.nights(outlines.map(outline => outline[..])))
-
-  var text = "cue,earliest,text\n"
-  for wish in @drafts() {
-    text.add("{labels[wish.cue]},{labels[wish.earliest]},{"word ".repeat(wish.words)}\n")
-  }
-
-  Plan.of(matched, draft.read(text, matched), @rate(), reach)
-}
-
-fn position(night: [Played], cue: Int) -> Size? {
-  night.find_where(line => line.label == labels[cue])
-}
-
-// Whether the script's next line followed the cue every night, and left time for the words.
-fn Run.always_has_time(self, cue: Int, words: Int) -> Bool {
-  @nights().all(night => {
-    position(night, cue) is some(at)
-      and night.get(at + 1)?.label == labels[cue + 1]
-      and words * 60_000 <= night[at].pause * @rate()
-  })
-}
+fn Plan.label(self, line: Size) -> Text { @show.line(line).label.lower_ascii() }
+fn Plan.cue(self, pause: Size) -> Text { @label(@show.pauses[pause].cue) }
 
 // Returns the cue that each description is moved to, if it is.
-fn targets(plan: Plan) -> List<Size?> {
-  plan.findings.map(found => {
-    label = plan.show.line(plan.show.pauses[try found.move].cue).label
-    labels.find(label) else panic("nothing is moved to an ad lib")
-  })
+fn Plan.targets(self) -> List<Text?> { @findings.map(found => @cue(try found.move)) }
+
+fn words_ahead(descriptions: [Description], at: Int) -> Int {
+  descriptions[..at].sum(each => if each.cue == descriptions[at].cue { each.words } else { 0 })
 }
 
-test "a safe description is never spoken over an actor, and no other is withheld" (run: Run) {
-  wishes = run.drafts()
-  for at, found in run.plan().findings {
-    words = wishes[..at + 1].sum(wish => if wish.cue == wishes[at].cue { wish.words } else { 0 })
-    if run.always_has_time(wishes[at].cue, words) { expect found.verdict is :safe }
-    if found.verdict is :safe {
-      for night in run.nights() {
-        line = position(night, wishes[at].cue) else panic("the cue wasn't spoken")
-        expect line + 1 < night.size and words * 60_000 <= night[line].pause * run.rate()
+fn check_pauses(stage: Stage, plan: Plan) {
+  expect plan.show.pauses.map(pause => plan.label(pause.cue)) == stage.cues
+  for at, pause in plan.show.pauses {
+    recordings = stage.recordings(stage.cues[at])
+    lengths = recordings.map(lull => lull.length).sorted()
+    middle = lengths[(lengths.size - 1) / 2..lengths.size / 2 + 1]
+    expect plan.label(pause.next) == recordings[0].next
+    expect pause.shortest == lengths[0] and pause.longest == lengths[lengths.size - 1]
+    expect pause.typical * middle.size == middle.sum()
+    expect pause.is_dependable() == stage.is_dependable(stage.cues[at])
+  }
+}
+
+fn check_verdicts(stage: Stage, plan: Plan) {
+  descriptions = stage.descriptions()
+  expect plan.findings.map(found => Description {
+    cue: plan.cue(found.draft.pause),
+    earliest: plan.cue(found.draft.earliest),
+    words: found.draft.words,
+  }) == descriptions
+
+  for at, each in descriptions {
+    excess = words_ahead(descriptions, at) + each.words - stage.room(each.cue)
+    expect plan.findings[at].verdict
+      == if excess > 0 {
+        :overrun(min(excess, each.words))
+      } else if stage.is_dependable(each.cue) {
+        :safe
+      } else {
+        :unsure
       }
+  }
+}
+
+// Has her start when the stage falls quiet after the cue, and listens to every line of every night.
+fn check_nobody_is_talked_over(stage: Stage, cue: Str, words: Int) {
+  for night in stage.nights {
+    lull = night.lull(cue) else panic("the cue wasn't spoken, or nothing followed it")
+    for line in night.lines {
+      expect line.end <= lull.start or words * 60_000 <= (line.start - lull.start) * stage.rate
     }
   }
 }
 
-test "making every cut leaves no overrun" (run: Run) {
-  before = run.plan()
+fn check_safe(stage: Stage, plan: Plan) {
+  descriptions = stage.descriptions()
+  for at, each in descriptions {
+    if plan.findings[at].verdict is :safe {
+      check_nobody_is_talked_over(stage, each.cue, words_ahead(descriptions, at) + each.words)
+    }
+  }
+}
+
+fn check_cuts(before: Plan) {
   var trimmed = List<Draft>()
   for found in before.findings {
     cut = if found.verdict is :overrun(words) { words } else { 0 }
@@ -114,33 +75,34 @@ test "making every cut leaves no overrun" (run: Run) {
     }
   }
 
-  for found in review.judge_all(trimmed, before.show.pauses, run.rate()) {
+  for found in review.judge_all(trimmed, before.show.pauses, before.rate) {
     expect found.verdict is not :overrun(_)
   }
 }
 
-test "any choice among the moves works on every night" (run: Run) {
-  wishes = run.drafts()
-  suggested = targets(run.plan())
-  for choice in 0..1 << wishes.size {
-    cues = List.filled_by(wishes.size, i => {
-      if suggested[i] is some(to) and ((choice >> i) & 1) == 1 { Int(to) } else { wishes[i].cue }
+fn check_choices(stage: Stage, plan: Plan) {
+  descriptions = stage.descriptions()
+  suggested = plan.targets()
+  for choice in 0..1 << descriptions.size {
+    cues = List.filled_by(descriptions.size, i => {
+      if suggested[i] is some(to) and ((choice >> i) & 1) == 1 { to } else { descriptions[i].cue }
     })
 
-    for i, wish in wishes {
-      if cues[i] == wish.cue { continue }
+    for i, each in descriptions {
+      if cues[i] == each.cue { continue }
       var words = 0
-      for j, other in wishes {
+      for j, other in descriptions {
         if cues[j] == cues[i] { words += other.words }
       }
 
-      expect run.always_has_time(cues[i], words)
+      expect stage.is_dependable(cues[i])
+      check_nobody_is_talked_over(stage, cues[i], words)
 
-      for night in run.nights() {
-        at = position(night, cues[i]) else panic("the cue wasn't spoken")
-        if position(night, wish.earliest) is some(earliest) { expect earliest <= at }
+      for night in stage.nights {
+        at = night.position(cues[i]) else panic("the cue wasn't spoken")
+        if night.position(each.earliest) is some(earliest) { expect earliest <= at }
         for j, cue in cues {
-          if position(night, cue) is some(other) {
+          if night.position(cue) is some(other) {
             expect if j < i { other <= at } else { at <= other }
           }
         }
@@ -149,36 +111,106 @@ test "any choice among the moves works on every night" (run: Run) {
   }
 }
 
-test "each move is the nearest that's open, and none is missed" (run: Run) {
-  wishes = run.drafts()
-  worked_out = run.plan()
-  suggested = targets(worked_out)
-  for i, wish in wishes {
+// Whether some night had two cues the other way round from the running order.
+fn changed_sides(stage: Stage, one: Str, other: Str) -> Bool {
+  stage.nights.any(night => {
+    night.position(one) is some(i)
+      and night.position(other) is some(j)
+      and (i < j) != (stage.place(one) < stage.place(other))
+  })
+}
+
+fn is_steady(stage: Stage, cue: Str) -> Bool {
+  named = stage.written.flat_map(each => [each.cue, each.earliest])
+  stage.is_dependable(cue) and stage.cues.all(other => {
+    not (stage.is_dependable(other) or named.has(other)) or not changed_sides(stage, cue, other)
+  })
+}
+
+fn check_nearest(stage: Stage, plan: Plan) {
+  descriptions = stage.descriptions()
+  suggested = plan.targets()
+  for i, each in descriptions {
     var open = List<(Int, Int)>()
-    for cue in wish.earliest..7 {
-      var words = wish.words, is_in_order = true
-      for j, other in wishes {
-        moved = if j < i and suggested[j] is some(to) { Int(to) } else { other.cue }
+    for place in stage.place(each.earliest)..stage.cues.size {
+      cue = stage.cues[place]
+      if cue == each.cue or not is_steady(stage, cue) { continue }
+
+      var words = each.words, is_in_order = true
+      for j, other in descriptions {
+        moved = if j < i and suggested[j] is some(to) { to } else { other.cue }
         if other.cue == cue or moved == cue { words += other.words }
-        if j < i and cue < max(other.cue, moved) { is_in_order = false }
-        if j > i and cue > other.cue { is_in_order = false }
+        if j < i and place < max(stage.place(other.cue), stage.place(moved)) { is_in_order = false }
+        if j > i and place > stage.place(other.cue) { is_in_order = false }
       }
 
       var away = 0
-      for night in run.nights() {
-        if position(night, wish.cue) is some(from) and from + 1 < night.size {
-          if position(night, cue) is some(to) {
-            away = max(away, (night[to].end - night[from].end).abs())
-          }
+      for night in stage.nights {
+        if night.lull(each.cue) is some(from) and night.lull(cue) is some(to) {
+          away = max(away, (to.start - from.start).abs())
         }
       }
 
-      if cue != wish.cue and is_in_order and away <= reach and run.always_has_time(cue, words) {
-        open.push((away, cue))
+      if is_in_order and away <= stage.reach and words <= stage.room(cue) {
+        open.push((away, place))
       }
     }
 
-    if worked_out.findings[i].verdict is :safe { open.clear() }
-    expect suggested[i].map(cue => Int(cue)) == open.min()?.1
+    if plan.findings[i].verdict is :safe { open.clear() }
+    expect suggested[i] == open.min().map(best => stage.cues[best.1])
   }
+}
+
+test "the pauses are the ones that were heard" (run: Run) {
+  check_pauses(run.stage(), run.stage().plan())
+}
+
+test "a safe description is never spoken over an actor, and no other is withheld" (run: Run) {
+  stage = run.stage()
+  check_safe(stage, stage.plan())
+  check_verdicts(stage, stage.plan())
+}
+
+test "making every cut leaves no overrun" (run: Run) { check_cuts(run.stage().plan()) }
+
+test "any choice among the moves works on every night" (run: Run) {
+  check_choices(run.stage(), run.stage().plan())
+}
+
+test "each move is the nearest that's open, and none is missed" (run: Run) {
+  check_nearest(run.stage(), run.stage().plan())
+}
+
+// Names what makes a run worth trying.
+fn oddities(run: Run, stage: Stage) -> List<Text> {
+  cues = stage.cues
+  kinds: List<(Bool, Text)> = [
+    (run.first.slips.any(slip => slip is not none), "a slip on the first night"),
+    (run.others.any(other => other?.slips.count(slip => slip is not none) == 2), "two slips"),
+    (stage.nights.any(night => night.lines.size <= 5), "a partial recording"),
+    (cues.any(one => cues.any(other => changed_sides(stage, one, other))), "a night out of order"),
+    (stage.nights.any(night => night.has_line_inside_another()), "a line inside another"),
+  ]
+  kinds.filter(kind => kind.0).map(kind => kind.1)
+}
+
+test "all of that holds in likely runs, where each kind of oddity often meets a move" {
+  set_time_limit(120s)
+  var moves_with = Map<Text, Int>()
+  for seed in 0..3000 {
+    run = Run.likely(u64(seed))
+    stage = run.stage()
+    plan = stage.plan()
+    check_pauses(stage, plan)
+    check_verdicts(stage, plan)
+    check_safe(stage, plan)
+    check_cuts(plan)
+    check_choices(stage, plan)
+    check_nearest(stage, plan)
+    if plan.findings.any(found => found.move is not none) {
+      for oddity in oddities(run, stage) { moves_with.increment(oddity) }
+    }
+  }
+
+  expect moves_with.size == 5 and moves_with.all((_, count) => count >= 50)
 }
