@@ -8,11 +8,12 @@ import ./pause { Pause }
 import ./review { Finding }
 
 // The findings have to be in running order. Earlier descriptions choose first, from the pauses
-// that are `steady`.
+// that are `steady`. A description may only leave a pause that's `settled`.
 pub fn suggest(
   edit findings: List<Finding>,
   pauses: [Pause],
   steady: [Bool],
+  settled: [Bool],
   rate: Rate,
   reach: Millis,
 ) {
@@ -34,8 +35,8 @@ pub fn suggest(
   for at in 0..findings.size {
     invariant every pause, words in used { words == most_words_in(findings, pause) }
 
-    if findings[at].verdict is :safe { continue }
     draft = findings[at].draft
+    if findings[at].verdict is :safe or not settled[draft.pause] { continue }
     first = if at == 0 { draft.earliest } else { max(draft.earliest, last_place(findings[at - 1])) }
     last = if at + 1 == findings.size { pauses.size - 1 } else { findings[at + 1].draft.pause }
 

@@ -64,6 +64,18 @@ test "nothing moves past a description whose cue first turns up in a partial rec
   expect moved(outlines, [("b", "", 4), ("d", "", 2)]) == "- e"
 }
 
+test "a description stays if its cue changed sides with another's" {
+  // The running order guesses a d b e, but the one night with both had b before d.
+  guessed = ["a 1 b 1 e 9 f", "a 1 d 5 e 9 f", "a 1 b 1 d 5 e 9 f"]
+  expect moved(guessed, [("b", "", 4), ("d", "", 2)]) == "- -"
+  expect moved(guessed, [("b", "", 4)]) == "e"
+
+  // Here it's the first performance that slipped.
+  slipped = ["a 9 b 1 d 1 c 1 e 9 f", "a 9 b 1 c 1 d 1 e 9 f", "a 9 b 1 c 1 d 1 e 9 f"]
+  expect moved(slipped, [("c", "a", 4), ("d", "a", 4)]) == "- -"
+  expect moved(slipped, [("b", "a", 4), ("d", "a", 4)]) == "a e"
+}
+
 test "a pause has to be within reach in every performance" {
   outlines = ["a 1 b 0 c 5 d", "a 1 b 7 c 5 d"]
   expect moved(outlines, [("a", "", 3)], 10_000) == "c"

@@ -39,8 +39,9 @@ pub fn Plan.of(take show: Show, drafts: [Draft], rate: Rate, reach: Millis) -> P
   }
 
   var findings = review.judge_all(drafts, show.pauses, rate)
-  steady = show.steady_pauses(drafts.map(each => each.pause) + drafts.map(each => each.earliest))
-  moves.suggest(edit findings, show.pauses, steady, rate, reach)
+  drafted = drafts.map(each => each.pause)
+  steady = show.steady_pauses(drafted + drafts.map(each => each.earliest))
+  moves.suggest(edit findings, show.pauses, steady, show.settled_pauses(drafted), rate, reach)
   Plan { show, rate, reach, findings }
 }
 

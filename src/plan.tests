@@ -102,8 +102,13 @@ fn check_choices(stage: Stage, plan: Plan) {
         at = night.position(cues[i]) else panic("the cue wasn't spoken")
         if night.position(each.earliest) is some(earliest) { expect earliest <= at }
         for j, cue in cues {
-          if night.position(cue) is some(other) {
-            expect if j < i { other <= at } else { at <= other }
+          other = night.position(cue) else continue
+          expect if j < i { other <= at } else { at <= other }
+
+          // The running order may be wrong, so also compare with what she'd have said that night.
+          if night.position(each.cue) is some(own)
+              and night.position(descriptions[j].cue) is some(its) {
+            expect ((own, i) < (its, j)) == ((at, i) < (other, j))
           }
         }
       }
@@ -156,7 +161,8 @@ fn check_nearest(stage: Stage, plan: Plan) {
       }
     }
 
-    if plan.findings[i].verdict is :safe { open.clear() }
+    is_unsettled = descriptions.any(other => changed_sides(stage, each.cue, other.cue))
+    if plan.findings[i].verdict is :safe or is_unsettled { open.clear() }
     expect suggested[i] == open.min().map(best => stage.cues[best.1])
   }
 }

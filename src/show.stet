@@ -47,17 +47,33 @@ pub fn Show.pause_after(self, line: Size) -> Size? {
 pub fn Show.steady_pauses(self, named: [Size]) -> List<Bool> {
   claim result.size == @pauses.size
 
-  var matters = List.filled(@script.lines.size, false)
-  for pause in @pauses { matters[pause.cue] = pause.is_dependable() }
-  for at in named { matters[@pauses[at].cue] = true }
+  var matters = @pauses.map(pause => pause.is_dependable())
+  for at in named { matters[at] = true }
+  kept = @kept_places(matters)
+  List.filled_by(@pauses.size, at => @pauses[at].is_dependable() and kept[at])
+}
+
+// Says of each pause whether it's one of the `drafted` ones, and kept its place among them. If two
+// of them changed sides on some night, then moving a description out of either would reverse the
+// two that night, and the running order may only be a guess at which way is right.
+pub fn Show.settled_pauses(self, drafted: [Size]) -> List<Bool> {
+  var matters = List.filled(@pauses.size, false)
+  for at in drafted { matters[at] = true }
+  @kept_places(matters)
+}
+
+// Says of each pause whether it's among those that matter, and never changed sides with another.
+fn Show.kept_places(self, matters: [Bool]) -> List<Bool> {
+  var cue_matters = List.filled(@script.lines.size, false)
+  for at, pause in @pauses { cue_matters[pause.cue] = matters[at] }
 
   var wandered = Set<Size>()
   for order in @spoken {
-    cues = order.filter(line => matters[line])
+    cues = order.filter(line => cue_matters[line])
     for at, kept_place in script.kept_places(cues) {
       if not kept_place { wandered.add(cues[at]) }
     }
   }
 
-  @pauses.map(pause => pause.is_dependable() and not wandered.has(pause.cue))
+  List.filled_by(@pauses.size, at => matters[at] and not wandered.has(@pauses[at].cue))
 }
