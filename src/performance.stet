@@ -10,8 +10,16 @@ pub data Timing { line: Line, start: Millis, end: Millis }
 
 pub data Silence { start: Millis, length: Millis }
 
-// The timings are in the order that their lines began, and no two have the same label.
-pub data Performance { name: Text, timings: List<Timing> }
+pub type Performance { pub readonly name: Text, pub readonly timings: List<Timing> }
+  // The timings are in the order that their lines began, and no line is timed twice.
+  claim every j in 0..@timings.size {
+    every i in 0..j { @timings[i].start <= @timings[j].start }
+  }
+  claim every j in 0..@timings.size {
+    every i in 0..j {
+      label_key(@timings[i].line.label) != label_key(@timings[j].line.label)
+    }
+  }
 
 // Two labels name the same line if they have the same key.
 pub fn label_key(label: Str) -> Text { unicode.name_key(label) }
@@ -19,6 +27,13 @@ pub fn label_key(label: Str) -> Text { unicode.name_key(label) }
 pub fn read(name: Str, text: Str) -> Performance {
   var timings = List<Timing>(), seen_at = Map<Text, Int>()
   for row in sheet.rows(text, ["line", "start", "end"]) {
+    invariant every each in timings { seen_at.has(label_key(each.line.label)) }
+    invariant every j in 0..timings.size {
+      every i in 0..j {
+        label_key(timings[i].line.label) != label_key(timings[j].line.label)
+      }
+    }
+
     timing = read_timing(row)
     label = timing.line.label
     if seen_at.get(label_key(label)) is some(earlier) {

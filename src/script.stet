@@ -3,6 +3,7 @@ import ./performance { Line, Performance, label_key }
 
 // Elsewhere, a line is known by its position in `lines`.
 pub type Script { pub readonly lines: List<Line>, positions: Map<Text, Size> }
+  claim every key, at in @positions { at < @lines.size and label_key(@lines[at].label) == key }
 
 // Follows the first performance. A line that it lacks goes after the line that it followed in the
 // first performance that has it. If that one opened with it, it goes in front of the first known
@@ -13,7 +14,13 @@ pub fn Script.of(performances: [Performance]) -> Script {
   script
 }
 
-pub fn Script.find(self, label: Str) -> Size? { try @positions.get(label_key(label)) }
+pub fn Script.find(self, label: Str) -> Size? {
+  claim if result is some(at) {
+    at < @lines.size and label_key(@lines[at].label) == label_key(label)
+  }
+
+  try @positions.get(label_key(label))
+}
 
 fn Script.with_lines_of(self, performance: Performance) -> Script {
   // New lines are collected under the known line that they go in front of, or else at the end.
@@ -55,9 +62,23 @@ fn Script.with_lines_of(self, performance: Performance) -> Script {
 
 // Returns the positions of a performance's lines, in the order that they were spoken.
 pub fn Script.spoken_order(self, performance: Performance) -> List<Size> {
+  claim @is_order_of(result, performance)
+
   performance.timings.map(
     timing => @find(timing.line.label) else panic("the script has every line")
   )
+}
+
+// Whether `order` has the script's line for each of a performance's timings, and none of them
+// twice.
+pub spec fn Script.is_order_of(self, order: [Size], performance: Performance) -> Bool {
+  order.size == performance.timings.size
+    and every at, line in order {
+      line < @lines.size and @find(performance.timings[at].line.label) == line
+    }
+    and every j in 0..order.size {
+      every i in 0..j { order[i] != order[j] }
+    }
 }
 
 // Says of each line that was spoken whether it kept its place among all the others.
