@@ -74,20 +74,7 @@ fn read_time(row: sheet.Row, column: Str, rounding: clock.Rounding) -> Millis {
 // everybody has stopped, so it may have no length.
 pub fn silences(timings: [Timing]) -> List<Silence> {
   claim result.size == max(timings.size - 1, 0)
-
-  // Every line so far has ended when a silence starts, and it starts as one of them ends.
-  claim every i, silence in result {
-    every j in 0..i + 1 { timings[j].end <= silence.start }
-  }
-
-  claim every i, silence in result {
-    any j in 0..i + 1 { timings[j].end == silence.start }
-  }
-
-  // It lasts until the next line starts.
-  claim every i, silence in result {
-    silence.length == max(timings[i + 1].start - silence.start, 0)
-  }
+  claim every at, silence in result { is_silence_after(timings, at, silence.start, silence.length) }
 
   var found = List<Silence>(), quiet_from: Millis = 0
   for next in 1..timings.size {
@@ -96,4 +83,13 @@ pub fn silences(timings: [Timing]) -> List<Silence> {
   }
 
   found
+}
+
+pub spec fn is_silence_after(timings: [Timing], at: Int, start: Int, length: Int) -> Bool {
+  0 <= at < timings.size - 1
+    // Every line so far has ended when a silence starts, and it starts as one of them ends.
+    and every i in 0..at + 1 { timings[i].end <= start }
+    and any i in 0..at + 1 { timings[i].end == start }
+    // It lasts until the next line starts.
+    and length == max(timings[at + 1].start - start, 0)
 }
