@@ -4,7 +4,8 @@ import ./sheet
 import ./show { Show }
 
 // `pause` and `earliest` are positions in the show's pauses.
-pub data Draft { text: Text, words: Size, pause: Size, earliest: Size } where earliest <= pause
+pub data Draft { text: Text, words: Size, pause: Size, earliest: Size }
+  where words > 0 and earliest <= pause
 
 // Returns the drafts in running order. Those with the same cue keep the sheet's order.
 pub fn read(text: Str, show: Show) -> List<Draft> {

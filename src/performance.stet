@@ -11,6 +11,9 @@ pub data Timing { line: Line, start: Millis, end: Millis }
 pub data Silence { start: Millis, length: Millis }
 
 pub type Performance { pub readonly name: Text, pub readonly timings: List<Timing> }
+  // This lets a spec function compare the labels.
+  claim every timing in @timings { label_key(timing.line.label) returns _ }
+
   // The timings are in the order that their lines began, and no line is timed twice.
   claim every j in 0..@timings.size {
     every i in 0..j { @timings[i].start <= @timings[j].start }
@@ -27,6 +30,7 @@ pub fn label_key(label: Str) -> Text { unicode.name_key(label) }
 pub fn read(name: Str, text: Str) -> Performance {
   var timings = List<Timing>(), seen_at = Map<Text, Int>()
   for row in sheet.rows(text, ["line", "start", "end"]) {
+    invariant every each in timings { label_key(each.line.label) returns _ }
     invariant every each in timings { seen_at.has(label_key(each.line.label)) }
     invariant every j in 0..timings.size {
       every i in 0..j {

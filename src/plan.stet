@@ -5,6 +5,7 @@ import ./fit { Rate }
 import ./moves
 import ./review { Finding }
 import ./show { Show }
+import ./timed
 
 pub type Plan {
   pub readonly show: Show,
@@ -17,7 +18,7 @@ pub type Plan {
 pub fn Plan.of(take show: Show, drafts: [Draft], rate: Rate, reach: Millis) -> Plan {
   proved require draft.in_order(drafts)
 
-  claim result.show.pauses == (old show).pauses and result.rate == rate
+  claim identical(result.show, old show) and result.rate == rate and result.reach == reach
 
   // Each description gets the right verdict, given those ahead of it in its pause.
   claim result.findings.size == drafts.size
@@ -33,6 +34,16 @@ pub fn Plan.of(take show: Show, drafts: [Draft], rate: Rate, reach: Millis) -> P
       )
   }
 
+  // That verdict is true of the timings themselves.
+  claim every i, found in result.findings {
+    found.ahead == review.words_in(drafts[..i], drafts[i].pause)
+  }
+
+  claim every found in result.findings {
+    pause = result.show.pauses[found.draft.pause]
+    timed.is_right(found.verdict, found.draft.words, found.ahead, result.show, pause, rate)
+  }
+
   claim moves.stay_in_order(result.findings)
   claim every found in result.findings {
     moves.is_allowed(found, result.findings, result.show.pauses, rate)
@@ -42,6 +53,26 @@ pub fn Plan.of(take show: Show, drafts: [Draft], rate: Rate, reach: Millis) -> P
   drafted = drafts.map(each => each.pause)
   steady = show.steady_pauses(drafted + drafts.map(each => each.earliest))
   moves.suggest(edit findings, show.pauses, steady, show.settled_pauses(drafted), rate, reach)
+  prove every found in findings {
+    timed.is_right(
+      found.verdict,
+      found.draft.words,
+      found.ahead,
+      show,
+      show.pauses[found.draft.pause],
+      rate,
+    )
+  } by {
+    timed.verdicts_agree(
+      found.verdict,
+      found.draft.words,
+      found.ahead,
+      show,
+      show.pauses[found.draft.pause],
+      rate,
+    )
+  }
+
   Plan { show, rate, reach, findings }
 }
 

@@ -3,6 +3,7 @@ import ./performance { Line, Performance, label_key }
 
 // Elsewhere, a line is known by its position in `lines`.
 pub type Script { pub readonly lines: List<Line>, positions: Map<Text, Size> }
+  claim every line in @lines { label_key(line.label) returns _ }  // So that specs can compare them.
   claim every key, at in @positions { at < @lines.size and label_key(@lines[at].label) == key }
 
 // Follows the first performance. A line that it lacks goes after the line that it followed in the
