@@ -23,7 +23,12 @@ pub fn suggest(
   claim findings.size == (old findings).size
   claim every i, found in findings { found == Finding { ..(old findings)[i], move: found.move } }
   claim stay_in_order(findings)
-  claim every found in findings { is_allowed(found, findings, pauses, rate) }
+  claim every found in findings { is_allowed(found, findings, pauses, rate, reach) }
+  claim every found in findings {
+    if found.move is some(target) {
+      steady.get(target) == true and settled.get(found.draft.pause) == true
+    }
+  }
 
   var used = List<Int>.filled(pauses.size, 0)
   for at, found in findings {
@@ -60,7 +65,9 @@ pub fn suggest(
 
 // In a tie, this picks the earlier pause.
 fn nearest(pauses: [Pause], from: Size, open: [Size], reach: Millis) -> Size? {
-  claim if result is some(target) { open.has(target) }
+  claim if result is some(target) {
+    open.has(target) and apart(pauses[from], pauses[target]) <= reach
+  }
 
   target = try open.min_by(each => distance(pauses[from], pauses[each]))
   if distance(pauses[from], pauses[target]) <= reach { target } else { none }
@@ -72,10 +79,13 @@ fn has_room(pause: Pause, words: Int, rate: Rate) -> Bool {
   pause.is_dependable() and words <= fit.words_within(pause.shortest, rate)
 }
 
-// Returns the most time that any performance put between the starts of two pauses.
 fn distance(from: Pause, to: Pause) -> Int {
+  claim result == apart(from, to)
+
   var most = 0
   for night, gap in from.gaps {
+    invariant most == apart_on_first(night, from, to)
+
     if gap is some(here) and to.gaps[night] is some(there) {
       most = max(most, (there.start - here.start).abs())
     }
@@ -103,9 +113,39 @@ pub spec fn never_passes(first: Finding, second: Finding) -> Bool {
     and first_moved <= second_moved
 }
 
-pub spec fn is_allowed(found: Finding, findings: [Finding], pauses: [Pause], rate: Int) -> Bool {
+// The most time that any performance put between the starts of two pauses.
+pub spec fn apart(from: Pause, to: Pause) -> Int { apart_on_first(from.gaps.size, from, to) }
+
+pub spec fn apart_on_first(nights: Int, from: Pause, to: Pause) -> Int {
+  claim result >= 0
+  claim every night in 0..nights {
+    if from.gaps.get(night) is some(some(here)) and to.gaps.get(night) is some(some(there)) {
+      -result <= there.start - here.start <= result
+    }
+  }
+
+  if nights <= 0 { return 0 }
+  before = apart_on_first(nights - 1, from, to)
+  some(some(here)) = from.gaps.get(nights - 1) else return before
+  some(some(there)) = to.gaps.get(nights - 1) else return before
+  max(before, max(there.start - here.start, here.start - there.start))
+}
+
+// A move is for a description that isn't safe, and goes to another pause within reach that has
+// room.
+pub spec fn is_allowed(
+  found: Finding,
+  findings: [Finding],
+  pauses: [Pause],
+  rate: Int,
+  reach: Int,
+) -> Bool {
   target = found.move else return true
-  found.draft.earliest <= target < pauses.size
+  found.verdict is not :safe
+    and target != found.draft.pause
+    and found.draft.pause < pauses.size
+    and found.draft.earliest <= target < pauses.size
+    and apart(pauses[found.draft.pause], pauses[target]) <= reach
     and fit.fits_every_night(most_words_in(findings, target), pauses[target], rate)
 }
 

@@ -46,7 +46,7 @@ pub fn Plan.of(take show: Show, drafts: [Draft], rate: Rate, reach: Millis) -> P
 
   claim moves.stay_in_order(result.findings)
   claim every found in result.findings {
-    moves.is_allowed(found, result.findings, result.show.pauses, rate)
+    moves.is_allowed(found, result.findings, result.show.pauses, rate, reach)
   }
 
   var findings = review.judge_all(drafts, show.pauses, rate)
