@@ -1,4 +1,6 @@
 // The running order of the lines, pieced together from the performances.
+part proofs/script
+
 import ./performance { Line, Performance, label_key }
 
 // Elsewhere, a line is known by its position in `lines`.
@@ -82,19 +84,64 @@ pub spec fn Script.is_order_of(self, order: [Size], performance: Performance) ->
     }
 }
 
+// Returns the lines that matter and that changed sides with another that does.
+pub fn wanderers(order: [Size], matters: [Bool]) -> List<Size> {
+  proved require every line in order { line < matters.size }
+  proved require every j in 0..order.size {
+    every i in 0..j { order[i] != order[j] }
+  }
+
+  claim every line: Size { result.has(line) == strays(order, line, matters) }
+
+  cues = order.filter(line => matters[line])
+  var found = List<Size>()
+  for at, kept_place in kept_places(cues) {
+    invariant every line: Size {
+      found.has(line) == any i in 0..at {
+        cues[i] == line and not (follows_earlier(cues, i) and precedes_later(cues, i))
+      }
+    }
+
+    if not kept_place { found.push(cues[at]) }
+  }
+
+  prove every a: Size {
+    every b: Size {
+      comes_before(cues, a, b) == (comes_before(order, a, b) and matters[a] and matters[b])
+    }
+  } by {
+    filter_keeps_order(order, matters, a, b)
+  }
+
+  found
+}
+
+// Whether that's true of one line.
+pub spec fn strays(order: [Size], line: Int, matters: [Bool]) -> Bool {
+  matters.get(line) == true and any other, does_matter in matters {
+    does_matter and comes_before(order, max(line, other), min(line, other))
+  }
+}
+
+// Whether a night had both of two lines, and in that order.
+pub spec fn comes_before(order: [Size], first: Int, second: Int) -> Bool {
+  any j in 0..order.size {
+    order[j] == second and any i in 0..j { order[i] == first }
+  }
+}
+
 // Says of each line that was spoken whether it kept its place among all the others.
-pub fn kept_places(spoken: [Size]) -> List<Bool> {
+fn kept_places(spoken: [Size]) -> List<Bool> {
   claim result.size == spoken.size
   claim every i in 0..spoken.size {
-    if result[i] { follows_earlier(spoken, i) and precedes_later(spoken, i) }
+    result[i] == (follows_earlier(spoken, i) and precedes_later(spoken, i))
   }
 
   var kept = List.filled(spoken.size, true), highest = -1, lowest = Int.max_value()
   for at, line in spoken {
     invariant every i in 0..at { spoken[i] <= highest }
-    invariant every i in 0..at {
-      if kept[i] { follows_earlier(spoken, i) }
-    }
+    invariant highest == -1 or any i in 0..at { spoken[i] == highest }
+    invariant every i, is_kept in kept { is_kept == (i >= at or follows_earlier(spoken, i)) }
 
     if line <= highest { kept[at] = false }
     highest = max(highest, line)
@@ -102,6 +149,10 @@ pub fn kept_places(spoken: [Size]) -> List<Bool> {
 
   for at, line in reverse spoken {
     invariant every i in at..spoken.size { lowest <= spoken[i] }
+    invariant lowest == Int.max_value() or any i in at..spoken.size { spoken[i] == lowest }
+    invariant every i, is_kept in kept {
+      is_kept == (follows_earlier(spoken, i) and (i < at or precedes_later(spoken, i)))
+    }
 
     if line >= lowest { kept[at] = false }
     lowest = min(lowest, line)

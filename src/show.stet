@@ -130,9 +130,18 @@ pub fn Show.pause_after(self, line: Size) -> Size? {
 // `named` ones. Any other line that wandered, such as an ad lib, makes no difference.
 pub fn Show.steady_pauses(self, named: [Size]) -> List<Bool> {
   claim result.size == @pauses.size
+  claim every at, is_steady in result { is_steady == @is_steady(at, named) }
 
   var matters = @pauses.map(pause => pause.is_dependable())
-  for at in named { matters[at] = true }
+  for done, at in named {
+    invariant matters.size == @pauses.size
+    invariant every i, pause in @pauses {
+      matters[i] == (pause.is_dependable() or named[..done].has(i))
+    }
+
+    matters[at] = true
+  }
+
   kept = @kept_places(matters)
   List.filled_by(@pauses.size, at => @pauses[at].is_dependable() and kept[at])
 }
@@ -141,23 +150,73 @@ pub fn Show.steady_pauses(self, named: [Size]) -> List<Bool> {
 // of them changed sides on some night, then moving a description out of either would reverse the
 // two that night, and the running order may only be a guess at which way is right.
 pub fn Show.settled_pauses(self, drafted: [Size]) -> List<Bool> {
+  claim result.size == @pauses.size
+  claim every at, is_settled in result { is_settled == @is_settled(at, drafted) }
+
   var matters = List.filled(@pauses.size, false)
-  for at in drafted { matters[at] = true }
+  for done, at in drafted {
+    invariant matters.size == @pauses.size
+    invariant every i, does_matter in matters { does_matter == drafted[..done].has(i) }
+
+    matters[at] = true
+  }
+
   @kept_places(matters)
 }
 
 // Says of each pause whether it's among those that matter, and never changed sides with another.
 fn Show.kept_places(self, matters: [Bool]) -> List<Bool> {
+  require matters.size == @pauses.size
+  claim result.size == @pauses.size
+  claim every at, is_kept in result {
+    is_kept
+      == (matters[at] and every other, does_matter in matters {
+        not does_matter or not @changed_sides(at, other)
+      })
+  }
+
   var cue_matters = List.filled(@script.lines.size, false)
-  for at, pause in @pauses { cue_matters[pause.cue] = matters[at] }
+  for at, pause in @pauses {
+    invariant cue_matters.size == @script.lines.size
+    invariant every i in 0..at { cue_matters[@pauses[i].cue] == matters[i] }
+    invariant every line, does_matter in cue_matters {
+      if does_matter {
+        any i in 0..at { @pauses[i].cue == line }
+      }
+    }
+
+    cue_matters[pause.cue] = matters[at]
+  }
 
   var wandered = Set<Size>()
-  for order in @spoken {
-    cues = order.filter(line => cue_matters[line])
-    for at, kept_place in script.kept_places(cues) {
-      if not kept_place { wandered.add(cues[at]) }
+  for night, order in @spoken {
+    invariant every line: Size {
+      wandered.has(line) == any n in 0..night { script.strays(@spoken[n], line, cue_matters) }
     }
+
+    wandered.extend(script.wanderers(order, cue_matters))
   }
 
   List.filled_by(@pauses.size, at => matters[at] and not wandered.has(@pauses[at].cue))
+}
+
+// Whether the pause at `first` came before the one at `second` in some performance.
+pub spec fn Show.ever_before(self, first: Int, second: Int) -> Bool {
+  one = @pauses.get(first) else return false
+  other = @pauses.get(second) else return false
+  any order in @spoken { script.comes_before(order, one.cue, other.cue) }
+}
+
+pub spec fn Show.changed_sides(self, one: Int, other: Int) -> Bool {
+  @ever_before(max(one, other), min(one, other))
+}
+
+pub spec fn Show.is_steady(self, at: Int, named: [Size]) -> Bool {
+  @pauses.get(at) is some(own) and own.is_dependable() and every other, pause in @pauses {
+    if pause.is_dependable() or named.has(other) { not @changed_sides(at, other) }
+  }
+}
+
+pub spec fn Show.is_settled(self, at: Int, drafted: [Size]) -> Bool {
+  any own in drafted { own == at } and every other in drafted { not @changed_sides(at, other) }
 }
