@@ -1,4 +1,6 @@
 // Everything that's been worked out about a show and its descriptions.
+part proofs/plan
+
 import ./clock { Millis }
 import ./draft { Draft }
 import ./fit { Rate }
@@ -49,9 +51,23 @@ pub fn Plan.of(take show: Show, drafts: [Draft], rate: Rate, reach: Millis) -> P
     moves.is_allowed(found, result.findings, result.show.pauses, rate, reach)
   }
 
+  // Each performance bears that out, even one that was played out of order.
+  claim every found in result.findings {
+    if found.move is some(target) {
+      words = moves.most_words_in(result.findings, target)
+      timed.fits_every_night(words, result.show, result.show.pauses[target], rate)
+        and not result.show.ever_before(target, found.draft.earliest)
+    }
+  }
+
+  claim every j, second in result.findings {
+    every i in 0..j { are_never_reversed(result.findings[i], second, result.show) }
+  }
+
   var findings = review.judge_all(drafts, show.pauses, rate)
   drafted = drafts.map(each => each.pause)
-  steady = show.steady_pauses(drafted + drafts.map(each => each.earliest))
+  named = drafted + drafts.map(each => each.earliest)
+  steady = show.steady_pauses(named)
   moves.suggest(edit findings, show.pauses, steady, show.settled_pauses(drafted), rate, reach)
   prove every found in findings {
     timed.is_right(
@@ -73,7 +89,50 @@ pub fn Plan.of(take show: Show, drafts: [Draft], rate: Rate, reach: Millis) -> P
     )
   }
 
+  prove every found in findings {
+    if found.move is some(target) {
+      timed.fits_every_night(moves.most_words_in(findings, target), show, show.pauses[target], rate)
+    }
+  } by {
+    if found.move is some(target) {
+      prove moves.most_words_in(findings, target) >= found.draft.words
+      timed.gaps_agree(moves.most_words_in(findings, target), show, show.pauses[target], rate)
+    }
+  }
+
+  prove every found in findings {
+    drafted.has(found.draft.pause)
+      and named.has(found.draft.pause)
+      and named.has(found.draft.earliest)
+  }
+
+  prove every found in findings {
+    if found.move is some(target) {
+      show.is_steady(target, named) and show.is_settled(found.draft.pause, drafted)
+    }
+  }
+
+  prove every found in findings { moves_steadily(found, show, drafted, named) }
+  prove every j, second in findings {
+    every i in 0..j { are_never_reversed(findings[i], second, show) }
+  } by {
+    never_reversed(findings[i], second, show, drafted, named)
+  }
+
   Plan { show, rate, reach, findings }
+}
+
+// If either of two descriptions has a move, then no performance would have had the second before
+// the first, whether neither, one or both move. So a move never changes which of them is heard
+// first.
+pub spec fn are_never_reversed(first: Finding, second: Finding, show: Show) -> Bool {
+  if first.move is none and second.move is none { return true }
+  first_moved = first.move else first.draft.pause
+  second_moved = second.move else second.draft.pause
+  not show.ever_before(second.draft.pause, first.draft.pause)
+    and not show.ever_before(second.draft.pause, first_moved)
+    and not show.ever_before(second_moved, first.draft.pause)
+    and not show.ever_before(second_moved, first_moved)
 }
 
 pub fn Plan.is_drafted_for(self, pause: Size) -> Bool {
