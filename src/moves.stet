@@ -19,6 +19,7 @@ pub fn suggest(
 ) {
   proved require every found in findings { found.move is none and found.draft.pause < pauses.size }
   proved require stay_in_order(findings)
+  proved require steady.size == pauses.size and settled.size == pauses.size
 
   claim findings.size == (old findings).size
   claim every i, found in findings { found == Finding { ..(old findings)[i], move: found.move } }
@@ -27,6 +28,17 @@ pub fn suggest(
   claim every found in findings {
     if found.move is some(target) {
       steady.get(target) == true and settled.get(found.draft.pause) == true
+    }
+  }
+
+  // No move is missed, and each is the nearest.
+  claim every at, found in findings {
+    if found.verdict is not :safe and settled[found.draft.pause] {
+      every target in 0..pauses.size {
+        if steady[target] and is_open(target, at, findings, pauses, rate, reach) {
+          is_as_near(found, target, pauses)
+        }
+      }
     }
   }
 
@@ -39,6 +51,23 @@ pub fn suggest(
 
   for at in 0..findings.size {
     invariant every pause, words in used { words == most_words_in(findings, pause) }
+    invariant every i in 0..at {
+      if findings[i].verdict is not :safe and settled[findings[i].draft.pause] {
+        every target in first_place(findings, i)..pauses.size {
+          if steady[target]
+              and target != findings[i].draft.pause
+              and (i + 1 == findings.size or target <= findings[i + 1].draft.pause)
+              and apart(pauses[findings[i].draft.pause], pauses[target]) <= reach
+              and fit.fits_every_night(
+                used[target] + findings[i].draft.words,
+                pauses[target],
+                rate,
+              ) {
+            is_as_near(findings[i], target, pauses)
+          }
+        }
+      }
+    }
 
     draft = findings[at].draft
     if findings[at].verdict is :safe or not settled[draft.pause] { continue }
@@ -51,6 +80,14 @@ pub fn suggest(
         first <= each <= last
           and each != draft.pause
           and fit.fits_every_night(used[each] + draft.words, pauses[each], rate)
+      }
+
+      invariant every each in first..target {
+        if each != draft.pause
+            and steady[each]
+            and fit.fits_every_night(used[each] + draft.words, pauses[each], rate) {
+          open.has(each)
+        }
       }
 
       if target == draft.pause or not steady[target] { continue }
@@ -69,12 +106,19 @@ fn nearest(pauses: [Pause], from: Size, open: [Size], reach: Millis) -> Size? {
     open.has(target) and apart(pauses[from], pauses[target]) <= reach
   }
 
+  claim every each in open {
+    if apart(pauses[from], pauses[each]) <= reach {
+      result is some(target)
+        and apart(pauses[from], pauses[target]) <= apart(pauses[from], pauses[each])
+    }
+  }
+
   target = try open.min_by(each => distance(pauses[from], pauses[each]))
   if distance(pauses[from], pauses[target]) <= reach { target } else { none }
 }
 
 fn has_room(pause: Pause, words: Int, rate: Rate) -> Bool {
-  claim if result { fit.fits_every_night(words, pause, rate) }
+  claim result == fit.fits_every_night(words, pause, rate)
 
   pause.is_dependable() and words <= fit.words_within(pause.shortest, rate)
 }
@@ -147,6 +191,46 @@ pub spec fn is_allowed(
     and found.draft.earliest <= target < pauses.size
     and apart(pauses[found.draft.pause], pauses[target]) <= reach
     and fit.fits_every_night(most_words_in(findings, target), pauses[target], rate)
+}
+
+// Whether a pause could be suggested for the description at `at`, leaving all the other suggestions
+// as they are.
+pub spec fn is_open(
+  target: Size,
+  at: Int,
+  findings: [Finding],
+  pauses: [Pause],
+  rate: Int,
+  reach: Int,
+) -> Bool {
+  found = findings.get(at) else return false
+  own = pauses.get(found.draft.pause) else return false
+  moved = Finding { ..found, move: target }
+  target != found.draft.pause
+    and found.draft.earliest <= target < pauses.size
+    and apart(own, pauses[target]) <= reach
+    and fit.fits_every_night(
+      most_words_in(findings, target) + found.draft.words,
+      pauses[target],
+      rate,
+    )
+    and every i in 0..at { never_passes(findings[i], moved) }
+    and every j in at + 1..findings.size { never_passes(moved, findings[j]) }
+}
+
+// Whether a description has a move, and one that's no further away than `other`.
+pub spec fn is_as_near(found: Finding, other: Int, pauses: [Pause]) -> Bool {
+  found.move is some(target)
+    and pauses.get(found.draft.pause) is some(own)
+    and pauses.get(target) is some(chosen)
+    and pauses.get(other) is some(rival)
+    and apart(own, chosen) <= apart(own, rival)
+}
+
+spec fn first_place(findings: [Finding], at: Int) -> Int {
+  earliest = findings.get(at)?.draft.earliest else 0
+  before = findings.get(at - 1) else return earliest
+  max(earliest, max(before.draft.pause, before.move else 0))
 }
 
 // The words in a pause if everything that's suggested for it comes, and nothing leaves.

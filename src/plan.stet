@@ -51,6 +51,19 @@ pub fn Plan.of(take show: Show, drafts: [Draft], rate: Rate, reach: Millis) -> P
     moves.is_allowed(found, result.findings, result.show.pauses, rate, reach)
   }
 
+  // A description that could move does, to the nearest pause that's open to it.
+  claim every at, found in result.findings {
+    cues = drafts.map(each => each.pause)
+    if found.verdict is not :safe and result.show.is_settled(found.draft.pause, cues) {
+      every target in 0..result.show.pauses.size {
+        if result.show.is_steady(target, cues + drafts.map(each => each.earliest))
+            and moves.is_open(target, at, result.findings, result.show.pauses, rate, reach) {
+          moves.is_as_near(found, target, result.show.pauses)
+        }
+      }
+    }
+  }
+
   // Each performance bears that out, even one that was played out of order.
   claim every found in result.findings {
     if found.move is some(target) {
