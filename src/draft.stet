@@ -1,5 +1,6 @@
 // The describer's draft descriptions, each tied to the pause after its cue.
 import ./fit
+import ./performance { label_key }
 import ./sheet
 import ./show { Show }
 
@@ -10,6 +11,13 @@ pub data Draft { text: Text, words: Size, pause: Size, earliest: Size }
 // Returns the drafts in running order. Those with the same cue keep the sheet's order.
 pub fn read(text: Str, show: Show) -> List<Draft> {
   claim if succeeds { in_order(result) }
+
+  // No row is lost, and none is made up.
+  claim if succeeds and sheet.rows(text, ["cue", "text"]) returns rows {
+    result.size == rows.size and every row in rows {
+      any draft in result { read_draft(row, show) returns read and read == draft }
+    }
+  }
 
   var drafts = sheet.rows(text, ["cue", "text"]).map(row => read_draft(row, show))
   drafts.sort_by(draft => draft.pause)
@@ -23,6 +31,19 @@ pub spec fn in_order(drafts: [Draft]) -> Bool {
 }
 
 fn read_draft(row: sheet.Row, show: Show) -> Draft {
+  claim if succeeds {
+    result.text == row.optional("text") and result.words == fit.count_words(result.text)
+  }
+
+  claim if succeeds { follows(result.pause, row.optional("cue"), show) }
+  claim if succeeds {
+    if row.optional("earliest").is_empty() {
+      result.earliest == result.pause
+    } else {
+      follows(result.earliest, row.optional("earliest"), show)
+    }
+  }
+
   pause = read_cue(row, "cue", show)
 
   // Unless she says otherwise, the event may be one that hasn't happened before its own cue.
@@ -48,4 +69,10 @@ fn read_cue(row: sheet.Row, column: Str, show: Show) -> Size {
   line = show.script.find(label) else fail row.mistake("no performance has a line \"{label}\"")
   show.pause_after(line)
     else fail row.mistake("no pause follows \"{label}\". Time what ends it, such as a blackout")
+}
+
+// Whether a pause is the one after the line with this label.
+spec fn follows(pause: Int, label: Str, show: Show) -> Bool {
+  show.pauses.get(pause) is some(found)
+    and label_key(show.script.lines[found.cue].label) == label_key(label)
 }

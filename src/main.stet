@@ -62,6 +62,12 @@ fn performance_name(file: cli.File, all: [cli.File]) -> Text {
 fn file_name(path: Str) -> Str { path.cut_last('/').1 else path }
 
 fn read_plan(options: Options) -> Plan {
+  // No performance is left out, since any of them may have had the shortest pause.
+  claim if succeeds { result.show.performances.size == options.performances.size }
+  claim if succeeds {
+    result.rate == options.rate and result.reach == options.reach * 1000
+  }
+
   var performances = List<Performance>()
   for file in options.performances {
     text = read_sheet(file)

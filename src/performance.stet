@@ -28,8 +28,18 @@ pub type Performance { pub readonly name: Text, pub readonly timings: List<Timin
 pub fn label_key(label: Str) -> Text { unicode.name_key(label) }
 
 pub fn read(name: Str, text: Str) -> Performance {
+  // No row is lost, and none is made up.
+  claim if succeeds and sheet.rows(text, ["line", "start", "end"]) returns rows {
+    result.timings.size == rows.size and every row in rows {
+      read_timing(row) returns timing and result.timings.has(timing)
+    }
+  }
+
   var timings = List<Timing>(), seen_at = Map<Text, Int>()
-  for row in sheet.rows(text, ["line", "start", "end"]) {
+  rows = sheet.rows(text, ["line", "start", "end"])
+  for at, row in rows {
+    invariant timings.size == at
+      and every i in 0..at { read_timing(rows[i]) returns timing and timing == timings[i] }
     invariant every each in timings { label_key(each.line.label) returns _ }
     invariant every each in timings { seen_at.has(label_key(each.line.label)) }
     invariant every j in 0..timings.size {
