@@ -5,6 +5,13 @@ import ./chart
 // Each page is replaced whole. Pages beyond the last are removed, since what an earlier draft
 // marked safe may not be any more.
 pub fn save_pages(folder: Path, pages: [Text]) {
+  // Only this program's own pages are removed, and it only succeeds if every page was saved.
+  claim before io.remove(file, _) { is_ours(file) returned true }
+  claim never uses files except [files.read, io.make_folders, io.lock, io.save, io.remove]
+  claim if succeeds {
+    io.save.calls.size == pages.size and io.save never failed and io.remove never failed
+  }
+
   io.make_folders(folder)
   _lock = io.lock("{folder}/")
   for at, page in pages { io.save("{folder}/{page_name(at + 1)}", page) }

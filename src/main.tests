@@ -131,6 +131,27 @@ test "pages from an earlier draft are removed, and nothing else is" with scenari
   })
 }
 
+fn saved_pages() -> List<Text?> {
+  [1, 2, 3].map(number => read_file("out/page-00{number}.svg"))
+}
+
+test "whatever fails, no page is torn, and success means that none is stale" with scenarios {
+  with_tool(() => {
+    expect run_command("{command} -o out").exit_code == 0
+    wanted = saved_pages()
+    write_file("long.csv", long_sheet())
+    expect run_command("long.csv -r 120 -o out").exit_code == 0
+    stale = saved_pages()
+
+    outcome = simulate(() => run_command("{command} -o out"))
+    if outcome.exit_code == 0 { expect saved_pages() == wanted }
+    for at, saved in saved_pages() { expect saved == wanted[at] or saved == stale[at] }
+
+    expect run_command("{command} -o out").exit_code == 0
+    expect saved_pages() == wanted
+  })
+}
+
 test "two runs at once don't mix their pages" with scenarios {
   with_tool(() => {
     write_file("long.csv", long_sheet())
