@@ -1,5 +1,6 @@
 import ./draft
 import ./fixtures { nights }
+import ./runs { Run }
 import ./show { Show }
 
 // At this rate a word takes a second.
@@ -49,6 +50,25 @@ test "an arrow points to the suggested pause, even on another page" {
   expect second.count("class='arrow'") == 1 and second.contains(">p. 1<")
 }
 
+test "an arrow to an earlier page leaves by the top, and comes in from the bottom" {
+  filler = List.filled_by(20, at => "n{at} 1").join(" ")
+  outline = "{filler.replace("n9 1", "n9 8")} x"
+  [first, second] = chart_of([outline], "n19,n9,one two") else panic("two pages")
+  [leaving] = paths(second, "arrow") else panic("one arrow")
+  [arriving] = paths(first, "arrow") else panic("one arrow")
+  rows = rows_of(first)
+  expect cue_at(rows_of(second), leaving[1]) == "n19" and leaving.last() == 0
+  expect arriving[1] == rows.last()?.bottom
+  expect paths(first, "advice").map(head => cue_at(rows, head[1])) == ["n9"]
+  expect paths(second, "advice") == []
+  expect first.contains(">p. 2<") and second.contains(">p. 1<")
+}
+
+test "a show with no pause worth charting still gets a page" {
+  [page] = chart_of(["a 0.5 b"], "") else panic("one page")
+  expect page.contains(">No pause is long enough to chart.<")
+}
+
 test "an interval is shrunk by itself" {
   [page] = chart_of(["a 4 b 900 c"], "b,,one two three") else panic("one page")
   expect boxes(page, "longest") == [(0, 464), (0, 464)]
@@ -78,5 +98,101 @@ test "every description is on the chart once, however short its pause" (cues: Li
   whole = chart_of([outline], drafts).join("")
   for at, (_, is_long) in cues {
     expect whole.count(">draft{at}{if is_long { " goes on" } else { "" }}.<") == 1
+  }
+}
+
+// Returns what's between each `from` and the `to` that follows it.
+fn between(drawing: Str, from: Str, to: Str) -> List<Text> {
+  drawing.split_text(from).list()[1..].map(rest => "{rest.cut_text(to).0}")
+}
+
+fn texts(drawing: Str, class: Str) -> List<Text> {
+  between(drawing, "<text class='{class}' ", "</text>")
+    .map(element => between(element, ">", "<")[0])
+}
+
+fn numbers(text: Str) -> List<Int> {
+  text.split_in(ascii_set(" MHQVlvz")).filter_map(piece => piece.to_int())
+}
+
+// Returns the numbers in each path of a class. The second is the height that it starts at.
+fn paths(page: Str, class: Str) -> List<List<Int>> {
+  between(page, "<path class='{class}' d='", "'").map(steps => numbers(steps))
+}
+
+// A row as it's read back from a page. Like the arrows, it's measured from the top of the rows.
+data DrawnRow { cue: Text, top: Int, bottom: Int, drawing: Text }
+
+fn rows_of(page: Str) -> List<DrawnRow> {
+  page.split_text("<g transform='translate(0 ").filter_map(drawing => {
+    cue = try texts(drawing, "strong").first()
+    top = numbers(drawing.cut(')').0)[0] - rows_top
+    height = numbers(between(drawing, "<line class='rule' x1='{margin}' y1='", "'")[0])[0]
+    DrawnRow { cue: cue.lower_ascii(), top, bottom: top + height, drawing }
+  })
+}
+
+fn cue_at(rows: [DrawnRow], y: Int) -> Text {
+  (rows.first_where(each => each.top <= y < each.bottom) else panic("no row is there")).cue
+}
+
+fn check_row(drawn: DrawnRow, stage: runs.Stage, plan: Plan) {
+  place = stage.place(drawn.cue)
+  here = plan.findings.filter(found => found.draft.pause == place)
+  arriving = plan.findings.filter(found => found.move == place)
+  expect texts(drawn.drawing, "spoken") == here.map(found => found.draft.text)
+  expect texts(drawn.drawing, "middle")
+    == here.map(found => runs.printed(found.verdict)) + arriving.map(_ => "ROOM FOR")
+  expect drawn.drawing.count("'badge safe'") == here.count(found => found.verdict is :safe)
+  expect drawn.drawing.count("'badge unsure'") == here.count(found => found.verdict is :unsure)
+
+  words = here.sum(found => found.draft.words)
+  room = stage.room(drawn.cue)
+  expect boxes(drawn.drawing, "fits").size == min(words, room)
+  expect boxes(drawn.drawing, "spills").size == max(words - room, 0)
+  expect boxes(drawn.drawing, "could-come").size == arriving.sum(found => found.draft.words)
+
+  // Only the words to cut reach past the dark part of the bar.
+  edge = boxes(drawn.drawing, "shortest")[0].1
+  for (_, end) in boxes(drawn.drawing, "fits") + boxes(drawn.drawing, "could-come") {
+    expect end <= edge
+  }
+
+  for (_, end) in boxes(drawn.drawing, "spills") { expect end > edge }
+
+  is_dependable = stage.is_dependable(drawn.cue)
+  recordings = stage.recordings(drawn.cue)
+  expect texts(drawn.drawing, "small strong")[0].lower_ascii() == recordings[0].next
+  expect drawn.drawing.count("<circle class='night'") == recordings.size
+  expect drawn.drawing.contains("'patchy'") == not is_dependable
+  expect drawn.drawing.contains(">Dependable for {room} word") == (is_dependable and room > 0)
+}
+
+test "each row shows what was worked out for its pause, and each arrow joins the right two" {
+  set_time_limit(120s)
+  for seed in 0..300 {
+    stage = Run.likely(u64(seed)).stage()
+    plan = stage.plan()
+    drawn = pages(plan, Options { title: "Test", shows_all: false })
+    var cues = List<Text>(), tails = List<Text>(), heads = List<Text>()
+    for page in drawn {
+      rows = rows_of(page)
+      for each in rows { check_row(each, stage, plan) }
+      cues.extend(rows.map(each => each.cue))
+
+      // The rest of an arrow from another page starts further out than a head's point.
+      starts = paths(page, "arrow").filter(steps => steps[0] < row.plot_right + 10)
+      tails.extend(starts.map(steps => cue_at(rows, steps[1])))
+      heads.extend(paths(page, "advice").map(steps => cue_at(rows, steps[1])))
+    }
+
+    moved = plan.findings.filter(found => found.move is not none)
+    expect tails == moved.map(found => stage.cues[found.draft.pause])
+    expect heads == moved.filter_map(found => stage.cues[try found.move])
+    expect cues == stage.cues.filter(cue => {
+      heads.has(cue)
+        or stage.written.any(each => each.cue == cue)
+        or stage.recordings(cue).any(lull => lull.length >= 1000)
+    })
   }
 }

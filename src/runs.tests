@@ -2,6 +2,7 @@
 // follows NOTES.md, and calls none of the program's code.
 import random
 import ./draft
+import ./fit { Verdict }
 import ./performance
 import ./plan { Plan }
 import ./show { Show }
@@ -158,6 +159,17 @@ pub fn Stage.descriptions(self) -> List<Description> {
   @written.sorted_by(each => @place(each.cue))
 }
 
+pub fn Description.text(self) -> Text { "word ".repeat(@words).trim() }
+
+pub fn printed(verdict: Verdict) -> Text {
+  match verdict {
+    :safe => "SAFE"
+    :unsure => "UNSURE"
+    :overrun(1) => "CUT 1 WORD"
+    :overrun(cut) => "CUT {cut} WORDS"
+  }
+}
+
 // Writes the sheets, and has the program read them. Every other night's labels are in capitals.
 pub fn Stage.plan(self) -> Plan {
   var performances = List<performance.Performance>()
@@ -172,9 +184,7 @@ pub fn Stage.plan(self) -> Plan {
   }
 
   var text = "cue,earliest,text\n"
-  for each in @written {
-    text.add("{each.cue},{each.earliest},{"word ".repeat(each.words)}\n")
-  }
+  for each in @written { text.add("{each.cue},{each.earliest},{each.text()}\n") }
 
   matched = Show.of(performances)
   Plan.of(matched, draft.read(text, matched), @rate, @reach)
