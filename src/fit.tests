@@ -12,6 +12,12 @@ test "words are counted as they're spoken" {
   expect count_words("… —") == 0
 }
 
+test "nothing that takes time to say is left out of the count" {
+  expect count_words("in{each(" ", "\t", "—", "–", "…", "...", "--", "/")}out") == 2
+  expect count_words("one {each("&", "%", "+", "=", "@", "7", "é")} two") == 3
+  expect count_words("かれはドアへ") == 6
+}
+
 test "it's the shortest recording that decides" {
   pause = first_pause(["a 9 b", "a 2 b", "a 9 b"])
   expect judge(3, 0, pause, 150) == :safe

@@ -71,6 +71,16 @@ test "files with the same name are told apart by their folders" with scenarios {
   })
 }
 
+test "a sheet or its name can't send codes to the terminal" with scenarios {
+  with_tool(() => {
+    write_file("mon\u{1b}.csv", timing_sheet("a 2 b\u{1b}[2J"))
+    write_file("drafts.csv", "cue,text\na,She \u{1b}[8msits.")
+    printed = run_command("fri.csv mon\u{1b}.csv -r 120 -d drafts.csv").stdout
+    expect printed.contains("sits.") and printed.contains("In mon") and printed.contains("[2J came")
+    expect not printed.contains("\u{1b}")
+  })
+}
+
 test "a mistake names its file and line" with scenarios {
   with_tool(() => {
     write_file("drafts.csv", "cue,text\nz,Dusk.")
@@ -113,6 +123,16 @@ test "the chart is saved beside the report" with scenarios {
     expect page(1).contains(">shortest 1.5 s, typical 2 s, longest 3 s<")
     expect page(1).contains(">Dependable for 3 words, 1 to spare<")
     expect page(1).contains(">Only in 2 of 3 performances<")
+  })
+}
+
+test "--all also charts the breaths" with scenarios {
+  with_tool(() => {
+    write_file("quick.csv", timing_sheet("a 0.5 b 2 c"))
+    expect run_command("quick.csv -r 120 -o out").exit_code == 0
+    expect not page(1).contains(">shortest 0.5 s")
+    expect run_command("quick.csv -r 120 -o out --all").exit_code == 0
+    expect page(1).contains(">shortest 0.5 s")
   })
 }
 

@@ -29,6 +29,11 @@ test "the report says of each description what was worked out for it" {
       expect paragraph.contains("what's there") == descriptions.any(other => other.cue == cue)
     }
 
+    dependable = stage.cues.count(cue => stage.is_dependable(cue))
+    expect paragraphs[descriptions.size].starts_with(
+      "{dependable} of {stage.cues.size} pauses came in all {stage.nights.size} "
+    )
+
     safe = plan.findings.count(found => found.verdict is :safe)
     unsure = plan.findings.count(found => found.verdict is :unsure)
     too_long = descriptions.size - safe - unsure
