@@ -1,5 +1,6 @@
 import ./draft
 import ./fixtures { nights }
+import ./performance
 import ./runs { Run }
 import ./show { Show }
 
@@ -30,6 +31,18 @@ test "words and lengths are drawn to one scale" {
   expect boxes(page, "fits") == [(0, 58), (58, 116)]
   expect boxes(page, "spills") == [(116, 174), (174, 232)]
   expect page.contains(">CUT 2 WORDS<") and not page.contains(">SAFE<")
+  for x in [116, 174, 464] { expect page.contains("class='night' cx='{plot_left + x}'") }
+  expect page.contains("x='{plot_left + 116}' y='{rows_top - 7}'>2 s<")
+  expect page.contains(">1 description at 60 words a minute: 0 safe, 1 too long, 0 unsure.<")
+}
+
+test "a row gives the words that she listens for, and the first performance's time" {
+  first = performance.read("fri", "line,start,end,speaker,text\na,0,65,Ann,Go.\nb,70,71,Bo,No.")
+  plan = Plan.of(Show.of([first] + nights(["a 2 b"])), [], 60, 0)
+  [drawn] = rows_of(pages(plan, Options { title: "", shows_all: false })[0]) else panic("one row")
+  expect texts(drawn.drawing, "strong") + texts(drawn.drawing, "") == ["a · Ann", "Go."]
+  expect texts(drawn.drawing, "small strong") == ["b · Bo"]
+  expect texts(drawn.drawing, "small")[..2] == ["1:05", "No."]
 }
 
 test "a suggested move is drawn in the room that it would take" {
@@ -145,6 +158,10 @@ fn check_row(drawn: DrawnRow, stage: runs.Stage, plan: Plan) {
     == here.map(found => runs.printed(found.verdict)) + arriving.map(_ => "ROOM FOR")
   expect drawn.drawing.count("'badge safe'") == here.count(found => found.verdict is :safe)
   expect drawn.drawing.count("'badge unsure'") == here.count(found => found.verdict is :unsure)
+  for found in arriving {
+    offer = " from after {stage.cues[found.draft.pause]}: {found.draft.text}<"
+    expect drawn.drawing.lower_ascii().contains(offer)
+  }
 
   words = here.sum(found => found.draft.words)
   room = stage.room(drawn.cue)
@@ -158,7 +175,7 @@ fn check_row(drawn: DrawnRow, stage: runs.Stage, plan: Plan) {
     expect end <= edge
   }
 
-  for (_, end) in boxes(drawn.drawing, "spills") { expect end > edge }
+  for (_, end) in boxes(drawn.drawing, "spills") { expect edge < end <= row.plot_width }
 
   is_dependable = stage.is_dependable(drawn.cue)
   recordings = stage.recordings(drawn.cue)
@@ -166,6 +183,8 @@ fn check_row(drawn: DrawnRow, stage: runs.Stage, plan: Plan) {
   expect drawn.drawing.count("<circle class='night'") == recordings.size
   expect drawn.drawing.contains("'patchy'") == not is_dependable
   expect drawn.drawing.contains(">Dependable for {room} word") == (is_dependable and room > 0)
+  expect between(drawn.drawing, " words, ", " to spare<")
+    == if is_dependable and 0 < words < room { ["{room - words}"] } else { [] }
 }
 
 test "each row shows what was worked out for its pause, and each arrow joins the right two" {
