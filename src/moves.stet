@@ -51,6 +51,9 @@ pub fn suggest(
 
   for at in 0..findings.size {
     invariant every pause, words in used { words == most_words_in(findings, pause) }
+
+    // Pauses only fill up, so one that's still open to an earlier description was open when it
+    // chose.
     invariant every i in 0..at {
       if findings[i].verdict is not :safe and settled[findings[i].draft.pause] {
         every target in first_place(findings, i)..pauses.size {
@@ -128,8 +131,6 @@ fn distance(from: Pause, to: Pause) -> Int {
 
   var most = 0
   for night, gap in from.gaps {
-    invariant most == apart_on_first(night, from, to)
-
     if gap is some(here) and to.gaps[night] is some(there) {
       most = max(most, (there.start - here.start).abs())
     }

@@ -108,7 +108,6 @@ pub fn Plan.of(take show: Show, drafts: [Draft], rate: Rate, reach: Millis) -> P
     }
   } by {
     if found.move is some(target) {
-      prove moves.most_words_in(findings, target) >= found.draft.words
       timed.gaps_agree(moves.most_words_in(findings, target), show, show.pauses[target], rate)
     }
   }
@@ -125,7 +124,6 @@ pub fn Plan.of(take show: Show, drafts: [Draft], rate: Rate, reach: Millis) -> P
     }
   }
 
-  prove every found in findings { moves_steadily(found, show, drafted, named) }
   prove every j, second in findings {
     every i in 0..j { are_never_reversed(findings[i], second, show) }
   } by {

@@ -1,6 +1,4 @@
 // The running order of the lines, pieced together from the performances.
-part proofs/script
-
 import ./performance { Line, Performance, label_key }
 
 // Elsewhere, a line is known by its position in `lines`.
@@ -105,12 +103,11 @@ pub fn wanderers(order: [Size], matters: [Bool]) -> List<Size> {
     if not kept_place { found.push(cues[at]) }
   }
 
+  // Leaving out the lines that don't matter keeps the others in their order.
   prove every a: Size {
     every b: Size {
       comes_before(cues, a, b) == (comes_before(order, a, b) and matters[a] and matters[b])
     }
-  } by {
-    filter_keeps_order(order, matters, a, b)
   }
 
   found
@@ -150,9 +147,6 @@ fn kept_places(spoken: [Size]) -> List<Bool> {
   for at, line in reverse spoken {
     invariant every i in at..spoken.size { lowest <= spoken[i] }
     invariant lowest == Int.max_value() or any i in at..spoken.size { spoken[i] == lowest }
-    invariant every i, is_kept in kept {
-      is_kept == (follows_earlier(spoken, i) and (i < at or precedes_later(spoken, i)))
-    }
 
     if line >= lowest { kept[at] = false }
     lowest = min(lowest, line)

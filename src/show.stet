@@ -134,7 +134,6 @@ pub fn Show.steady_pauses(self, named: [Size]) -> List<Bool> {
 
   var matters = @pauses.map(pause => pause.is_dependable())
   for done, at in named {
-    invariant matters.size == @pauses.size
     invariant every i, pause in @pauses {
       matters[i] == (pause.is_dependable() or named[..done].has(i))
     }
@@ -155,7 +154,6 @@ pub fn Show.settled_pauses(self, drafted: [Size]) -> List<Bool> {
 
   var matters = List.filled(@pauses.size, false)
   for done, at in drafted {
-    invariant matters.size == @pauses.size
     invariant every i, does_matter in matters { does_matter == drafted[..done].has(i) }
 
     matters[at] = true
@@ -177,7 +175,6 @@ fn Show.kept_places(self, matters: [Bool]) -> List<Bool> {
 
   var cue_matters = List.filled(@script.lines.size, false)
   for at, pause in @pauses {
-    invariant cue_matters.size == @script.lines.size
     invariant every i in 0..at { cue_matters[@pauses[i].cue] == matters[i] }
     invariant every line, does_matter in cue_matters {
       if does_matter {

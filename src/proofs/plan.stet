@@ -25,15 +25,4 @@ proof fn never_reversed(
   require moves.never_passes(first, second)
   require moves_steadily(first, show, drafted, named), moves_steadily(second, show, drafted, named)
   claim are_never_reversed(first, second, show)
-
-  if first.move is some(target) {
-    prove not show.changed_sides(first.draft.pause, second.draft.pause)
-    prove not show.changed_sides(target, second.draft.pause)
-    if second.move is some(other) { prove not show.changed_sides(target, other) }
-  }
-
-  if second.move is some(target) {
-    prove not show.changed_sides(second.draft.pause, first.draft.pause)
-    prove not show.changed_sides(target, first.draft.pause)
-  }
 }

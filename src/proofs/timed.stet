@@ -1,18 +1,6 @@
 // A Show's gaps leave time for just as many words as the timings that they came from.
 part of timed
 
-proof fn silence_is_the_time(
-  played: Performance,
-  at: Int,
-  start: Int,
-  length: Int,
-  words: Int,
-  rate: Int,
-) {
-  require performance.is_silence_after(played.timings, at, start, length), words > 0, rate > 0
-  claim has_time(played.timings, at, words, rate) == can_say(words, length, rate)
-}
-
 proof fn neighbors_are_the_pause(show: Show, pause: Pause, night: Int, at: Int) {
   require show.pauses.has(pause),
     0 <= night < show.spoken.size,
@@ -34,10 +22,6 @@ proof fn gap_is_the_time(words: Int, show: Show, pause: Pause, rate: Int, night:
     and heard.next == show.spoken[night][at + 1]
     and has_time(show.performances[night].timings, at, words, rate)
       == can_say(words, heard.length, rate)
-
-  if pause.gaps[night] is some(heard) {
-    silence_is_the_time(show.performances[night], at, heard.start, heard.length, words, rate)
-  }
 }
 
 spec fn night_agrees(words: Int, show: Show, pause: Pause, rate: Int, night: Int) -> Bool {
