@@ -12,7 +12,7 @@ pub data Draft { text: Text, words: Size, pause: Size, earliest: Size }
 pub fn read(text: Str, show: Show) -> List<Draft> {
   claim if succeeds { in_order(result) }
 
-  // No row is lost, and none is made up.
+  // No row is lost.
   claim if succeeds and sheet.rows(text, ["cue", "text"]) returns rows {
     result.size == rows.size and every row in rows {
       any draft in result { read_draft(row, show) returns read and read == draft }

@@ -28,7 +28,7 @@ pub type Performance { pub readonly name: Text, pub readonly timings: List<Timin
 pub fn label_key(label: Str) -> Text { unicode.name_key(label) }
 
 pub fn read(name: Str, text: Str) -> Performance {
-  // No row is lost, and none is made up.
+  // No row is lost.
   claim if succeeds and sheet.rows(text, ["line", "start", "end"]) returns rows {
     result.timings.size == rows.size and every row in rows {
       read_timing(row) returns timing and result.timings.has(timing)

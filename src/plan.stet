@@ -64,7 +64,8 @@ pub fn Plan.of(take show: Show, drafts: [Draft], rate: Rate, reach: Millis) -> P
     }
   }
 
-  // Each performance bears that out, even one that was played out of order.
+  // In each performance, even one that was played out of order, a move has room, isn't before its
+  // earliest cue and reverses nothing.
   claim every found in result.findings {
     if found.move is some(target) {
       words = moves.most_words_in(result.findings, target)
@@ -82,53 +83,15 @@ pub fn Plan.of(take show: Show, drafts: [Draft], rate: Rate, reach: Millis) -> P
   named = drafted + drafts.map(each => each.earliest)
   steady = show.steady_pauses(named)
   moves.suggest(edit findings, show.pauses, steady, show.settled_pauses(drafted), rate, reach)
-  prove every found in findings {
-    timed.is_right(
-      found.verdict,
-      found.draft.words,
-      found.ahead,
-      show,
-      show.pauses[found.draft.pause],
-      rate,
-    )
-  } by {
-    timed.verdicts_agree(
-      found.verdict,
-      found.draft.words,
-      found.ahead,
-      show,
-      show.pauses[found.draft.pause],
-      rate,
-    )
+
+  proof verdicts_hold_of_timings(findings, show, rate)
+  proof room_holds_of_timings(findings, show, rate, reach)
+  prove every found in findings { moves_steadily(found, show, drafted, named) } by {
+    prove drafted.has(found.draft.pause) and named.has(found.draft.pause)
+    prove named.has(found.draft.earliest)
   }
 
-  prove every found in findings {
-    if found.move is some(target) {
-      timed.fits_every_night(moves.most_words_in(findings, target), show, show.pauses[target], rate)
-    }
-  } by {
-    if found.move is some(target) {
-      timed.gaps_agree(moves.most_words_in(findings, target), show, show.pauses[target], rate)
-    }
-  }
-
-  prove every found in findings {
-    drafted.has(found.draft.pause)
-      and named.has(found.draft.pause)
-      and named.has(found.draft.earliest)
-  }
-
-  prove every found in findings {
-    if found.move is some(target) {
-      show.is_steady(target, named) and show.is_settled(found.draft.pause, drafted)
-    }
-  }
-
-  prove every j, second in findings {
-    every i in 0..j { are_never_reversed(findings[i], second, show) }
-  } by {
-    never_reversed(findings[i], second, show, drafted, named)
-  }
+  proof order_holds_each_night(findings, show, drafted, named)
 
   Plan { show, rate, reach, findings }
 }
