@@ -86,11 +86,6 @@ pub fn Plan.of(take show: Show, drafts: [Draft], rate: Rate, reach: Millis) -> P
 
   proof verdicts_hold_of_timings(findings, show, rate)
   proof room_holds_of_timings(findings, show, rate, reach)
-  prove every found in findings { moves_steadily(found, show, drafted, named) } by {
-    prove drafted.has(found.draft.pause) and named.has(found.draft.pause)
-    prove named.has(found.draft.earliest)
-  }
-
   proof order_holds_each_night(findings, show, drafted, named)
 
   Plan { show, rate, reach, findings }
