@@ -64,23 +64,48 @@ A purple arrow points to the nearest pause that it could move to. You can take a
 leave the rest.
 
 ## What's proved, and what's tested
-Proved, of the pauses as they were matched and the words as they were counted:
-- A safe description fits its pause in every performance, together with those ahead of it there. One
-  that does is always marked safe.
+The proofs start from the labels, times and word counts that were read from the sheets, and end at
+the verdicts and moves. Reading those in and drawing them out are only tested.
+
+**Proved of the verdicts**
+- A safe description, together with those ahead of it in its pause, can be said in every performance
+  after its cue and all earlier lines have ended, and before any later line starts. One that can is
+  always marked safe, if the same line followed its cue every time.
 - Cutting the stated number of words makes a description fit every recording of its pause, or removes
   it altogether. One fewer wouldn't do.
-- No recording of a pause is shorter than its shortest length or longer than its longest, and both of
-  those were recorded. A silence runs from when all the earlier lines have ended to the next one's start.
-- Whichever moves you take, the descriptions keep their running order, and none comes before its
-  earliest cue in that order.
-- A move goes to a pause that, in every performance, holds all that's drafted or suggested for it.
+- A pause's recordings are the silences between its own two lines, from every performance that had
+  them as neighbors. None is shorter than its shortest length or longer than its longest, and both of
+  those were recorded.
+- Every row that's read becomes a timed line, or a description with a verdict in the pause after its
+  cue. There are as many performances as you named.
 
-Only tested:
-- Reading the sheets, counting words, matching the lines and pauses across performances, and the median.
-- That moves also keep their order on a night when lines were played out of order.
-- That a move is the nearest one within reach, and that none is missed.
-- The text and the pages: that they say what was worked out, that every description is there, and that
-  only this program's leftover pages are removed.
+**Proved of the moves**
+- A move is only for a description that isn't safe. It goes to another pause, within the reach, that
+  in every performance holds all that's drafted or suggested for it.
+- Whichever moves you take, the descriptions keep their running order. In each performance that had
+  both of their cues, two of them are also heard in the same order as without the moves.
+- No move goes before its earliest cue, in the running order or in any performance that had that line.
+- No move is missed, and none could be nearer, with the other suggestions left as they are. That
+  leaves out the pauses and cues that changed sides on some night, as NOTES.md says.
 
-Numbers are checked against overflow as the program runs. 20 performances of 20,000 lines take about a
-second and 180 MB.
+**Proved of the pages:** a file is only removed after it has passed the check for this program's
+signature. Saving only succeeds if there was a save for each page, and no save or removal failed.
+
+**Only tested**
+- Splitting a sheet into rows and cells, reading times, counting words, and which labels are the same.
+- The running order, which next line is charted where performances differ, and the median.
+- Which of two equally near pauses is suggested, and that earlier descriptions choose first.
+- That the command hands on each file that you named, and prints and saves what was worked out.
+- The text and the pages: that every description is there, in its own row with its own verdict, and
+  that each arrow joins the right two rows.
+- The check for the signature, and that no page is torn, or left stale by a run that succeeds, even
+  with a failing disk or two runs at once. A run that's killed or exits with 3 may leave old pages
+  among the new, until it's run again.
+
+The tests compare the pauses, verdicts and moves with a slow model, on thousands of made-up runs. Those
+have overlapping lines, partial recordings, and lines that are dropped, ad-libbed or out of order, on
+any night and several at a time.
+
+**Checked as it runs:** numbers against overflow, and that every timed line is in the running order.
+
+20 performances of 20,000 lines take about a second and 180 MB.
