@@ -93,6 +93,7 @@ signature. Saving only succeeds if there was a save for each page, and no save o
 
 **Only tested**
 - Splitting a sheet into rows and cells, reading times, counting words, and which labels are the same.
+- That a valid sheet is accepted, and that a mistake is reported with its line.
 - The running order, which next line is charted where performances differ, and the median.
 - Which of two equally near pauses is suggested, and that earlier descriptions choose first.
 - That the command hands on each file that you named, and prints and saves what was worked out.
