@@ -151,6 +151,20 @@ test "pages from an earlier draft are removed, and nothing else is" with scenari
   })
 }
 
+test "somebody else's picture isn't saved over, and then no page is" with scenarios {
+  with_tool(() => {
+    write_file("long.csv", long_sheet())
+    write_file("out/page-002.svg", "the set design")
+    outcome = run_command("long.csv -r 120 -o out")
+    expect saved_pages() == [none, some("the set design"), none]
+    expect outcome == CommandResult {
+      exit_code: 3,
+      stderr: "room: no page was saved, since page-002.svg is somebody else's file. "
+        + "Move it, or choose another folder\n",
+    }
+  })
+}
+
 fn saved_pages() -> List<Text?> {
   [1, 2, 3].map(number => read_file("out/page-00{number}.svg"))
 }
