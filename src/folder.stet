@@ -5,7 +5,12 @@ import ./chart
 // Each page is replaced whole. Pages beyond the last are removed, since what an earlier draft
 // marked safe may not be any more.
 pub fn save_pages(folder: Path, pages: [Text]) {
-  // Only this program's own pages are removed, and it only succeeds if every page was saved.
+  // Only this program's own pages are replaced or removed, and it only succeeds if every page was
+  // saved.
+  claim before io.save(file, _, _) {
+    io.exists(file) returned false or is_ours(file) returned true
+  }
+
   claim before io.remove(file, _) { is_ours(file) returned true }
   claim never uses files except [files.read, io.make_folders, io.lock, io.save, io.remove]
   claim if succeeds {
