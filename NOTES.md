@@ -23,6 +23,7 @@
 5. A move never has me give an event away before its earliest cue.
 6. A move goes to a dependable pause with room for it, and crowds out nothing that's there.
 7. Every description that I wrote is on the chart, and no page is left from an earlier draft.
+8. A file that isn't one of the chart's pages is never replaced or removed.
 
 ## Other rules
 - Labels and column names match whatever their case. A label that's twice in one performance is refused.

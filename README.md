@@ -20,7 +20,7 @@ the findings as plain text:
 |-|-|
 | `-r`, `--rate WORDS` | How many words you speak in a minute. It's required. |
 | `-d`, `--descriptions FILE` | Your drafts. Without them, you get just the pauses. |
-| `-o`, `--out FOLDER` | Where to save the pages, in place of an earlier run's. Without it, you get just the text. |
+| `-o`, `--out FOLDER` | Where to save the pages, in place of an earlier run's. If another file has a page's name, none is saved. Without it, you get just the text. |
 | `--reach SECONDS` | How far a description may be moved. The default is 30. |
 | `--title TEXT` | The chart's heading. |
 | `--all` | Also chart the unused pauses that never reach a second. |

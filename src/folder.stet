@@ -2,6 +2,9 @@
 import io
 import ./chart
 
+// A page's name is already in use for somebody else's file.
+pub data NameTaken { name: Text }
+
 // Each page is replaced whole. Pages beyond the last are removed, since what an earlier draft
 // marked safe may not be any more.
 pub fn save_pages(folder: Path, pages: [Text]) {
@@ -19,11 +22,23 @@ pub fn save_pages(folder: Path, pages: [Text]) {
 
   io.make_folders(folder)
   _lock = io.lock("{folder}/")
-  for at, page in pages { io.save("{folder}/{page_name(at + 1)}", page) }
+
+  // Every name is checked first, so that a refusal leaves the earlier chart whole.
+  files = List<Path>.filled_by(pages.size, at => "{folder}/{page_name(at + 1)}")
+  for at, file in files {
+    invariant every i in 0..at {
+      io.exists(files[i]) returned false or is_ours(files[i]) returned true
+    }
+
+    if io.exists(file) and not is_ours(file) { fail NameTaken { name: page_name(at + 1) } }
+  }
+
+  for at, file in files { io.save(file, pages[at]) }
 
   for name in io.list_names(folder) {
-    if page_number(name) is some(number) and number > pages.size and is_ours("{folder}/{name}") {
-      io.remove("{folder}/{name}")
+    file: Path = "{folder}/{name}"
+    if page_number(name) is some(number) and number > pages.size and is_ours(file) {
+      io.remove(file)
     }
   }
 }

@@ -90,7 +90,13 @@ fn run(options: Options) {
   if options.out is some(out) {
     pages = chart.pages(worked_out, chart.Options { title: options.title, shows_all: options.all })
     folder.save_pages(out.path(), pages) catch e {
-      fail Failure { trouble: :unwritable, message: "the chart is incomplete: {e}" }
+      message = match e {
+        folder.NameTaken(taken) => "no page was saved, since {taken.name} is somebody else's file. "
+          + "Move it, or choose another folder"
+        io.Error(error) => "the chart is incomplete: {error}"
+      }
+
+      fail Failure { trouble: :unwritable, message }
     }
   }
 
