@@ -28,6 +28,23 @@ test "a spreadsheet's export is read as it comes" {
   ]
 }
 
+test "punctuation in a speech in verse isn't taken for the separator" {
+  verse = "\"Well;\nmy lord;\nsit down;\npray; do.\""
+  expect mistake_in("line,start,end,text\na,0,1,{verse}\nb,3,4,Yes; sir.\n") == "no mistake"
+}
+
+test "a blank row is ignored, wherever it is and however wide" {
+  blank = each(",,", " ", ",", ",,,,")
+  expect mistake_in("{blank}\nline,start,end\na,0,1\n{blank}\nb,3,4\n{blank}") == "no mistake"
+}
+
+test "only a column that's used needs a name of its own" {
+  expect mistake_in("line,start,end,notes,notes\na,0,1,,\nb,3,4,,") == "no mistake"
+  expect mistake_in("line,start,end,End\na,0,1,2\nb,3,4,5") == "1: two columns have the same name"
+  expect mistake_in("line,start,end,text,Text\na,0,1,,\nb,3,4,,")
+    == "1: two columns have the same name"
+}
+
 test "each mistake is reported with its line" {
   expect mistake_in("") == `1: the header has no column named "line"`
   expect mistake_in("line,start\na,1") == `1: the header has no column named "end"`
