@@ -1,0 +1,86 @@
+// Made-up sheets, with any of the separators, their columns in any order, and awkward text in them.
+import random
+import ./draft
+import ./fixtures { nights }
+import ./performance
+import ./show { Show }
+
+// Row n is for the line "Ln", which takes the first of its ten seconds.
+const row_count = 6
+const timing_columns: List<Text> = ["line", "start", "end", "speaker", "text", "notes", "notes"]
+const draft_columns: List<Text> = ["cue", "earliest", "text", "notes", "notes"]
+
+// The first row of `cells` is the header.
+data Sample { separator: csv.Separator, cells: List<List<Text>> }
+
+// The cells that may say anything are made of `pieces`.
+fn Sample.of(edit rng: random.Rng, columns: [Text], pieces: [Text]) -> Sample {
+  var header = copy columns
+  rng.shuffle(edit header)
+  var cells: List<List<Text>> = [header]
+  for n in 0..row_count {
+    var row = List<Text>()
+    for column in header {
+      var prose = ""
+      for _ in 0..rng.below(8) { prose.add(pieces[rng.below(pieces.size)]) }
+      row.push(match column[..] {
+        "line" | "cue" | "earliest" => "L{n}"
+        "start" => "{n * 10}"
+        "end" => "{n * 10 + 1}"
+        "text" => if rng.chance(0.5) { "{prose}go" } else { "go{prose}" }
+        else => prose
+      })
+    }
+
+    cells.push(row)
+  }
+
+  separators: List<csv.Separator> = [',', ';', '\t', '|']
+  Sample { separator: separators[rng.below(4)], cells }
+}
+
+// Returns the text column, as it should be shown.
+fn Sample.texts(self) -> List<Text> {
+  column = @cells[0].find("text") else panic("both sheets have one")
+  @cells[1..].map(row => row[column].words().list().join(" "))
+}
+
+// Quotes the cells as a spreadsheet does, and puts blank rows among them.
+fn Sample.exported(self, edit rng: random.Rng) -> Text {
+  var writer = csv.Writer.for_programs(@separator)
+  for row in @cells {
+    if rng.chance(0.2) { writer.write_row(List<Text>.filled(rng.between(1, 9), " ")) }
+    writer.write_row(row)
+  }
+
+  writer.take_text()
+}
+
+fn show() -> Show {
+  Show.of(nights([List.filled_by(row_count + 1, n => "L{n}").join(" 9 ")]))
+}
+
+fn check_timings(timings: [performance.Timing]) {
+  expect timings.map(timing => "{timing.line.label} {timing.start} {timing.end}")
+    == List.filled_by(row_count, n => "L{n} {n * 10_000} {n * 10_000 + 1000}")
+}
+
+fn check_drafts(drafts: [draft.Draft]) {
+  expect drafts.map(each => Int(each.pause)) == List.filled_by(row_count, n => Int(n))
+}
+
+test "whatever a spreadsheet exports is read, row for row" {
+  pieces: List<Text> = ["word", " ", "1,5", "\"", "\n", ",\n", ";\n", ",", ";", "\t", "|"]
+  for seed in 0..2000 {
+    var rng = random.new(u64(seed))
+    timed = Sample.of(edit rng, timing_columns[..rng.between(5, 7)], pieces)
+    timings = performance.read("night", timed.exported(edit rng)).timings
+    check_timings(timings)
+    expect timings.map(timing => timing.line.text) == timed.texts()
+
+    drafted = Sample.of(edit rng, draft_columns[..rng.between(3, 5)], pieces)
+    drafts = draft.read(drafted.exported(edit rng), show())
+    check_drafts(drafts)
+    expect drafts.map(each => each.text) == drafted.texts()
+  }
+}
