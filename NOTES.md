@@ -27,7 +27,8 @@
 
 ## Other rules
 - Labels and column names match whatever their case. A label that's twice in one performance is refused.
-- Cells may be separated by commas, semicolons, tabs or bars. Blank rows and unknown columns are ignored.
+- Cells may be separated by commas, semicolons, tabs or bars, whichever the header uses. Blank rows and
+  unknown columns are ignored.
 - A time's fraction may follow a comma. Below a millisecond, it's rounded to make the pause shorter.
 - Lines are taken in the order that they start. Where they overlap, a pause begins when all have ended.
 - A line that the first performance lacks goes after the one that it followed where it first appears.

@@ -8,18 +8,20 @@ import ./show { Show }
 pub data Draft { text: Text, words: Size, pause: Size, earliest: Size }
   where words > 0 and earliest <= pause
 
+const columns = sheet.Columns { required: ["cue", "text"], optional: ["earliest"] }
+
 // Returns the drafts in running order. Those with the same cue keep the sheet's order.
 pub fn read(text: Str, show: Show) -> List<Draft> {
   claim if succeeds { in_order(result) }
 
   // No row is lost.
-  claim if succeeds and sheet.rows(text, ["cue", "text"]) returns rows {
+  claim if succeeds and sheet.rows(text, columns) returns rows {
     result.size == rows.size and every row in rows {
       any draft in result { read_draft(row, show) returns read and read == draft }
     }
   }
 
-  var drafts = sheet.rows(text, ["cue", "text"]).map(row => read_draft(row, show))
+  var drafts = sheet.rows(text, columns).map(row => read_draft(row, show))
   drafts.sort_by(draft => draft.pause)
   drafts
 }

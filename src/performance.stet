@@ -24,19 +24,21 @@ pub type Performance { pub readonly name: Text, pub readonly timings: List<Timin
     }
   }
 
+const columns = sheet.Columns { required: ["line", "start", "end"], optional: ["speaker", "text"] }
+
 // Two labels name the same line if they have the same key.
 pub fn label_key(label: Str) -> Text { unicode.name_key(label) }
 
 pub fn read(name: Str, text: Str) -> Performance {
   // No row is lost.
-  claim if succeeds and sheet.rows(text, ["line", "start", "end"]) returns rows {
+  claim if succeeds and sheet.rows(text, columns) returns rows {
     result.timings.size == rows.size and every row in rows {
       read_timing(row) returns timing and result.timings.has(timing)
     }
   }
 
   var timings = List<Timing>(), seen_at = Map<Text, Int>()
-  rows = sheet.rows(text, ["line", "start", "end"])
+  rows = sheet.rows(text, columns)
   for at, row in rows {
     invariant timings.size == at
       and every i in 0..at { read_timing(rows[i]) returns timing and timing == timings[i] }

@@ -48,6 +48,9 @@ test "only a column that's used needs a name of its own" {
 test "each mistake is reported with its line" {
   expect mistake_in("") == `1: the header has no column named "line"`
   expect mistake_in("line,start\na,1") == `1: the header has no column named "end"`
+  expect mistake_in(";\nline;start\na;1") == `2: the header has no column named "end"`
+  expect mistake_in("line,start,end\na,0")
+    == "2: a row has a different number of cells than the header"
   expect mistake_in("line,start,end\na,0,1") == "1: it takes two timed lines to make a pause"
   expect mistake_in("line,start,end\n,0,1") == `2: the "line" cell is blank`
   expect mistake_in("line,start,end\na,2,1") == `2: "a" ends before it starts`

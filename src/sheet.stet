@@ -8,30 +8,66 @@ pub data Mistake { line: Int, message: Text }
 
 pub type Row { pub readonly line: Int, cells: Map<Text, Text> }
 
+// The names of the columns that are read, in lower case. Any others are ignored.
+pub data Columns { required: List<Text>, optional: List<Text> }
+
+const separators: List<csv.Separator> = [',', ';', '\t', '|']
+
 // Returns the rows that aren't blank. Column names may be in any case, and in any order.
-pub fn rows(text: Str, required_columns: [Str]) -> List<Row> {
-  read_rows(text, required_columns) catch csv.ParseError(error) {
+pub fn rows(text: Str, columns: Columns) -> List<Row> {
+  // The header decides, since the rows may have more punctuation than separators. If nothing makes
+  // a header, a guess is only needed to say what's wrong with it.
+  separator =
+    separators.first_where(each => has_header(text, each, columns)) else csv.guess_separator(text)
+  read_rows(text, separator, columns) catch csv.ParseError(error) {
     fail Mistake { line: error.line, message: "{error.kind.message()}" }
   }
 }
 
-fn read_rows(text: Str, required_columns: [Str]) -> List<Row> {
-  var reader = csv.named_reader(text, csv.guess_separator(text))
-  reader.rename_columns(name => unicode.name_key(name))
-  for column in required_columns {
-    if not reader.names.any(name => name == column) {
-      fail Mistake { line: 1, message: "the header has no column named \"{column}\"" }
+fn has_header(text: Str, separator: csv.Separator, columns: Columns) -> Bool {
+  var reader = csv.reader(text, separator)
+  names = read_header(edit reader) catch _ { return false }
+  columns.required.all(column => names.has(column))
+}
+
+fn read_rows(text: Str, separator: csv.Separator, columns: Columns) -> List<Row> {
+  var reader = csv.reader(text, separator)
+  names = read_header(edit reader)
+  for column in columns.required + columns.optional {
+    count = names.count(name => name == column)
+    if count > 1 {
+      fail csv.ParseError { line: reader.line, kind: :duplicate_column }
+    }
+
+    if count == 0 and columns.required.has(column) {
+      fail Mistake { line: reader.line, message: "the header has no column named \"{column}\"" }
     }
   }
 
   var found = List<Row>()
-  while reader.next() {
+  while next_filled_row(edit reader) {
+    if reader.row.size != names.size {
+      fail csv.ParseError { line: reader.line, kind: :wrong_cell_count }
+    }
+
     var cells = Map<Text, Text>()
-    for index, name in reader.names { cells[name] = tidy(reader.row[index]) }
-    if cells.any((_, cell) => not cell.is_empty()) { found.push(Row { line: reader.line, cells }) }
+    for index, name in names { cells[name] = tidy(reader.row[index]) }
+    found.push(Row { line: reader.line, cells })
   }
 
   found
+}
+
+fn read_header(edit reader: csv.Reader) -> List<Text> {
+  if next_filled_row(edit reader) { reader.row.map(name => unicode.name_key(name)) } else { [] }
+}
+
+fn next_filled_row(edit reader: csv.Reader) -> Bool {
+  while reader.next() {
+    if reader.row.any(cell => not unicode.trim(cell).is_empty()) { return true }
+  }
+
+  false
 }
 
 // Puts a cell on one line, and makes it safe to print in a terminal.
