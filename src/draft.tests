@@ -33,3 +33,8 @@ test "each mistake is reported with its line" {
 test "an unquoted comma can't shorten a description unnoticed" {
   expect mistake_in("a,,He sits, then stands.").starts_with("2: ")
 }
+
+test "a stray quote can't hide a description" {
+  expect mistake_in("a,,\"Gone fishing.\nb,,Back soon.\"")
+    == "2: a quote in this row takes in the rows below it. Close it, or leave it out"
+}

@@ -45,6 +45,13 @@ test "only a column that's used needs a name of its own" {
     == "1: two columns have the same name"
 }
 
+test "a stray quote can't hide a line, and pass its time off as a pause" {
+  letter = "line|start|end|text\na|0|1|\"Dear Tom,\nb|1|5|I'm leaving.\nc|5|9|Mara.\"\nd|9|10|Oh."
+  dittos = "line,start,end,speaker\na,0,1,\"\nb,1,9,\"\nc,9,10,TOM"
+  expect mistake_in(each(letter, dittos))
+    == "2: a quote in this row takes in the rows below it. Close it, or leave it out"
+}
+
 test "each mistake is reported with its line" {
   expect mistake_in("") == `1: the header has no column named "line"`
   expect mistake_in("line,start\na,1") == `1: the header has no column named "end"`
