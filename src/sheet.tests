@@ -56,6 +56,9 @@ fn Sample.exported(self, edit rng: random.Rng) -> Text {
   writer.take_text()
 }
 
+// Quotes nothing, so a quote is just part of what's said.
+fn Sample.typed(self) -> Text { @cells.map(row => row.join("{Char(@separator)}")).join("\n") }
+
 fn show() -> Show {
   Show.of(nights([List.filled_by(row_count + 1, n => "L{n}").join(" 9 ")]))
 }
@@ -83,4 +86,39 @@ test "whatever a spreadsheet exports is read, row for row" {
     check_drafts(drafts)
     expect drafts.map(each => each.text) == drafted.texts()
   }
+}
+
+// Opens a quote at the start of some cell, and closes one at the end of another or the same one.
+fn Sample.add_quotes(edit self, edit rng: random.Rng) {
+  from = rng.between(1, row_count)
+  to = rng.between(from, row_count)
+  opened = rng.below(@cells[0].size)
+  closed = if rng.chance(0.7) { opened } else { rng.below(@cells[0].size) }
+  @cells[from][opened].insert(0, "\"")
+  @cells[to][closed].add("\"")
+}
+
+test "a typed sheet with quotes anywhere is refused, or else loses no row" {
+  var accepted = 0
+  for seed in 0..2000 {
+    var rng = random.new(u64(seed))
+    var timed = Sample.of(edit rng, timing_columns[..rng.between(5, 7)], ["word", " "])
+    var drafted = Sample.of(edit rng, draft_columns[..rng.between(3, 5)], ["word", " "])
+    for _ in 0..rng.between(1, 2) {
+      timed.add_quotes(edit rng)
+      drafted.add_quotes(edit rng)
+    }
+
+    {
+      check_timings(performance.read("night", timed.typed()).timings)
+      accepted += 1
+    } catch _ {}
+
+    {
+      check_drafts(draft.read(drafted.typed(), show()))
+      accepted += 1
+    } catch _ {}
+  }
+
+  expect accepted >= 500
 }
