@@ -29,6 +29,8 @@
 - Labels and column names match whatever their case. A label that's twice in one performance is refused.
 - Cells may be separated by commas, semicolons, tabs or bars, whichever the header uses. Blank rows and
   unknown columns are ignored.
+- A quoted cell may have line breaks. But if the lines where its row starts and ends would each be a
+  valid row without the quotes, it's refused, since those may be stray quotes that hide rows.
 - A time's fraction may follow a comma. Below a millisecond, it's rounded to make the pause shorter.
 - Lines are taken in the order that they start. Where they overlap, a pause begins when all have ended.
 - A line that the first performance lacks goes after the one that it followed where it first appears.

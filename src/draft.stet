@@ -21,7 +21,10 @@ pub fn read(text: Str, show: Show) -> List<Draft> {
     }
   }
 
-  var drafts = sheet.rows(text, columns).map(row => read_draft(row, show))
+  rows = sheet.rows(text, columns)
+  for row in rows { row.refuse_hidden_rows(each => read_draft(each, show)) }
+
+  var drafts = rows.map(row => read_draft(row, show))
   drafts.sort_by(draft => draft.pause)
   drafts
 }

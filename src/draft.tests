@@ -38,3 +38,8 @@ test "a stray quote can't hide a description" {
   expect mistake_in("a,,\"Gone fishing.\nb,,Back soon.\"")
     == "2: a quote in this row takes in the rows below it. Close it, or leave it out"
 }
+
+test "a cell with line breaks isn't taken for hidden rows, though a cue falls in the right place" {
+  row = each("\",go\",a,\" 1,5\n,\nword\",a", "\"1,5 1,5 go\",a,\",\n1,51,5\",a")
+  expect read("text,earliest,notes,cue\n{row}", Show.of(nights(["a 1 b"]))).size == 1
+}

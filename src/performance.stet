@@ -50,6 +50,7 @@ pub fn read(name: Str, text: Str) -> Performance {
       }
     }
 
+    row.refuse_hidden_rows(each => read_timing(each))
     timing = read_timing(row)
     label = timing.line.label
     if seen_at.get(label_key(label)) is some(earlier) {

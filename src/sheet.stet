@@ -6,7 +6,11 @@ import unicode
 // Something that's wrong with a sheet, and the line of its file to look at.
 pub data Mistake { line: Int, message: Text }
 
-pub type Row { pub readonly line: Int, cells: Map<Text, Text> }
+// If a quoted cell has line breaks, `unquoted` has the rows that the first and last lines would
+// make without their quotes.
+pub type Row { pub readonly line: Int, cells: Cells, unquoted: List<Cells> = [] }
+
+type Cells = Map<Text, Text>
 
 // The names of the columns that are read, in lower case. Any others are ignored.
 pub data Columns { required: List<Text>, optional: List<Text> }
@@ -50,12 +54,26 @@ fn read_rows(text: Str, separator: csv.Separator, columns: Columns) -> List<Row>
       fail csv.ParseError { line: reader.line, kind: :wrong_cell_count }
     }
 
-    var cells = Map<Text, Text>()
-    for index, name in names { cells[name] = tidy(reader.row[index]) }
-    found.push(Row { line: reader.line, cells })
+    unquoted = unquoted_rows(reader.row, separator).map(row => named(row, names))
+    found.push(Row { line: reader.line, cells: named(reader.row, names), unquoted })
   }
 
   found
+}
+
+fn named(row: [Text], names: [Text]) -> Cells {
+  var cells = Cells()
+  for index, name in names { cells[name] = tidy(row[index]) }
+  cells
+}
+
+// Leaves out a line that has too few cells to be a row.
+fn unquoted_rows(row: [Text], separator: csv.Separator) -> List<List<Text>> {
+  if not row.any(cell => cell.has('\n')) { return [] }
+  whole = row.join("{Char(separator)}")
+  [whole.cut('\n').0, whole.cut_last('\n').1 else panic("it has a line break")]
+    .map(line => line.split(separator).map(cell => "{cell}"))
+    .filter(cells => cells.size >= row.size)
 }
 
 fn read_header(edit reader: csv.Reader) -> List<Text> {
@@ -80,6 +98,20 @@ pub fn Row.required(self, column: Str) -> Text {
   cell = @optional(column)
   if cell.is_empty() { fail @mistake("the \"{column}\" cell is blank") }
   cell
+}
+
+// Two stray quotes, such as ditto marks, make one cell of all that's between them. That's valid
+// CSV, and only differs from a speech in verse in that `read` accepts its first and last lines as
+// rows.
+pub fn Row.refuse_hidden_rows<T>(self, read: fn(Row) -> T fails Mistake) {
+  readable = @unquoted.count(cells => {
+    _ = read(Row { line: @line, cells }) catch _ { return false }
+    true
+  })
+
+  if readable == 2 {
+    fail @mistake("a quote in this row takes in the rows below it. Close it, or leave it out")
+  }
 }
 
 pub fn Row.mistake(self, message: Str) -> Mistake { Mistake { line: @line, message } }
