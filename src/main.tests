@@ -63,6 +63,15 @@ test "a single performance comes with a warning" with scenarios {
   })
 }
 
+test "a performance can't vouch for itself by being named twice" with scenarios {
+  with_tool(() => {
+    expect run_command("fri.csv sat.csv fri.csv -r 120") == CommandResult {
+      exit_code: 2,
+      stderr: "room: fri.csv is named twice. Name each performance once\n",
+    }
+  })
+}
+
 test "files with the same name are told apart by their folders" with scenarios {
   with_tool(() => {
     write_file("may/fri.csv", timing_sheet("a 2 b 2 c"))

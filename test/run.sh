@@ -31,5 +31,13 @@ expect_text err 'drafts.csv:1: the header has no column named "line"'
 expect_exit 2 "$PROGRAM" missing.csv --rate 120
 expect_text err 'no such file or folder'
 
+# One file is one performance, however it's reached.
+ln -s fri.csv link.csv
+ln fri.csv hard.csv
+for again in ./fri.csv "$PWD/fri.csv" link.csv hard.csv; do
+  expect_exit 2 "$PROGRAM" fri.csv sat.csv "$again" --rate 120
+  expect_text err 'is named twice'
+done
+
 expect_exit 0 "$PROGRAM" --help
 expect_text out usage
