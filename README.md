@@ -26,7 +26,8 @@ the findings as plain text:
 | `--all` | Also chart the unused pauses that never reach a second. |
 
 It exits with 0 even if descriptions overrun. It exits with 1 for a mistake in a sheet, 2 for a wrong
-option or a file that can't be read, and 3 if the pages or the text can't be written.
+option, a performance that's named twice or a file that can't be read, and 3 if the pages or the text
+can't be written.
 
 ## What you supply
 The sheets are CSV files in UTF-8, with a header row.

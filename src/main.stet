@@ -38,6 +38,7 @@ Options is cli.Cli {
 
 table Trouble | exit_code: u8 {
   mistake     | 1
+  repeated    | 2
   unreadable  | 2
   unwritable  | 3
 }
@@ -61,6 +62,20 @@ fn performance_name(file: cli.File, all: [cli.File]) -> Text {
 
 fn file_name(path: Str) -> Str { path.cut_last('/').1 else path }
 
+// A file that's counted twice would skew the typical lengths, and seem to confirm its own pauses.
+fn refuse_repeat(file: cli.File, earlier: [cli.File]) {
+  for other in earlier {
+    is_repeat = io.is_same_file(other.path(), file.path()) catch e {
+      fail Failure { trouble: :unreadable, message: "{e}" }
+    }
+
+    if is_repeat {
+      message = "{file.text()} is named twice. Name each performance once"
+      fail Failure { trouble: :repeated, message }
+    }
+  }
+}
+
 fn read_plan(options: Options) -> Plan {
   // No performance is left out, since any of them may have had the shortest pause.
   claim if succeeds { result.show.performances.size == options.performances.size }
@@ -69,7 +84,8 @@ fn read_plan(options: Options) -> Plan {
   }
 
   var performances = List<Performance>()
-  for file in options.performances {
+  for at, file in options.performances {
+    refuse_repeat(file, options.performances[..at])
     text = read_sheet(file)
     name = performance_name(file, options.performances)
     performances.push(performance.read(name, text) catch e { fail mistake_in(file, e) })
