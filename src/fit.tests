@@ -18,6 +18,13 @@ test "nothing that takes time to say is left out of the count" {
   expect count_words("かれはドアへ") == 6
 }
 
+test "any kind of dash separates words, and no kind of hyphen does" {
+  expect count_words("in{each("―", "‒", "⸺", "﹘", "〜", "‥", "⋯", "\u{ff0f}")}out") == 2
+  expect count_words("red{each("-", "\u{2010}", "\u{2011}", "－", "־")}haired") == 1
+}
+
+test "any kind of number is a word" { expect count_words("Henry {each("Ⅷ", "½", "③")}") == 2 }
+
 test "it's the shortest recording that decides" {
   pause = first_pause(["a 9 b", "a 2 b", "a 9 b"])
   expect judge(3, 0, pause, 150) == :safe
