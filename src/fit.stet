@@ -19,14 +19,23 @@ pub fn count_words(text: Str) -> Size {
     + text.char_list().count(c => is_unspaced(c))
 }
 
-fn separates(c: Char) -> Bool { c.is_space() or c is '—' | '–' | '…' | '/' }
+fn separates(c: Char) -> Bool {
+  c.is_space() or is_dash(c) or c is '…' | '‥' | '⋯' | '/' | '\u{ff0f}'
+}
+
+// Unicode files the hyphens with the dashes.
+fn is_dash(c: Char) -> Bool {
+  is_hyphen = c is '-' | '\u{2010}' | '\u{2011}' | '\u{58a}' | '\u{5be}' | '\u{fe63}' | '\u{ff0d}'
+  unicode.category(c) is :dash_punctuation and not is_hyphen
+}
 
 // Chinese and Japanese have no spaces, so each character counts. Otherwise a whole sentence would
 // pass for one word, and be marked safe.
 fn is_unspaced(c: Char) -> Bool { unicode.script(c) is :han | :hiragana | :katakana }
 
 fn is_spoken(c: Char) -> Bool {
-  unicode.is_letter(c) or unicode.is_digit(c) or c is '&' | '%' | '+' | '=' | '@'
+  is_number = unicode.category(c) is :decimal_number | :letter_number | :other_number
+  unicode.is_letter(c) or is_number or c is '&' | '%' | '+' | '=' | '@'
 }
 
 // Whether this many words take no longer than `length`, with nothing rounded.
