@@ -12,6 +12,23 @@
 - **May a description move if its cue changed sides with another description's on some night?** Any
   move would reverse the two that night, and the timings can't say which order is the script's. For
   now neither gets a move.
+- **Should a sheet of descriptions be allowed spare columns?** Under the header `cue,text,notes`, the
+  typed row `L1,He sits, then draws a knife.` has "He sits" as its text and the rest as a note. Only
+  "He sits" is shown and judged, so it may be marked safe. For now spare columns are ignored. Refusing
+  them would close this, but she couldn't keep notes in the sheet.
+- **Should text whose words can't be counted be refused?** A Thai, Lao, Khmer or Burmese sentence with
+  no spaces is one word, and so are `turns,stops,smiles` and `1984`. Each may be marked safe and then
+  overrun. For now they're accepted, and only the printed count shows it.
+- **Which line is the cue when one falls inside another?** Say that a speech runs from 0 to 10 s, an
+  aside from 2 to 3 s, and the reply starts at 20 s. For now the pause belongs to the aside, which
+  began last. A description on the speech is told to lose every word or move there. One on the aside
+  is safe, and nothing tells her to wait for the speech to end. The pause could instead belong to the
+  line that ends last.
+- **Should a run that's cut short keep the old pages?** For now it does, so after a kill or a full disk
+  an old page can still say SAFE among the new ones, until the next run. Removing them first would
+  leave a chart with pages missing instead.
+- **Is a copy of a sheet another performance?** For now it is, and only the same file is refused. A
+  stray copy skews the typical lengths, but a show that runs to a recording may really repeat itself.
 
 ## What must always hold
 1. If a description is marked safe, I can finish it before the next line in every performance that I
@@ -41,6 +58,7 @@
 - One performance is enough, with a warning that nothing shows how its pauses vary.
 - Spaces, dashes, ellipses and slashes separate words, and a hyphen doesn't. A number is one word, so
   spell out a long one. Each Chinese or Japanese character is one. Other scripts need spaces.
+- A direction mark, which pasted Hebrew or Arabic may hold, is shown as U+FFFD, like a control code.
 - No time is allowed for a breath. To leave some, give a lower rate.
 - Descriptions go in the order of their cues, and with the same cue, in the sheet's order. They share
   its pause, and the cuts fall on the later ones.
@@ -52,6 +70,7 @@
 - Nothing is moved to a pause that, in some performance, changed sides with a dependable pause or with a
   description's cue or earliest cue.
 - All pages have one scale, of up to 20 seconds. A longer row is shrunk by itself, and says so.
+- A page that was edited by hand is still replaced, if it keeps this program's signature.
 - A row that's too tall for a page gets a taller page.
 - The rate is a whole number up to 10,000, and a time is at most 100 billion seconds. Those limits only
   keep the arithmetic exact.
