@@ -19,7 +19,7 @@ the findings as plain text:
 | Option | |
 |-|-|
 | `-r`, `--rate WORDS` | How many words you speak in a minute. It's required. |
-| `-d`, `--descriptions FILE` | Your drafts. Without them, you get just the pauses. |
+| `-d`, `--descriptions FILE` | Your drafts. Without them, the chart has just the pauses, and the text only counts them. |
 | `-o`, `--out FOLDER` | Where to save the pages, in place of an earlier run's. If another file has a page's name, none is saved. Without it, you get just the text. |
 | `--reach SECONDS` | How far a description may be moved. The default is 30. |
 | `--title TEXT` | The chart's heading. |
@@ -48,8 +48,10 @@ line or after the last, add a row for the lights coming up or going down.
     cue,earliest,text
     L23,L22,"Mara feels behind the clock, and finds only dust."
 
-A description is spoken in the pause after its `cue`. `earliest` is the first line after which it
-would give nothing away. If you leave that out, it's never moved earlier.
+A description is spoken in the pause after its `cue`. Where lines overlap, give the one that starts
+last, and wait for them all to end. `earliest` is the first line after which it would give nothing
+away. If you leave that out, it's never moved earlier. If you type a sheet by hand, put quotes around
+any text that has a comma.
 
 ## Reading the chart
 Each row is a pause between two lines. Its bar is dark as far as its shortest length, lighter to its
@@ -73,7 +75,8 @@ the verdicts and moves. Reading those in and drawing them out are only tested.
   after its cue and all earlier lines have ended, and before any later line starts. One that can is
   always marked safe, if the same line followed its cue every time.
 - Cutting the stated number of words makes a description fit every recording of its pause, or removes
-  it altogether. One fewer wouldn't do.
+  it altogether. One fewer wouldn't do. A night on which another line came next isn't a recording of
+  that pause, so the description may still be unsure.
 - A pause's recordings are the silences between its own two lines, from every performance that had
   them as neighbors. None is shorter than its shortest length or longer than its longest, and both of
   those were recorded.
@@ -89,15 +92,19 @@ the verdicts and moves. Reading those in and drawing them out are only tested.
 - No move is missed, and none could be nearer, with the other suggestions left as they are. That
   leaves out the pauses and cues that changed sides on some night, as NOTES.md says.
 
-**Proved of the pages:** a file is only removed after it has passed the check for this program's
-signature. Saving only succeeds if there was a save for each page, and no save or removal failed.
+**Proved of the pages:** a file that was found in the folder is only replaced or removed after it has
+passed the check for this program's signature. Saving only succeeds if there was a save for each page,
+and no save or removal failed.
 
 **Only tested**
 - Splitting a sheet into rows and cells, reading times, counting words, and which labels are the same.
-- That a valid sheet is accepted, and that a mistake is reported with its line.
-- The running order, which next line is charted where performances differ, and the median.
+- That a valid sheet is accepted, that stray quotes hide no row, and that a mistake is reported with
+  its line.
+- The running order, and that descriptions with the same cue keep the sheet's order.
+- Which next line is charted where performances differ, and the median.
 - Which of two equally near pauses is suggested, and that earlier descriptions choose first.
-- That the command hands on each file that you named, and prints and saves what was worked out.
+- That the command hands on each file that you named, refuses one that's named twice, and prints and
+  saves what was worked out.
 - The text and the pages: that every description is there, in its own row with its own verdict, and
   that each arrow joins the right two rows.
 - The check for the signature, and that no page is torn, or left stale by a run that succeeds, even
