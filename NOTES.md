@@ -1,17 +1,6 @@
 # Notes
 
 ## Open questions about the spec
-- **Is a description safe in a pause that some performance didn't have?** If a line was dropped or
-  ad-libbed, the pause's two lines weren't neighbors that night. For now such a description is
-  "unsure" at best, and nothing is moved there. So a recording of only one act makes the other acts
-  unsure, and is better charted with other recordings of that act.
-- **How near is "nearby"?** For now, 30 seconds either way, which `--reach` changes.
-- **How early may a description go if it names no earliest cue?** For now, no earlier than its own.
-- **How late may it go?** The spec has no latest cue, so only the reach and the next description
-  limit that.
-- **May a description move if its cue changed sides with another description's on some night?** Any
-  move would reverse the two that night, and the timings can't say which order is the script's. For
-  now neither gets a move.
 - **Should a sheet of descriptions be allowed spare columns?** Under the header `cue,text,notes`, the
   typed row `L1,He sits, then draws a knife.` has "He sits" as its text and the rest as a note. Only
   "He sits" is shown and judged, so it may be marked safe. For now spare columns are ignored. Refusing
@@ -27,8 +16,6 @@
 - **Should a run that's cut short keep the old pages?** For now it does, so after a kill or a full disk
   an old page can still say SAFE among the new ones, until the next run. Removing them first would
   leave a chart with pages missing instead.
-- **Is a copy of a sheet another performance?** For now it is, and only the same file is refused. A
-  stray copy skews the typical lengths, but a show that runs to a recording may really repeat itself.
 
 ## What must always hold
 1. If a description is marked safe, I can finish it before the next line in every performance that I
@@ -55,6 +42,9 @@
 - If different lines followed a cue, its pause is the one before the commonest, and in a tie the
   tightest. The others are noted beside it, and don't count toward its lengths.
 - With an even number of recordings, the typical length is halfway between the middle two.
+- A pause that some night lacked, as when a line was dropped or ad-libbed, is unsure at best, and nothing
+  is moved there. So a recording of only one act makes the other acts unsure.
+- A copy of a sheet is another performance. Only the same file is refused.
 - One performance is enough, with a warning that nothing shows how its pauses vary.
 - Spaces, dashes, ellipses and slashes separate words, and a hyphen doesn't. A number is one word, so
   spell out a long one. Each Chinese or Japanese character is one. Other scripts need spaces.
@@ -65,6 +55,10 @@
 - A description is refused if its cue or its earliest cue is unknown or has no line after it, if its cue
   comes before its earliest, or if it has no words.
 - Unsure descriptions get moves too. A move is for the whole description, uncut.
+- The reach is 30 seconds either way, unless `--reach` gives another. There's no latest cue, so only the
+  reach and the next description limit how late one may go.
+- With no earliest cue, a description never moves earlier.
+- Two descriptions whose cues changed sides on some night get no move.
 - Two pauses are as far apart as their starts were in any performance. In a tie the earlier one is
   suggested, and earlier descriptions choose first.
 - Nothing is moved to a pause that, in some performance, changed sides with a dependable pause or with a
