@@ -34,6 +34,12 @@ test "an unquoted comma can't shorten a description unnoticed" {
   expect mistake_in("a,,He sits, then stands.").starts_with("2: ")
 }
 
+test "a whole description may have a note beside it" {
+  text = "cue,text,notes\na,\"He sits, then draws a knife.\",check the prop\nb, She nods., \n"
+  expect read(text, Show.of(nights(["a 4 b 4 c"]))).map(draft => draft.text)
+    == ["He sits, then draws a knife.", "She nods."]
+}
+
 test "a stray quote can't hide a description" {
   expect mistake_in("a,,\"Gone fishing.\nb,,Back soon.\"")
     == "2: a quote in this row takes in the rows below it. Close it, or leave it out"

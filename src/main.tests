@@ -104,6 +104,21 @@ test "a mistake names its file and line" with scenarios {
   })
 }
 
+test "half a description isn't judged, with the rest taken for a note" with scenarios {
+  with_tool(() => {
+    (sheet_text, line, rest) = each(
+      ("cue,text,notes\na,He sits, then draws a knife.\n", 2, "then draws a knife."),
+      ("cue;notes;text\na;;She nods.\nb;He sits; she draws a knife.\n", 3, "she draws a knife."),
+    )
+    write_file("drafts.csv", sheet_text)
+    expect run_command(command) == CommandResult {
+      exit_code: 1,
+      stderr: "room: drafts.csv:{line}: the description may be split across two cells. "
+        + "Put quotes around the text, or take out the space before \"{rest}\"\n",
+    }
+  })
+}
+
 test "a wrong command line or a missing file exits with 2" with scenarios {
   with_tool(() => {
     expect run_command("mon.csv -r 120")
