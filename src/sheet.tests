@@ -72,8 +72,28 @@ fn check_drafts(drafts: [draft.Draft]) {
   expect drafts.map(each => Int(each.pause)) == List.filled_by(row_count, n => Int(n))
 }
 
-test "whatever a spreadsheet exports is read, row for row" {
+// Returns the row and column of each cell that starts with a space, and so makes a description and
+// the note beside it look like one sentence.
+fn Sample.seams(self) -> List<(Int, Int)> {
+  header = @cells[0]
+  var found = List<(Int, Int)>()
+  for at, row in @cells {
+    for second in 1..header.size {
+      if header[second - 1..second + 1].sorted() == ["notes", "text"]
+          and not row[second - 1].is_blank()
+          and not row[second].is_blank()
+          and row[second].starts_with(" ") {
+        found.push((at, second))
+      }
+    }
+  }
+
+  found
+}
+
+test "whatever a spreadsheet exports is read, row for row, unless a description looks split" {
   pieces: List<Text> = ["word", " ", "1,5", "\"", "\n", ",\n", ";\n", ",", ";", "\t", "|"]
+  var refused = 0
   for seed in 0..2000 {
     var rng = random.new(u64(seed))
     timed = Sample.of(edit rng, timing_columns[..rng.between(5, 7)], pieces)
@@ -81,10 +101,42 @@ test "whatever a spreadsheet exports is read, row for row" {
     check_timings(timings)
     expect timings.map(timing => timing.line.text) == timed.texts()
 
-    drafted = Sample.of(edit rng, draft_columns[..rng.between(3, 5)], pieces)
+    var drafted = Sample.of(edit rng, draft_columns[..rng.between(3, 5)], pieces)
+    for (row, column) in drafted.seams() {
+      expect draft.read(drafted.exported(edit rng), show()) fails Mistake { .. }
+      refused += 1
+      drafted.cells[row][column] = "{drafted.cells[row][column].trim_start()}"
+    }
+
     drafts = draft.read(drafted.exported(edit rng), show())
     check_drafts(drafts)
     expect drafts.map(each => each.text) == drafted.texts()
+  }
+
+  expect refused >= 200
+}
+
+test "a typed description with separators in it is refused, or else read whole" {
+  for seed in 0..2000 {
+    var rng = random.new(u64(seed))
+    var drafted = Sample.of(edit rng, draft_columns, ["word"])
+    header = copy drafted.cells[0]
+    at = rng.between(1, row_count)
+    text = header.find("text") else panic("the sheet has one")
+
+    // She leaves out a note for each separator, so the row has as many cells as the header.
+    notes = [header.find("notes"), header.find_last_where(name => name == "notes")]
+    left_out = [notes[..1], notes[1..], notes[..]][rng.below(3)].filter_map(column => column)
+    space = if rng.chance(0.8) { " " } else { "\u{a0}" }
+    for _ in left_out {
+      drafted.cells[at][text].add("{Char(drafted.separator)}{space}on")
+    }
+
+    whole = drafted.texts().map(each => each.replace(space, " "))
+    for column in left_out.reversed() { _ = drafted.cells[at].remove(column) }
+
+    drafts = draft.read(drafted.typed(), show()) catch _ { continue }
+    expect drafts.map(each => each.text) == whole
   }
 }
 
