@@ -1,10 +1,6 @@
 # Notes
 
 ## Open questions about the spec
-- **Should a sheet of descriptions be allowed spare columns?** Under the header `cue,text,notes`, the
-  typed row `L1,He sits, then draws a knife.` has "He sits" as its text and the rest as a note. Only
-  "He sits" is shown and judged, so it may be marked safe. For now spare columns are ignored. Refusing
-  them would close this, but she couldn't keep notes in the sheet.
 - **Should text whose words can't be counted be refused?** A Thai, Lao, Khmer or Burmese sentence with
   no spaces is one word, and so are `turns,stops,smiles` and `1984`. Each may be marked safe and then
   overrun. For now they're accepted, and only the printed count shows it.
@@ -33,6 +29,8 @@
 - Labels and column names match whatever their case. A label that's twice in one performance is refused.
 - Cells may be separated by commas, semicolons, tabs or bars, whichever the header uses. Blank rows and
   unknown columns are ignored.
+- Any kind of space, such as a no-break one, can show that a description is split. A tab or a line break
+  doesn't. A column with no name is an ignored one.
 - A quoted cell may have line breaks. But if the lines where its row starts and ends would each be a
   valid row without the quotes, it's refused, since those may be stray quotes that hide rows.
 - A time's fraction may follow a comma. Below a millisecond, it's rounded to make the pause shorter.

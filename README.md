@@ -53,6 +53,12 @@ last, and wait for them all to end. `earliest` is the first line after which it 
 away. If you leave that out, it's never moved earlier. If you type a sheet by hand, put quotes around
 any text that has a comma.
 
+You can keep notes in other columns, which are ignored. But an unquoted comma, or whatever separates
+your cells, could push half a description into one. So where an ignored column is next to `text`, on
+either side, a row is refused if neither of those two cells is blank and the second begins with a
+space. That goes even for a quoted cell or a real note. Put quotes around the text, or take out the
+space. **A split with no space after it isn't caught:** `L1,He sits,then stands.` is judged as "He sits".
+
 ## Reading the chart
 Each row is a pause between two lines. Its bar is dark as far as its shortest length, lighter to its
 typical one (the median), and palest to its longest, with a dot for each performance. A pause is
@@ -98,8 +104,8 @@ and no save or removal failed.
 
 **Only tested**
 - Splitting a sheet into rows and cells, reading times, counting words, and which labels are the same.
-- That a valid sheet is accepted, that stray quotes hide no row, and that a mistake is reported with
-  its line.
+- That a valid sheet is accepted, that stray quotes hide no row, that a split description is refused,
+  and that a mistake is reported with its line.
 - The running order, and that descriptions with the same cue keep the sheet's order.
 - Which next line is charted where performances differ, and the median.
 - Which of two equally near pauses is suggested, and that earlier descriptions choose first.

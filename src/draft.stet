@@ -8,7 +8,11 @@ import ./show { Show }
 pub data Draft { text: Text, words: Size, pause: Size, earliest: Size }
   where words > 0 and earliest <= pause
 
-const columns = sheet.Columns { required: ["cue", "text"], optional: ["earliest"] }
+const columns = sheet.Columns {
+  required: ["cue", "text"],
+  optional: ["earliest"],
+  description: "text",
+}
 
 // Returns the drafts in running order. Those with the same cue keep the sheet's order.
 pub fn read(text: Str, show: Show) -> List<Draft> {

@@ -40,6 +40,21 @@ test "a whole description may have a note beside it" {
     == ["He sits, then draws a knife.", "She nods."]
 }
 
+test "a space after a cell is only suspect between a description and a note" {
+  text = each(
+    "cue,text,earliest,notes\na, Dusk., a, a note",
+    "notes,cue,text\na note, a, Dusk.",
+    "cue,notes,text\na,, Dusk.",
+  )
+  expect read(text, Show.of(nights(["a 1 b"]))).map(draft => draft.text) == ["Dusk."]
+}
+
+test "a column with no name can't take half a description either" {
+  expect read("cue,text,\na,He sits, then stands.", Show.of(nights([
+    "a 1 b",
+  ]))) fails sheet.Mistake { line: 2, .. }
+}
+
 test "a stray quote can't hide a description" {
   expect mistake_in("a,,\"Gone fishing.\nb,,Back soon.\"")
     == "2: a quote in this row takes in the rows below it. Close it, or leave it out"

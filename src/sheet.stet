@@ -13,7 +13,8 @@ pub type Row { pub readonly line: Int, cells: Cells, unquoted: List<Cells> = [] 
 type Cells = Map<Text, Text>
 
 // The names of the columns that are read, in lower case. Any others are ignored.
-pub data Columns { required: List<Text>, optional: List<Text> }
+// `description` is one of them that mustn't lose any of its words to an ignored neighbor.
+pub data Columns { required: List<Text>, optional: List<Text>, description: Text? = none }
 
 const separators: List<csv.Separator> = [',', ';', '\t', '|']
 
@@ -54,12 +55,40 @@ fn read_rows(text: Str, separator: csv.Separator, columns: Columns) -> List<Row>
       fail csv.ParseError { line: reader.line, kind: :wrong_cell_count }
     }
 
+    if split_off(reader.row, names, columns) is some(rest) {
+      message = "the description may be split across two cells. "
+        + "Put quotes around the text, or take out the space before \"{tidy(rest)}\""
+      fail Mistake { line: reader.line, message }
+    }
+
     unquoted = unquoted_rows(reader.row, separator).map(row => named(row, names))
     found.push(Row { line: reader.line, cells: named(reader.row, names), unquoted })
   }
 
   found
 }
+
+// An unquoted separator cuts a description in two. If one half lands in an ignored column, only the
+// space that starts the second half shows it. Returns that half.
+fn split_off(row: [Text], names: [Text], columns: Columns) -> Text? {
+  own = try names.find(try columns.description)
+  for beside in [own - 1, own + 1] {
+    name = names.get(beside) else continue
+    if columns.required.has(name) or columns.optional.has(name) { continue }
+    second = row[max(own, beside)]
+    if is_filled(row[own]) and is_filled(row[beside]) and starts_with_space(second) {
+      return second
+    }
+  }
+
+  none
+}
+
+fn starts_with_space(cell: Str) -> Bool {
+  cell.decode_char(0) is some((first, _)) and unicode.category(first) is :space_separator
+}
+
+fn is_filled(cell: Str) -> Bool { not unicode.trim(cell).is_empty() }
 
 fn named(row: [Text], names: [Text]) -> Cells {
   var cells = Cells()
@@ -82,7 +111,7 @@ fn read_header(edit reader: csv.Reader) -> List<Text> {
 
 fn next_filled_row(edit reader: csv.Reader) -> Bool {
   while reader.next() {
-    if reader.row.any(cell => not unicode.trim(cell).is_empty()) { return true }
+    if reader.row.any(cell => is_filled(cell)) { return true }
   }
 
   false

@@ -116,7 +116,7 @@ test "whatever a spreadsheet exports is read, row for row, unless a description 
   expect refused >= 200
 }
 
-test "a typed description with separators in it is refused, or else read whole" {
+test "a typed description with separators in it is refused, and with quotes is read whole" {
   for seed in 0..2000 {
     var rng = random.new(u64(seed))
     var drafted = Sample.of(edit rng, draft_columns, ["word"])
@@ -132,11 +132,11 @@ test "a typed description with separators in it is refused, or else read whole" 
       drafted.cells[at][text].add("{Char(drafted.separator)}{space}on")
     }
 
-    whole = drafted.texts().map(each => each.replace(space, " "))
-    for column in left_out.reversed() { _ = drafted.cells[at].remove(column) }
+    whole = drafted.texts().map(each => each.replace(space, " ").words().list().join(" "))
+    expect draft.read(drafted.exported(edit rng), show()).map(each => each.text) == whole
 
-    drafts = draft.read(drafted.typed(), show()) catch _ { continue }
-    expect drafts.map(each => each.text) == whole
+    for column in left_out.reversed() { _ = drafted.cells[at].remove(column) }
+    expect draft.read(drafted.typed(), show()) fails Mistake { line: at + 1, .. }
   }
 }
 
