@@ -25,6 +25,12 @@ test "any kind of dash separates words, and no kind of hyphen does" {
 
 test "any kind of number is a word" { expect count_words("Henry {each("Ⅷ", "½", "③")}") == 2 }
 
+test "punctuation separates words, except inside a number" {
+  expect count_words("He turns,stops,smiles,waves") == 5
+  expect count_words("By 10:30, 1,000 lamps burn;3.5 hours pass.") == 8
+  expect count_words("Dr.Lee?No!Mara's half-torn U.S. flag:gone") == 9
+}
+
 test "it's the shortest recording that decides" {
   pause = first_pause(["a 9 b", "a 2 b", "a 9 b"])
   expect judge(3, 0, pause, 150) == :safe

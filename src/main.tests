@@ -119,6 +119,27 @@ test "half a description isn't judged, with the rest taken for a note" with scen
   })
 }
 
+test "words that are joined by commas are each counted and drawn" with scenarios {
+  with_tool(() => {
+    write_file("mon.csv", "line,start,end\nA,0,2\nB,3,5\n")
+    write_file("drafts.csv", "cue,text\nA,\"He turns,stops,smiles,waves\"\n")
+    expected = """
+      A: CUT 3 WORDS: He turns,stops,smiles,waves
+        Pause before B: shortest 1 s, typical 1 s, longest 1 s.
+        5 words in 2.5 s. The shortest pause holds 2.
+        There's no move to suggest within 30 s.
+
+      Only one performance was timed, so nothing shows how its pauses vary.
+      1 description at 120 words a minute: 0 safe, 1 too long, 0 unsure.
+
+      """
+    expect run_command("mon.csv -r 120 -d drafts.csv -o out") == CommandResult { stdout: expected }
+
+    // The legend has a cell of each kind too.
+    expect page(1).count("class='fits'") == 1 + 2 and page(1).count("class='spills'") == 1 + 3
+  })
+}
+
 test "a wrong command line or a missing file exits with 2" with scenarios {
   with_tool(() => {
     expect run_command("mon.csv -r 120")
