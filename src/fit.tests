@@ -1,3 +1,4 @@
+import random
 import ./fixtures { nights }
 import ./show { Show }
 
@@ -29,6 +30,32 @@ test "punctuation separates words, except inside a number" {
   expect count_words("He turns,stops,smiles,waves") == 5
   expect count_words("By 10:30, 1,000 lamps burn;3.5 hours pass.") == 8
   expect count_words("Dr.Lee?No!Mara's half-torn U.S. flag:gone") == 9
+}
+
+test "a sentence has as many words as it was made of, whatever is between them" {
+  words: List<Text> = ["she", "U", "Zoë's", "half-torn", "Она", "½"]
+  numbers: List<Text> = ["7", "10:30", "1,000,000", "3.5", "٣.٥", "1;2", "1!2?3"]
+  marks: List<Text> = [".", ",", ";", ":", "!", "?"]
+  breaks = marks + [" ", "—", "…", "/", "--"]
+  for seed in 0..2000 {
+    var rng = random.new(u64(seed))
+    count = rng.below(7)
+    var sentence = "", follows_number = false
+    for at in 0..count {
+      is_number = rng.chance(0.4)
+      var between = ""
+      for _ in 0..rng.between(min(at, 1), 3) { between.add(breaks[rng.below(breaks.size)]) }
+
+      // One mark alone would make one number of two.
+      if follows_number and is_number and marks.has(between) { between.add(" ") }
+      choices = if is_number { numbers } else { words }
+      sentence.add("{between}{choices[rng.below(choices.size)]}")
+      follows_number = is_number
+    }
+
+    if rng.chance(0.5) { sentence.add(breaks[rng.below(breaks.size)]) }
+    expect (sentence, count_words(sentence)) == (sentence, count)
+  }
 }
 
 test "it's the shortest recording that decides" {
