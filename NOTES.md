@@ -1,9 +1,6 @@
 # Notes
 
 ## Open questions about the spec
-- **Should text whose words can't be counted be refused?** A Thai, Lao, Khmer or Burmese sentence with
-  no spaces is one word, and so are `turns,stops,smiles` and `1984`. Each may be marked safe and then
-  overrun. For now they're accepted, and only the printed count shows it.
 - **Which line is the cue when one falls inside another?** Say that a speech runs from 0 to 10 s, an
   aside from 2 to 3 s, and the reply starts at 20 s. For now the pause belongs to the aside, which
   began last. A description on the speech is told to lose every word or move there. One on the aside
@@ -44,8 +41,7 @@
   is moved there. So a recording of only one act makes the other acts unsure.
 - A copy of a sheet is another performance. Only the same file is refused.
 - One performance is enough, with a warning that nothing shows how its pauses vary.
-- Spaces, dashes, ellipses and slashes separate words, and a hyphen doesn't. A number is one word, so
-  spell out a long one. Each Chinese or Japanese character is one. Other scripts need spaces.
+- Each Chinese or Japanese character is a word. A digit may be of any script, so `٣.٥` is one word.
 - A direction mark, which pasted Hebrew or Arabic may hold, is shown as U+FFFD, like a control code.
 - No time is allowed for a breath. To leave some, give a lower rate.
 - Descriptions go in the order of their cues, and with the same cue, in the sheet's order. They share

@@ -11,12 +11,28 @@ pub type Verdict =
   | overrun(cut: Int)
   | unsure  // It fits whenever the pause came, but the pause didn't always come.
 
-// Counts what would be spoken: a dash separates words, and punctuation alone isn't one.
+// Counts what would be spoken: a dash or a stop separates words, and punctuation alone isn't one.
 pub fn count_words(text: Str) -> Size {
-  spaced = text.replace("--", " ").replace("...", " ")
+  spaced = without_stops(text).replace("--", " ")
   pieces = unicode.split_where(spaced, c => separates(c) or is_unspaced(c))
   pieces.count(piece => piece.char_list().any(c => is_spoken(c)))
     + text.char_list().count(c => is_unspaced(c))
+}
+
+// Puts a space for each stop, except one that's inside a number such as 10:30 or 1,000.
+fn without_stops(text: Str) -> Text {
+  chars = text.char_list()
+  var spaced = ""
+  for at, c in chars {
+    is_stop = c is '.' | ',' | ';' | ':' | '!' | '?'
+    spaced.push_char(if is_stop and not is_between_digits(chars, at) { ' ' } else { c })
+  }
+
+  spaced
+}
+
+fn is_between_digits(chars: [Char], at: Size) -> Bool {
+  [at - 1, at + 1].all(side => chars.get(side) is some(c) and unicode.is_digit(c))
 }
 
 fn separates(c: Char) -> Bool {
