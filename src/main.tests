@@ -140,6 +140,79 @@ test "words that are joined by commas are each counted and drawn" with scenarios
   })
 }
 
+test "she's told to wait for a speech that outlasts her cue" with scenarios {
+  with_tool(() => {
+    write_file("mon.csv", "line,start,end\nSpeech,0,10\nAside,2,3\nReply,20,22\n")
+    write_file("drafts.csv", "cue,text\nSpeech,She sits down.\nAside,He rolls his eyes.\n")
+    expected = """
+      Speech: CUT 3 WORDS: She sits down.
+        Pause before Aside: shortest 0 s, typical 0 s, longest 0 s.
+        3 words in 1.5 s. The shortest pause holds 0.
+        Move it later, to the pause after Aside, which holds 20 words. Say it before what's there. Wait for Speech to end.
+
+      Aside: SAFE: He rolls his eyes.
+        Pause before Reply: shortest 10 s, typical 10 s, longest 10 s.
+        Wait for Speech to end.
+        4 words in 2 s. The shortest pause holds 20.
+
+      Only one performance was timed, so nothing shows how its pauses vary.
+      2 descriptions at 120 words a minute: 1 safe, 1 too long, 0 unsure.
+
+      """
+    expect run_command("mon.csv -r 120 -d drafts.csv -o out") == CommandResult { stdout: expected }
+    expect page(1).count("Wait for Speech to end.<") == 2
+  })
+}
+
+test "each recording names the line that ends last, and another night doesn't" with scenarios {
+  with_tool(() => {
+    header = "line,start,end\n"
+    write_file("mon.csv", "{header}Song,0,8\nBell,1,9\nKnock,2,6\nCry,3,4\nReply,12,13\n")
+    write_file("tue.csv", "{header}Song,0,10\nBell,1,9\nKnock,2,6\nCry,3,4\nReply,14,15\n")
+    write_file(
+      "wed.csv",
+      "{header}Song,0,8\nBell,1,7\nKnock,2,9\nCry,3,4\nCough,11,12\nReply,14,15\n",
+    )
+    write_file("drafts.csv", "cue,text\nCry,The lamp dims.\n")
+    expected = """
+      Cry: UNSURE: The lamp dims.
+        Pause before Reply: shortest 3 s, typical 3.5 s, longest 4 s.
+        Wait for Song, Bell to end.
+        In wed, Cough came next, after 2 s.
+        3 words in 1.5 s. The shortest pause holds 6, but it didn't always come.
+        There's no move to suggest within 30 s.
+
+      3 of 5 pauses came in all 3 performances.
+      1 description at 120 words a minute: 0 safe, 0 too long, 1 unsure.
+
+      """
+    expect run_command("mon.csv tue.csv wed.csv -r 120 -d drafts.csv")
+      == CommandResult { stdout: expected }
+  })
+}
+
+test "of lines that end together, she waits for the later one" with scenarios {
+  with_tool(() => {
+    write_file("mon.csv", "line,start,end\nA,0,5\nB,1,5\nC,8,12\nD,9,12\nE,10,11\nF,14,15\n")
+    write_file("drafts.csv", "cue,text\nB,They embrace.\nE,She steps back.\n")
+    expected = """
+      B: SAFE: They embrace.
+        Pause before C: shortest 3 s, typical 3 s, longest 3 s.
+        2 words in 1 s. The shortest pause holds 6.
+
+      E: SAFE: She steps back.
+        Pause before F: shortest 2 s, typical 2 s, longest 2 s.
+        Wait for D to end.
+        3 words in 1.5 s. The shortest pause holds 4.
+
+      Only one performance was timed, so nothing shows how its pauses vary.
+      2 descriptions at 120 words a minute: 2 safe, 0 too long, 0 unsure.
+
+      """
+    expect run_command("mon.csv -r 120 -d drafts.csv") == CommandResult { stdout: expected }
+  })
+}
+
 test "a wrong command line or a missing file exits with 2" with scenarios {
   with_tool(() => {
     expect run_command("mon.csv -r 120")
