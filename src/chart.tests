@@ -163,6 +163,13 @@ fn check_row(drawn: DrawnRow, stage: runs.Stage, plan: Plan) {
     expect drawn.drawing.lower_ascii().contains(offer)
   }
 
+  // After the cue's name comes what to wait for. Advice ends with the same for its own pause.
+  expect texts(drawn.drawing, "strong")[1..].join(" ").lower_ascii()
+    == (stage.wait(drawn.cue) else "")
+  advice = texts(drawn.drawing, "small advice").join(" ").lower_ascii()
+  expect between(advice, "wait for ", ".").map(names => "wait for {names}.")
+    == here.filter_map(found => stage.wait(stage.cues[try found.move]))
+
   words = here.sum(found => found.draft.words)
   room = stage.room(drawn.cue)
   expect boxes(drawn.drawing, "fits").size == min(words, room)

@@ -1,4 +1,4 @@
-import ./runs { Run }
+import ./runs { Run, Stage }
 
 test "the report says of each description what was worked out for it" {
   for seed in 0..500 {
@@ -20,6 +20,11 @@ test "the report says of each description what was worked out for it" {
       expect paragraph.contains("no move to") == (found.verdict is not :safe and found.move is none)
       expect paragraph.contains("move it") == (found.move is not none)
 
+      lines = paragraph.lines()
+      wait = stage.wait(each.cue)
+      expect lines.count(line => line.starts_with("  wait")) == if wait is none { 0 } else { 1 }
+      if wait is some(sentence) { expect lines[2] == "  {sentence}" }
+
       target = found.move else continue
       cue = stage.cues[target]
       way = if target < stage.place(each.cue) { "earlier" } else { "later" }
@@ -27,6 +32,8 @@ test "the report says of each description what was worked out for it" {
         "move it {way}, to the pause after {cue}, which holds {stage.room(cue)} "
       )
       expect paragraph.contains("what's there") == descriptions.any(other => other.cue == cue)
+      advice = lines[lines.size - 1]
+      expect advice.find_bytes("wait").map(from => "{advice[from..]}") == stage.wait(cue)
     }
 
     dependable = stage.cues.count(cue => stage.is_dependable(cue))
@@ -41,4 +48,57 @@ test "the report says of each description what was worked out for it" {
       ": {safe} safe, {too_long} too long, {unsure} unsure.\n"
     )
   }
+}
+
+// Has her go by what's printed. She waits out the cue, and any line that `told` names and that's
+// under way, and then she speaks. Returns whether she ever had to wait.
+fn check_in_the_booth(stage: Stage, cue: Str, told: Str, words: Int) -> Bool {
+  named = (told.cut_text("wait for ").1 else "").trim_suffix(" to end.").split_text(", ").list()
+  var has_waited = false
+  for night in stage.nights {
+    var now = night.lines[night.position(cue) else panic("the cue wasn't spoken")].end
+    for line in night.lines {
+      if named.has(line.label) and line.start <= now < line.end {
+        now = line.end
+        has_waited = true
+      }
+    }
+
+    for line in night.lines {
+      expect line.end <= now or words * 60_000 <= (line.start - now) * stage.rate
+    }
+  }
+
+  has_waited
+}
+
+// Tries each safe description and each move, and returns how many of them had her wait.
+fn check_as_told(stage: Stage) -> Int {
+  plan = stage.plan()
+  paragraphs = text(plan).lower_ascii().split_text("\n\n").map(each => "{each}")
+  var waits = 0
+  for at, found in plan.findings {
+    lines = paragraphs[at].lines()
+    (pause, told, words) = if found.verdict is :safe {
+      (found.draft.pause, lines[2], found.ahead + found.draft.words)
+    } else {
+      target = found.move else continue
+      (target, lines[lines.size - 1], plan.occupants()[target].words())
+    }
+
+    if check_in_the_booth(stage, stage.cues[pause], told, words) { waits += 1 }
+  }
+
+  waits
+}
+
+test "if she waits as she's told to, she speaks in silence every night" (run: Run) {
+  _ = check_as_told(run.stage())
+}
+
+test "that holds in likely runs too, where she often has to wait" {
+  set_time_limit(120s)
+  var waits = 0
+  for seed in 0..3000 { waits += check_as_told(Run.likely(u64(seed)).stage()) }
+  expect waits >= 50
 }

@@ -124,14 +124,15 @@ pub fn Night.has_line_inside_another(self) -> Bool {
   @lines.any(inner => @lines.any(outer => outer.start < inner.start and inner.end < outer.end))
 }
 
-// What followed a cue on one night.
-pub data Lull { next: Text, start: Int, length: Int }
+// What followed a cue on one night. It starts as the line `last` ends.
+pub data Lull { next: Text, last: Text, start: Int, length: Int }
 
 pub fn Night.lull(self, cue: Str) -> Lull? {
   at = try @position(cue)
   next = try @lines.get(at + 1)
   start = try @lines[..at + 1].map(line => line.end).max()
-  Lull { next: next.label, start, length: max(next.start - start, 0) }
+  last = try @lines[..at + 1].last_where(line => line.end == start)
+  Lull { next: next.label, last: last.label, start, length: max(next.start - start, 0) }
 }
 
 // Returns the lulls after a cue that the commonest line broke, or in a tie, the tightest.
@@ -142,6 +143,12 @@ pub fn Stage.recordings(self, cue: Str) -> List<Lull> {
 }
 
 pub fn Stage.is_dependable(self, cue: Str) -> Bool { @recordings(cue).size == @nights.size }
+
+// Returns what she should be told to wait for after a cue, in lower case.
+pub fn Stage.wait(self, cue: Str) -> Text? {
+  named = @cues.filter(line => line != cue and @recordings(cue).any(lull => lull.last == line))
+  if named.is_empty() { none } else { "wait for {named.join(", ")} to end." }
+}
 
 // Returns the most words that fit in every recording of the pause after a cue.
 pub fn Stage.room(self, cue: Str) -> Int {
