@@ -1,11 +1,6 @@
 # Notes
 
 ## Open questions about the spec
-- **Which line is the cue when one falls inside another?** Say that a speech runs from 0 to 10 s, an
-  aside from 2 to 3 s, and the reply starts at 20 s. For now the pause belongs to the aside, which
-  began last. A description on the speech is told to lose every word or move there. One on the aside
-  is safe, and nothing tells her to wait for the speech to end. The pause could instead belong to the
-  line that ends last.
 - **Should a run that's cut short keep the old pages?** For now it does, so after a kill or a full disk
   an old page can still say SAFE among the new ones, until the next run. Removing them first would
   leave a chart with pages missing instead.
@@ -21,6 +16,8 @@
 6. A move goes to a dependable pause with room for it, and crowds out nothing that's there.
 7. Every description that I wrote is on the chart, and no page is left from an earlier draft.
 8. A file that isn't one of the chart's pages is never replaced or removed.
+9. If I wait out the cue, and any named line that's under way, a safe description is spoken in silence
+   in every timed performance.
 
 ## Other rules
 - Labels and column names match whatever their case. A label that's twice in one performance is refused.
@@ -31,7 +28,11 @@
 - A quoted cell may have line breaks. But if the lines where its row starts and ends would each be a
   valid row without the quotes, it's refused, since those may be stray quotes that hide rows.
 - A time's fraction may follow a comma. Below a millisecond, it's rounded to make the pause shorter.
-- Lines are taken in the order that they start. Where they overlap, a pause begins when all have ended.
+- Lines are taken in the order that they start, and in a tie, the sheet's. Where they overlap, a pause
+  belongs to the one that's taken last, and begins when all have ended.
+- "Wait for" names one line from each recording of a pause: the last to end among its cue and the lines
+  taken before it, and in a tie, the later one that night. The cue itself isn't named, and the others
+  are named once, in running order. A night on which another line came next doesn't count.
 - A line that the first performance lacks goes after the one that it followed where it first appears.
   If that recording opens with it, it goes just before the recording's first known line, or else last.
 - If different lines followed a cue, its pause is the one before the commonest, and in a tie the

@@ -49,9 +49,9 @@ line or after the last, add a row for the lights coming up or going down.
     L23,L22,"Mara feels behind the clock, and finds only dust."
 
 A description is spoken in the pause after its `cue`. Where lines overlap, give the one that starts
-last, and wait for them all to end. `earliest` is the first line after which it would give nothing
-away. If you leave that out, it's never moved earlier. If you type a sheet by hand, put quotes around
-any text that has a comma.
+last, and you're told which others to wait for. `earliest` is the first line after which it would give
+nothing away. If you leave that out, it's never moved earlier. If you type a sheet by hand, put quotes
+around any text that has a comma.
 
 You can keep notes in other columns, which are ignored. But an unquoted comma, or whatever separates
 your cells, could push half a description into one. So where an ignored column is next to `text`, on
@@ -75,6 +75,10 @@ Your descriptions lie over the bar, with a cell for each word.
 - **SAFE:** the pause is dependable, and the description fits its shortest length.
 - **CUT 7 WORDS:** it's that many words too long for the shortest length. They're the red cells.
 - **UNSURE:** it fits, but some performance didn't have the pause, as when a line was dropped.
+
+**Wait for Song, Bell to end.** means that each of those lines was the last to end in some recording of
+the pause. Wait out the cue and any of them that's under way, since the pause's lengths start from
+there. It's in the pause's row, in the text whatever the verdict, and in any advice to move there.
 
 A purple arrow points to the nearest pause that it could move to. You can take any of these moves and
 leave the rest.
@@ -118,8 +122,8 @@ and no save or removal failed.
 - Which of two equally near pauses is suggested, and that earlier descriptions choose first.
 - That the command hands on each file that you named, refuses one that's named twice, and prints and
   saves what was worked out.
-- The text and the pages: that every description is there, in its own row with its own verdict, and
-  that each arrow joins the right two rows.
+- The text and the pages: that every description is there, in its own row with its own verdict, that
+  the lines to wait for are named, and that each arrow joins the right two rows.
 - The check for the signature, and that no page is torn, or left stale by a run that succeeds, even
   with a failing disk or two runs at once. A run that's killed or exits with 3 may leave old pages
   among the new, until it's run again.

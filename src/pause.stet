@@ -1,8 +1,9 @@
 // One pause between two lines, as each of the performances had it.
 import ./clock { Millis }
 
-// The silence after a line in one performance, and the line that broke it.
-pub data Gap { next: Size, start: Millis, length: Millis }
+// The silence after a line in one performance, and the line that broke it. It starts as the line
+// `last` ends, which is the cue unless an earlier line outlasted it.
+pub data Gap { last: Size, next: Size, start: Millis, length: Millis }
 
 // `cue` and `next` are positions in the script. There's an entry in `gaps` for each performance,
 // which is none if it lacked the cue or ended on it. Only a gap that `next` broke is a recording of
@@ -62,6 +63,31 @@ fn median(lengths: [Millis]) -> Millis {
 
 // Returns the pause's length in each performance that had it.
 pub fn Pause.lengths(self) -> List<Millis> { lengths_before(@next, @gaps) }
+
+// Returns the lines besides the cue that were the last to end in some recording, in running order.
+pub fn Pause.awaited(self) -> List<Size> {
+  claim every line: Size {
+    result.has(line)
+      == (line != @cue and any gap in @gaps {
+        gap is some(heard) and heard.next == @next and heard.last == line
+      })
+  }
+
+  claim every i in 1..result.size { result[i - 1] < result[i] }
+
+  var lines = List<Size>()
+  for gap in @gaps {
+    invariant every j in 0..lines.size {
+      every i in 0..j { lines[i] != lines[j] }
+    }
+
+    if gap is some(heard) and heard.next == @next and heard.last != @cue {
+      lines.push_unique(heard.last)
+    }
+  }
+
+  lines.sorted()
+}
 
 // A pause is dependable if its two lines were neighbors in every performance.
 pub fn Pause.is_dependable(self) -> Bool {

@@ -8,7 +8,8 @@ pub data Line { label: Text, speaker: Text = "", text: Text = "" }
 
 pub data Timing { line: Line, start: Millis, end: Millis }
 
-pub data Silence { start: Millis, length: Millis }
+// `last` is the position of the timing whose end starts the silence.
+pub data Silence { last: Size, start: Millis, length: Millis }
 
 pub type Performance { pub readonly name: Text, pub readonly timings: List<Timing> }
   // This lets a spec function compare the labels.
@@ -92,11 +93,13 @@ fn read_time(row: sheet.Row, column: Str, rounding: clock.Rounding) -> Millis {
 pub fn silences(timings: [Timing]) -> List<Silence> {
   claim result.size == max(timings.size - 1, 0)
   claim every at, silence in result { is_silence_after(timings, at, silence.start, silence.length) }
+  claim every at, silence in result { ends_last(timings, at, silence.last) }
 
-  var found = List<Silence>(), quiet_from: Millis = 0
+  var found = List<Silence>(), last: Size = 0
   for next in 1..timings.size {
-    quiet_from = max(quiet_from, timings[next - 1].end)
-    found.push(Silence { start: quiet_from, length: max(timings[next].start - quiet_from, 0) })
+    if timings[next - 1].end >= timings[last].end { last = next - 1 }
+    start = timings[last].end
+    found.push(Silence { last, start, length: max(timings[next].start - start, 0) })
   }
 
   found
@@ -109,4 +112,11 @@ pub spec fn is_silence_after(timings: [Timing], at: Int, start: Int, length: Int
     and any i in 0..at + 1 { timings[i].end == start }
     // It lasts until the next line starts.
     and length == max(timings[at + 1].start - start, 0)
+}
+
+// Whether the line at `last` is the last to end of those up to `at`. In a tie, it's the later one.
+pub spec fn ends_last(timings: [Timing], at: Int, last: Int) -> Bool {
+  0 <= last <= at < timings.size
+    and every i in 0..last { timings[i].end <= timings[last].end }
+    and every i in last + 1..at + 1 { timings[i].end < timings[last].end }
 }

@@ -11,6 +11,7 @@ pub fn text(plan: Plan) -> Text {
       "{show.line(pause.cue).label}: {wording.verdict(found.verdict)}: {found.draft.text}\n"
     )
     report.add("  Pause before {show.line(pause.next).label}: {wording.lengths(pause)}.\n")
+    if wording.wait(show, pause) is some(sentence) { report.add("  {sentence}\n") }
     for sentence in wording.departures(show, pause) { report.add("  {sentence}\n") }
     report.add("  {wording.reason(plan, found)}\n")
     if wording.advice(plan, found) is some(advice) { report.add("  {advice}\n") }

@@ -54,6 +54,10 @@ pub fn draw(plan: Plan, at: Size, occupants: Occupants, page_scale: Scale) -> Ro
   drawing.add(overlay(occupants, plan.rate, scale))
 
   var y = bar_top + bar_height + 4
+  if wording.wait(plan.show, pause) is some(sentence) {
+    drawing.add(paragraph("strong", sentence, 12, plot_left, edit y))
+  }
+
   if shrink > 1 {
     drawing.add(paragraph("small", "Drawn at 1/{shrink} of the scale.", 10, plot_left, edit y))
   }

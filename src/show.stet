@@ -41,6 +41,9 @@ pub spec fn is_gap_after(cue: Int, gap: Gap?, order: [Size], timings: [Timing]) 
     order[at] == cue
       and order[at + 1] == heard.next
       and performance.is_silence_after(timings, at, heard.start, heard.length)
+      and any last in 0..at + 1 {
+        order[last] == heard.last and performance.ends_last(timings, at, last)
+      }
   }
 }
 
@@ -77,7 +80,13 @@ pub fn Show.of(performances: [Performance]) -> Show {
         row[night] is none or is_gap_after(cue, row[night], order, played.timings)
       }
 
-      gap = Gap { next: order[at + 1], start: silence.start, length: silence.length }
+      gap = Gap {
+        last: order[silence.last],
+        next: order[at + 1],
+        start: silence.start,
+        length: silence.length,
+      }
+
       gaps[order[at]][night] = gap
     }
   }

@@ -21,6 +21,12 @@ pub fn lengths(pause: Pause) -> Text {
     + "longest {seconds(pause.longest)}"
 }
 
+// Says which lines may still be going when the cue ends, if any may.
+pub fn wait(show: Show, pause: Pause) -> Text? {
+  labels = pause.awaited().map(line => show.line(line).label)
+  if labels.is_empty() { none } else { "Wait for {labels.join(", ")} to end." }
+}
+
 // Says what happened in each performance that didn't have the pause.
 pub fn departures(show: Show, pause: Pause) -> List<Text> {
   cue = show.line(pause.cue).label
@@ -64,8 +70,9 @@ pub fn advice(plan: Plan, found: Finding) -> Text? {
   }
 
   turn = if plan.is_drafted_for(target) { " Say it {side} what's there." } else { "" }
+  waiting = if wait(plan.show, pause) is some(sentence) { " {sentence}" } else { "" }
   "Move it {direction}, to the pause after {plan.show.line(pause.cue).label}, which holds "
-    + "{words(fit.words_within(pause.shortest, plan.rate))}.{turn}"
+    + "{words(fit.words_within(pause.shortest, plan.rate))}.{turn}{waiting}"
 }
 
 pub fn totals(plan: Plan) -> Text {
