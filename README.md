@@ -85,12 +85,15 @@ leave the rest.
 
 ## What's proved, and what's tested
 The proofs start from the labels, times and word counts that were read from the sheets, and end at
-the verdicts and moves. Reading those in and drawing them out are only tested.
+the verdicts, the moves and the lines to wait for. Reading those in and drawing them out are only tested.
 
 **Proved of the verdicts**
 - A safe description, together with those ahead of it in its pause, can be said in every performance
   after its cue and all earlier lines have ended, and before any later line starts. One that can is
   always marked safe, if the same line followed its cue every time.
+- If you start as soon as the cue has ended and none of the lines to wait for is under way, a safe
+  description meets no line in any performance. Nor does one that you move as suggested. The lines to
+  wait for are just those that ended last in some recording, once each and in running order.
 - Cutting the stated number of words makes a description fit every recording of its pause, or removes
   it altogether. One fewer wouldn't do. A night on which another line came next isn't a recording of
   that pause, so the description may still be unsure.

@@ -15,6 +15,8 @@ pub type Performance { pub readonly name: Text, pub readonly timings: List<Timin
   // This lets a spec function compare the labels.
   claim every timing in @timings { label_key(timing.line.label) returns _ }
 
+  claim every timing in @timings { timing.start <= timing.end }
+
   // The timings are in the order that their lines began, and no line is timed twice.
   claim every j in 0..@timings.size {
     every i in 0..j { @timings[i].start <= @timings[j].start }
@@ -44,6 +46,7 @@ pub fn read(name: Str, text: Str) -> Performance {
     invariant timings.size == at
       and every i in 0..at { read_timing(rows[i]) returns timing and timing == timings[i] }
     invariant every each in timings { label_key(each.line.label) returns _ }
+    invariant every each in timings { each.start <= each.end }
     invariant every each in timings { seen_at.has(label_key(each.line.label)) }
     invariant every j in 0..timings.size {
       every i in 0..j {

@@ -71,3 +71,28 @@ pub spec fn is_right(
       fits_as_recorded(total, show, pause, rate) and not fits_every_night(total, show, pause, rate)
   }
 }
+
+// Whether the cue at `at` has ended by `now`, and none of the `named` lines is under way then.
+spec fn has_waited(timings: [Timing], order: [Size], at: Int, named: [Size], now: Int) -> Bool {
+  0 <= at < timings.size and timings[at].end <= now and every i, timing in timings {
+    if order.get(i) is some(line) and named.has(line) { not (timing.start <= now < timing.end) }
+  }
+}
+
+// Whether the words meet no line, if she starts as soon as she has waited for that.
+pub spec fn is_heard_alone(
+  words: Int,
+  timings: [Timing],
+  order: [Size],
+  cue: Int,
+  named: [Size],
+  rate: Int,
+) -> Bool {
+  any at in 0..order.size {
+    order[at] == cue and any now: Int {
+      has_waited(timings, order, at, named, now)
+        and every sooner in 0..now { not has_waited(timings, order, at, named, sooner) }
+        and every line in timings { line.end <= now or can_say(words, line.start - now, rate) }
+    }
+  }
+}

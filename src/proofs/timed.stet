@@ -86,3 +86,39 @@ pub proof fn verdicts_agree(
     if cut < words { gaps_agree(ahead + words - cut, show, pause, rate) }
   }
 }
+
+// A safe description, or one that's been moved, fits every night. So the wait that she's told of is
+// neither too short nor too long for it.
+pub proof fn waiting_is_enough(words: Int, show: Show, pause: Pause, rate: Int, night: Int) {
+  require show.pauses.has(pause), words > 0, rate > 0, 0 <= night < show.spoken.size
+  require fits_every_night(words, show, pause, rate)
+  claim is_heard_alone(
+    words,
+    show.performances[night].timings,
+    show.spoken[night],
+    pause.cue,
+    pause.awaited(),
+    rate,
+  )
+
+  gaps_agree(words, show, pause, rate)
+  timings = show.performances[night].timings
+  order = show.spoken[night]
+  if pause.gaps[night] is some(heard)
+      and order[..max(order.size - 1, 0)].find_where(line => line == pause.cue) is some(at) {
+    named = pause.awaited()
+
+    // The line that ends last is the cue or a named one, and it's under way until the pause starts.
+    last = order.find(heard.last) else 0
+    prove last <= at and order[last] == heard.last and timings[last].end == heard.start
+    prove last == at or named.has(order[last])
+    prove timings[last].start <= timings[at].start <= timings[at].end
+    prove has_waited(timings, order, at, named, heard.start)
+    prove every sooner in 0..heard.start { not has_waited(timings, order, at, named, sooner) }
+    prove can_say(words, timings[at + 1].start - heard.start, rate)
+    prove every j in at + 1..timings.size { can_say(words, timings[j].start - heard.start, rate) }
+    prove every line in timings {
+      line.end <= heard.start or can_say(words, line.start - heard.start, rate)
+    }
+  }
+}
