@@ -1,6 +1,7 @@
 // These tests run the real main on a simulated machine.
 import server/scenarios {
-  CommandResult, check_concurrent, read_file, run_command, start_command, write_file,
+  CommandResult, check_concurrent, read_file, run_command, set_disk_fault, start_command,
+  write_file,
 }
 import ./fixtures { timing_sheet }
 
@@ -301,6 +302,17 @@ test "whatever fails, no page is torn, and success means that none is stale" wit
 
     expect run_command("{command} -o out").exit_code == 0
     expect saved_pages() == wanted
+  })
+}
+
+test "a disk that fails partway leaves no old page among the new" with scenarios {
+  with_tool(() => {
+    write_file("long.csv", long_sheet())
+    expect run_command("long.csv -r 120 -o out").exit_code == 0
+    set_disk_fault(:error_after(4))
+    expect run_command("long.csv -r 90 -o out").exit_code == 3
+    set_disk_fault(:ok)
+    expect page(1).contains("at 90 words a minute") and read_file("out/page-003.svg") is none
   })
 }
 
