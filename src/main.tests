@@ -262,11 +262,13 @@ test "pages from an earlier draft are removed, and nothing else is" with scenari
     expect page(3).contains("Page 3 of 3")
     write_file("out/page-004.svg", "the set design")
     write_file("out/page-3.svg", page(3))
+    write_file("out/page-000.svg", page(3))
 
     expect run_command("{command} -o out").exit_code == 0
     expect page(1).contains("Page 1 of 1")
     expect read_file("out/page-002.svg") is none and read_file("out/page-003.svg") is none
     expect page(4) == "the set design" and read_file("out/page-3.svg") is not none
+    expect page(0).contains("Page 3 of 3")
   })
 }
 
@@ -288,20 +290,51 @@ fn saved_pages() -> List<Text?> {
   [1, 2, 3].map(number => read_file("out/page-00{number}.svg"))
 }
 
-test "whatever fails, no page is torn, and success means that none is stale" with scenarios {
+// Whether the folder has no page but this chart's, each of them whole. Any may be missing.
+fn has_only(chart_pages: [Text?]) -> Bool {
+  for at, saved in saved_pages() {
+    if saved is not none and saved != chart_pages[at] { return false }
+  }
+
+  true
+}
+
+test "whatever fails, the pages are whole and from one run, and success means all" with scenarios {
+  set_time_limit(120s)
   with_tool(() => {
-    expect run_command("{command} -o out").exit_code == 0
-    wanted = saved_pages()
     write_file("long.csv", long_sheet())
-    expect run_command("long.csv -r 120 -o out").exit_code == 0
+    long = "long.csv -r 120"
+    (earlier, later) = each((long, command), (long, "long.csv -r 90"), (command, long))
+    expect run_command("{later} -o out").exit_code == 0
+    wanted = saved_pages()
+    expect run_command("{earlier} -o out").exit_code == 0
     stale = saved_pages()
 
-    outcome = simulate(() => run_command("{command} -o out"))
+    outcome = simulate(() => run_command("{later} -o out"))
     if outcome.exit_code == 0 { expect saved_pages() == wanted }
-    for at, saved in saved_pages() { expect saved == wanted[at] or saved == stale[at] }
+    expect has_only(wanted) or has_only(stale)
 
-    expect run_command("{command} -o out").exit_code == 0
+    expect run_command("{later} -o out").exit_code == 0
     expect saved_pages() == wanted
+  })
+}
+
+test "a run that's refused leaves the earlier chart whole" with scenarios {
+  with_tool(() => {
+    write_file("long.csv", long_sheet())
+    write_file("longer.csv", timing_sheet(List.filled_by(50, at => "line{at}").join(" 2 ")))
+    expect run_command("long.csv -r 120 -o out").exit_code == 0
+    earlier = saved_pages()
+    write_file("out/page-004.svg", "the set design")
+
+    (arguments, exit_code) = each(
+      ("long.csv -r 90 -d drafts.csv", 1),
+      ("long.csv -r fast", 2),
+      ("missing.csv -r 90", 2),
+      ("longer.csv -r 90", 3),
+    )
+    expect run_command("{arguments} -o out").exit_code == exit_code
+    expect saved_pages() == earlier and page(4) == "the set design"
   })
 }
 
