@@ -1,9 +1,7 @@
 # Notes
 
 ## Open questions about the spec
-- **Should a run that's cut short keep the old pages?** For now it does, so after a kill or a full disk
-  an old page can still say SAFE among the new ones, until the next run. Removing them first would
-  leave a chart with pages missing instead.
+None.
 
 ## What must always hold
 1. If a description is marked safe, I can finish it before the next line in every performance that I
@@ -18,6 +16,8 @@
 8. A file that isn't one of the chart's pages is never replaced or removed.
 9. If I wait out the cue, and any named line that's under way, a safe description is spoken in silence
    in every timed performance.
+10. My folder never mixes pages from two runs. However a run ends, its pages are whole, though some may
+    be missing. A run that's refused leaves the earlier chart whole.
 
 ## Other rules
 - Labels and column names match whatever their case. A label that's twice in one performance is refused.
@@ -60,6 +60,8 @@
   description's cue or earliest cue.
 - All pages have one scale, of up to 20 seconds. A longer row is shrunk by itself, and says so.
 - A page that was edited by hand is still replaced, if it keeps this program's signature.
+- Pages are removed and made anew, so a link or a permission that was put on one isn't kept.
+- If something with a page's name can't be read, such as a folder, no page is saved or removed.
 - A row that's too tall for a page gets a taller page.
 - The rate is a whole number up to 10,000, and a time is at most 100 billion seconds. Those limits only
   keep the arithmetic exact.

@@ -29,6 +29,10 @@ It exits with 0 even if descriptions overrun. It exits with 1 for a mistake in a
 option, a performance that's named twice or a file that can't be read, and 3 if the pages or the text
 can't be written.
 
+An earlier run's pages are removed before any new one is saved. So after Ctrl-C or a failing disk, pages
+may be missing, but those that are there are whole and from one run. Each says how many there should be.
+A run that's refused, for a sheet, an option or somebody else's file, leaves the earlier chart whole.
+
 ## What you supply
 The sheets are CSV files in UTF-8, with a header row.
 
@@ -113,8 +117,10 @@ the verdicts, the moves and the lines to wait for. Reading those in and drawing 
   leaves out the pauses and cues that changed sides on some night, as NOTES.md says.
 
 **Proved of the pages:** a file that was found in the folder is only replaced or removed after it has
-passed the check for this program's signature. Saving only succeeds if there was a save for each page,
-and no save or removal failed.
+passed the check for this program's signature. No page is saved until all the old ones that were found
+have been removed, and the folder synced. A refusal for somebody else's file comes before anything is
+saved or removed. Saving only succeeds if there was a save for each page, and no save or
+removal failed.
 
 **Only tested**
 - Splitting a sheet into rows and cells, reading times, counting words, and which labels are the same.
@@ -127,9 +133,9 @@ and no save or removal failed.
   saves what was worked out.
 - The text and the pages: that every description is there, in its own row with its own verdict, that
   the lines to wait for are named, and that each arrow joins the right two rows.
-- The check for the signature, and that no page is torn, or left stale by a run that succeeds, even
-  with a failing disk or two runs at once. A run that's killed or exits with 3 may leave old pages
-  among the new, until it's run again.
+- The check for the signature, and finding the old pages. That the folder's pages are whole and from one
+  run, even with a kill, a power cut, a failing disk or two runs at once, and that a mistake in a sheet or
+  an option leaves them alone.
 
 The tests compare the pauses, verdicts and moves with a slow model, on thousands of made-up runs. Those
 have overlapping lines, partial recordings, and lines that are dropped, ad-libbed or out of order, on

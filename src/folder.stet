@@ -5,8 +5,8 @@ import ./chart
 // A page's name is already in use for somebody else's file.
 pub data NameTaken { name: Text }
 
-// Each page is replaced whole. Pages beyond the last are removed, since what an earlier draft
-// marked safe may not be any more.
+// An earlier run's pages are all removed first, since what they marked safe may not be any more. So
+// a run that's cut short leaves pages missing, but never old ones among the new.
 pub fn save_pages(folder: Path, pages: [Text]) {
   // Only this program's own pages are replaced or removed, and it only succeeds if every page was
   // saved.
@@ -15,10 +15,24 @@ pub fn save_pages(folder: Path, pages: [Text]) {
   }
 
   claim before io.remove(file, _) { is_ours(file) returned true }
-  claim never uses files except [files.read, io.make_folders, io.lock, io.save, io.remove]
+  claim never uses files except [files.read, io.make_folders, io.lock, io.save, io.remove, io.sync]
   claim if succeeds {
     io.save.calls.size == pages.size and io.save never failed and io.remove never failed
   }
+
+  // No page is saved until the old ones are gone for good, and a refusal changes nothing.
+  claim before io.save(_, _, _) {
+    any own_pages(listed) returned earlier {
+      listed == folder and every file in earlier { io.remove(file) returned _ }
+    }
+  }
+
+  claim before io.save(_, _, _) {
+    after io.remove(_, _) returned _ { io.sync(folder) returned _ }
+  }
+
+  claim before io.remove(_, _) { io.save never called }
+  claim if fails NameTaken(_) { io.remove never called and io.save never called }
 
   io.make_folders(folder)
   _lock = io.lock("{folder}/")
@@ -33,21 +47,33 @@ pub fn save_pages(folder: Path, pages: [Text]) {
     if io.exists(file) and not is_ours(file) { fail NameTaken { name: page_name(at + 1) } }
   }
 
-  for at, file in files { io.save(file, pages[at]) }
+  old_pages = own_pages(folder)
+  for at, file in old_pages {
+    invariant every i in 0..at { io.remove(old_pages[i]) returned _ }
 
+    io.remove(file, durable: false)
+  }
+
+  io.sync(folder)
+
+  for at, file in files { io.save(file, pages[at]) }
+}
+
+fn own_pages(folder: Path) -> List<Path> {
+  var found = List<Path>()
   for name in io.list_names(folder) {
     file: Path = "{folder}/{name}"
-    if page_number(name) is some(number) and number > pages.size and is_ours(file) {
-      io.remove(file)
-    }
+    if is_page_name(name) and is_ours(file) { found.push(file) }
   }
+
+  found
 }
 
 fn page_name(number: Int) -> Text { "page-{number.zero_pad(3)}.svg" }
 
-fn page_number(name: Str) -> Int? {
-  number = try name.trim_prefix("page-").trim_suffix(".svg").to_int()
-  if name == page_name(number) { number } else { none }
+fn is_page_name(name: Str) -> Bool {
+  number = name.trim_prefix("page-").trim_suffix(".svg").to_int() else return false
+  number >= 1 and name == page_name(number)
 }
 
 // Somebody else's picture may have a name like ours.
