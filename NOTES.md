@@ -61,6 +61,8 @@ None.
 - All pages have one scale, of up to 20 seconds. A longer row is shrunk by itself, and says so.
 - A page that was edited by hand is still replaced, if it keeps this program's signature.
 - Pages are removed and made anew, so a link or a permission that was put on one isn't kept.
+- A killed run may leave a hidden file whose name ends in `.saving~`. It isn't a page, and goes when a
+  page of that number is next saved.
 - If something with a page's name can't be read, such as a folder, no page is saved or removed.
 - A row that's too tall for a page gets a taller page.
 - The rate is a whole number up to 10,000, and a time is at most 100 billion seconds. Those limits only
