@@ -69,8 +69,6 @@ pub fn Show.of(performances: [Performance]) -> Show {
     order = spoken[night]
     spec before = gaps
     for at, silence in performance.silences(played.timings) {
-      invariant gaps.size == lines.lines.size
-        and every row in gaps { row.size == performances.size }
       invariant every cue, row in gaps {
         every n in 0..row.size { n == night or row[n] == before[cue][n] }
       }
@@ -93,11 +91,6 @@ pub fn Show.of(performances: [Performance]) -> Show {
 
   var pauses = List<Pause>()
   for cue in 0..gaps.size {
-    invariant every pause in pauses { pause.cue < cue and pause.gaps == gaps[pause.cue] }
-    invariant every j in 0..pauses.size {
-      every i in 0..j { pauses[i].cue < pauses[j].cue }
-    }
-
     invariant every line in 0..cue {
       gaps[line].all(gap => gap is none) or any pause in pauses { pause.cue == line }
     }
@@ -111,7 +104,6 @@ pub fn Show.of(performances: [Performance]) -> Show {
     }
   } by {
     prove gaps[order[at]][night] is not none
-    prove not gaps[order[at]].all(gap => gap is none)
   }
 
   Show {

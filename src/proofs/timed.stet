@@ -113,10 +113,10 @@ pub proof fn waiting_is_enough(words: Int, show: Show, pause: Pause, rate: Int, 
     prove last <= at and order[last] == heard.last and timings[last].end == heard.start
     prove last == at or named.has(order[last])
     prove timings[last].start <= timings[at].start <= timings[at].end
+
+    // By then her wait is over, and the next line leaves her time.
     prove has_waited(timings, order, at, named, heard.start)
-    prove every sooner in 0..heard.start { not has_waited(timings, order, at, named, sooner) }
     prove can_say(words, timings[at + 1].start - heard.start, rate)
-    prove every j in at + 1..timings.size { can_say(words, timings[j].start - heard.start, rate) }
     prove every line in timings {
       line.end <= heard.start or can_say(words, line.start - heard.start, rate)
     }
