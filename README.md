@@ -97,7 +97,7 @@ the verdicts, the moves and the lines to wait for. Reading those in and drawing 
   always marked safe, if the same line followed its cue every time.
 - If you start as soon as the cue has ended and none of the lines to wait for is under way, a safe
   description meets no line in any performance. Nor does one that you move as suggested. The lines to
-  wait for are just those that ended last in some recording, once each and in running order.
+  wait for are just those, besides the cue, that ended last in some recording, once each and in order.
 - Cutting the stated number of words makes a description fit every recording of its pause, or removes
   it altogether. One fewer wouldn't do. A night on which another line came next isn't a recording of
   that pause, so the description may still be unsure.
