@@ -10,7 +10,7 @@ None.
 3. A pause is only compared with pauses between the same two lines, and nobody speaks during it.
 4. Whichever of the suggested moves I take, my descriptions stay in order: the chart's, and the one
    that they'd have had in each performance.
-5. A move never has me give an event away before its earliest cue.
+5. A move never goes before its earliest cue or past its latest, in any performance.
 6. A move goes to a dependable pause with room for it, and crowds out nothing that's there.
 7. Every description that I wrote is on the chart, and no page is left from an earlier draft.
 8. A file that isn't one of the chart's pages is never replaced or removed.
@@ -18,6 +18,12 @@ None.
    in every timed performance.
 10. My folder never mixes pages from two runs. However a run ends, its pages are whole, though some may
     be missing. A run that's refused leaves the earlier chart whole.
+11. If I wait as the booth script tells me, and read a block's SAY lines as printed, I speak in silence
+    in every timed performance.
+12. The script places or lists every description exactly once, and it loses only words that I put in
+    brackets.
+13. The script keeps my descriptions in order. Its moves are among the suggested ones, so 4 to 6 hold of
+    them too.
 
 ## Other rules
 - Labels and column names match whatever their case. A label that's twice in one performance is refused.
@@ -47,17 +53,24 @@ None.
 - No time is allowed for a breath. To leave some, give a lower rate.
 - Descriptions go in the order of their cues, and with the same cue, in the sheet's order. They share
   its pause, and the cuts fall on the later ones.
-- A description is refused if its cue or its earliest cue is unknown or has no line after it, if its cue
-  comes before its earliest, or if it has no words.
+- A description is refused if its cue, its earliest or its latest is unknown or has no line after it, if
+  its cue comes before its earliest or after its latest, or if it has no words.
+- Only `[` and `]` are brackets. They separate words even between digits, and whether or not they pair.
 - Unsure descriptions get moves too. A move is for the whole description, uncut.
-- The reach is 30 seconds either way, unless `--reach` gives another. There's no latest cue, so only the
+- The reach is 30 seconds either way, unless `--reach` gives another. With no latest cue, only the
   reach and the next description limit how late one may go.
 - With no earliest cue, a description never moves earlier.
 - Two descriptions whose cues changed sides on some night get no move.
 - Two pauses are as far apart as their starts were in any performance. In a tie the earlier one is
   suggested, and earlier descriptions choose first.
 - Nothing is moved to a pause that, in some performance, changed sides with a dependable pause or with a
-  description's cue or earliest cue.
+  description's cue, earliest cue or latest cue.
+- The script counts a description's words as it prints them. So if dropping a phrase closes up a number,
+  as `10[ or so]:30` does, that's one word.
+- Brackets with no word in them are a phrase too, and are dropped in their turn.
+- A description that's left out is told what to cut to fit behind those that were placed before it.
+  Later ones may have used the room since.
+- A script that's refused for its brackets saves no pages, though the same run without `--script` would.
 - All pages have one scale, of up to 20 seconds. A longer row is shrunk by itself, and says so.
 - A page that was edited by hand is still replaced, if it keeps this program's signature.
 - Pages are removed and made anew, so a link or a permission that was put on one isn't kept.
