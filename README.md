@@ -63,10 +63,10 @@ either side, a row is refused if neither of those two cells is blank and the sec
 space. That goes even for a quoted cell or a real note. Put quotes around the text, or take out the
 space. **A split with no space after it isn't caught:** `L1,He sits,then stands.` is judged as "He sits".
 
-**How words are counted.** Spaces, dashes, ellipses and slashes separate words, and a hyphen doesn't.
-Each of `. , ; : ! ?` separates them too, unless it has a digit on both sides. So `U.S.` is two words,
-and `10:30`, `1,000` and `3.5` are one each. The count has two limits, and either could make a
-description safe that isn't:
+**How words are counted.** Spaces, dashes, ellipses, slashes and square brackets separate words, and a
+hyphen doesn't. Each of `. , ; : ! ?` separates them too, unless it has a digit on both sides. So `U.S.`
+is two words, and `10:30`, `1,000` and `3.5` are one each. The count has two limits, and either could
+make a description safe that isn't:
 - A number is one word, however long it takes to say, so **spell out long numbers.**
 - A sentence with no spaces is one word, so **put spaces between words in Thai, Lao, Khmer or Burmese.**
 

@@ -11,7 +11,8 @@ pub type Verdict =
   | overrun(cut: Int)
   | unsure  // It fits whenever the pause came, but the pause didn't always come.
 
-// Counts what would be spoken: a dash or a stop separates words, and punctuation alone isn't one.
+// Counts what would be spoken: a dash, a stop or a square bracket separates words, and punctuation
+// alone isn't one.
 pub fn count_words(text: Str) -> Size {
   spaced = without_stops(text).replace("--", " ")
   pieces = unicode.split_where(spaced, c => separates(c) or is_unspaced(c))
@@ -36,7 +37,7 @@ fn is_between_digits(chars: [Char], at: Size) -> Bool {
 }
 
 fn separates(c: Char) -> Bool {
-  c.is_space() or is_dash(c) or c is '…' | '‥' | '⋯' | '/' | '\u{ff0f}'
+  c.is_space() or is_dash(c) or c is '…' | '‥' | '⋯' | '/' | '\u{ff0f}' | '[' | ']'
 }
 
 // Unicode files the hyphens with the dashes.

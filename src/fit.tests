@@ -32,11 +32,17 @@ test "punctuation separates words, except inside a number" {
   expect count_words("Dr.Lee?No!Mara's half-torn U.S. flag:gone") == 9
 }
 
+test "a square bracket separates words, even inside a number or with no partner" {
+  expect count_words("Tom [slowly] sits[, shivering].") == 4
+  expect count_words("He[slowly]sits.") == 3
+  expect count_words("1[,]000 lamp]s [ ]") == 4
+}
+
 test "a sentence has as many words as it was made of, whatever is between them" {
   words: List<Text> = ["she", "U", "Zoë's", "half-torn", "Она", "½"]
   numbers: List<Text> = ["7", "10:30", "1,000,000", "3.5", "٣.٥", "1;2", "1!2?3"]
   marks: List<Text> = [".", ",", ";", ":", "!", "?"]
-  breaks = marks + [" ", "—", "…", "/", "--"]
+  breaks = marks + [" ", "—", "…", "/", "--", "[", "]"]
   for seed in 0..2000 {
     var rng = random.new(u64(seed))
     count = rng.below(7)
