@@ -49,13 +49,14 @@ line or after the last, add a row for the lights coming up or going down.
 
 **A sheet of descriptions.**
 
-    cue,earliest,text
-    L23,L22,"Mara feels behind the clock, and finds only dust."
+    cue,earliest,latest,text
+    L23,L22,L24,"Mara feels behind the clock, and finds only dust."
 
 A description is spoken in the pause after its `cue`. Where lines overlap, give the one that starts
 last, and you're told which others to wait for. `earliest` is the first line after which it would give
-nothing away. If you leave that out, it's never moved earlier. If you type a sheet by hand, put quotes
-around any text that has a comma.
+nothing away. If you leave that out, it's never moved earlier. `latest` is the last line whose pause it
+may move to, and a blank sets no limit. If you type a sheet by hand, put quotes around any text that has
+a comma.
 
 You can keep notes in other columns, which are ignored. But an unquoted comma, or whatever separates
 your cells, could push half a description into one. So where an ignored column is next to `text`, on

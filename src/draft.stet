@@ -4,13 +4,13 @@ import ./performance { label_key }
 import ./sheet
 import ./show { Show }
 
-// `pause` and `earliest` are positions in the show's pauses.
-pub data Draft { text: Text, words: Size, pause: Size, earliest: Size }
-  where words > 0 and earliest <= pause
+// `pause`, `earliest` and `latest` are positions in the show's pauses.
+pub data Draft { text: Text, words: Size, pause: Size, earliest: Size, latest: Size? = none }
+  where words > 0 and earliest <= pause <= (latest else pause)
 
 const columns = sheet.Columns {
   required: ["cue", "text"],
-  optional: ["earliest"],
+  optional: ["earliest", "latest"],
   description: "text",
 }
 
@@ -53,6 +53,9 @@ fn read_draft(row: sheet.Row, show: Show) -> Draft {
     }
   }
 
+  claim if succeeds { (result.latest is none) == row.optional("latest").is_empty() }
+  claim if succeeds and result.latest is some(last) { follows(last, row.optional("latest"), show) }
+
   pause = read_cue(row, "cue", show)
 
   // Unless she says otherwise, the event may be one that hasn't happened before its own cue.
@@ -67,10 +70,21 @@ fn read_draft(row: sheet.Row, show: Show) -> Draft {
     fail row.mistake("the cue \"{cue}\" comes before the earliest, \"{row.required("earliest")}\"")
   }
 
+  latest: Size? = if row.optional("latest").is_empty() {
+    none
+  } else {
+    read_cue(row, "latest", show)
+  }
+
+  if latest is some(last) and last < pause {
+    cue = row.required("cue")
+    fail row.mistake("the cue \"{cue}\" comes after the latest, \"{row.required("latest")}\"")
+  }
+
   text = row.required("text")
   words = fit.count_words(text)
   if words == 0 { fail row.mistake("the description has no words") }
-  Draft { text, words, pause, earliest }
+  Draft { text, words, pause, earliest, latest }
 }
 
 fn read_cue(row: sheet.Row, column: Str, show: Show) -> Size {

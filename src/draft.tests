@@ -21,6 +21,27 @@ test "the earliest column may be left out" {
   expect read("cue,text\nb,Dusk.", Show.of(nights(["a 1 b 1 c"])))[0].earliest == 1
 }
 
+test "a latest cue is optional, and may be the cue itself" {
+  text = "cue,Latest,text\na,,Dusk.\na,C,Dawn.\nb,b,Noon."
+  expect read(text, Show.of(nights(["a 1 b 1 c 1 d"]))).map(draft => draft.latest)
+    == [none, some(2), some(1)]
+}
+
+test "a latest cue is refused as an earliest one is" {
+  (latest, message) = each(
+    ("z", `no performance has a line "z"`),
+    ("d", `no pause follows "d". Time what ends it, such as a blackout`),
+    ("a", `the cue "b" comes after the latest, "a"`),
+  )
+  text = "cue,latest,text\na,b,He sits.\nb,{latest},She stands."
+  _ = read(text, Show.of(nights(["a 1 b 1 c 1 d"]))) catch mistake {
+    expect mistake == sheet.Mistake { line: 3, message }
+    return
+  }
+
+  panic("it was accepted")
+}
+
 test "each mistake is reported with its line" {
   expect mistake_in("a,,Dusk.\nz,,Dawn.") == `3: no performance has a line "z"`
   expect mistake_in("a,z,Dusk.") == `2: no performance has a line "z"`

@@ -18,11 +18,12 @@ import ./show { Show }
 data Options {
   performances: Files,
   rate: fit.Rate,  // how many words you speak in a minute
-  descriptions: cli.File?,  // a CSV file with the columns cue and text, and maybe earliest
-  reach: Seconds = 30,  // how far a description may be moved
-  out: cli.File?,  // where to save the chart, as page-001.svg and so on
+  // a CSV file with the columns cue and text, and maybe earliest and latest
+  descriptions: cli.File?,
+  reach: Seconds = 30,                     // how far a description may be moved
+  out: cli.File?,                          // where to save the chart, as page-001.svg and so on
   title: Text = "Room Between the Lines",  // the chart's heading
-  all: Bool,  // also chart the pauses that never reach a second
+  all: Bool,                               // also chart the pauses that never reach a second
 }
 
 type Files = List<cli.File> where it.size > 0

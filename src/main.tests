@@ -214,6 +214,42 @@ test "of lines that end together, she waits for the later one" with scenarios {
   })
 }
 
+test "the findings and the pages keep to a latest cue" with scenarios {
+  with_tool(() => {
+    write_file(
+      "mon.csv",
+      "line,start,end\nA,0,2\nB,3,5\nC,5.5,7\nD,12,14\nE,15,17\nF,17.5,19\nG,25,26\n",
+    )
+    write_file(
+      "drafts.csv",
+      "cue,latest,text\nA,B,Tom drips in the doorway.\nD,F,He[slowly]sits.\n",
+    )
+    expected = """
+      A: CUT 3 WORDS: Tom drips in the doorway.
+        Pause before B: shortest 1 s, typical 1 s, longest 1 s.
+        5 words in 2.5 s. The shortest pause holds 2.
+        There's no move to suggest within 30 s.
+
+      D: CUT 1 WORD: He[slowly]sits.
+        Pause before E: shortest 1 s, typical 1 s, longest 1 s.
+        3 words in 1.5 s. The shortest pause holds 2.
+        Move it later, to the pause after F, which holds 12 words.
+
+      Only one performance was timed, so nothing shows how its pauses vary.
+      2 descriptions at 120 words a minute: 0 safe, 2 too long, 0 unsure.
+
+      """
+    expect run_command("mon.csv -r 120 -d drafts.csv -o out") == CommandResult { stdout: expected }
+    expect page(1).contains("from after D:") and not page(1).contains("from after A:")
+
+    write_file("drafts.csv", "cue,latest,text\nA,B,He sits.\nB,A,She stands.\n")
+    expect run_command("mon.csv -r 120 -d drafts.csv") == CommandResult {
+      exit_code: 1,
+      stderr: "room: drafts.csv:3: the cue \"B\" comes after the latest, \"A\"\n",
+    }
+  })
+}
+
 test "a wrong command line or a missing file exits with 2" with scenarios {
   with_tool(() => {
     expect run_command("mon.csv -r 120")

@@ -59,6 +59,7 @@ pub fn suggest(
         every target in first_place(findings, i)..pauses.size {
           if steady[target]
               and target != findings[i].draft.pause
+              and target <= (findings[i].draft.latest else target)
               and (i + 1 == findings.size or target <= findings[i + 1].draft.pause)
               and apart(pauses[findings[i].draft.pause], pauses[target]) <= reach
               and fit.fits_every_night(
@@ -75,7 +76,8 @@ pub fn suggest(
     draft = findings[at].draft
     if findings[at].verdict is :safe or not settled[draft.pause] { continue }
     first = if at == 0 { draft.earliest } else { max(draft.earliest, last_place(findings[at - 1])) }
-    last = if at + 1 == findings.size { pauses.size - 1 } else { findings[at + 1].draft.pause }
+    next = if at + 1 == findings.size { pauses.size - 1 } else { findings[at + 1].draft.pause }
+    last = min(draft.latest else next, next)
 
     var open = List<Size>()
     for target in first..last + 1 {
@@ -190,6 +192,7 @@ pub spec fn is_allowed(
     and target != found.draft.pause
     and found.draft.pause < pauses.size
     and found.draft.earliest <= target < pauses.size
+    and target <= (found.draft.latest else target)
     and apart(pauses[found.draft.pause], pauses[target]) <= reach
     and fit.fits_every_night(most_words_in(findings, target), pauses[target], rate)
 }
@@ -209,6 +212,7 @@ pub spec fn is_open(
   moved = Finding { ..found, move: target }
   target != found.draft.pause
     and found.draft.earliest <= target < pauses.size
+    and target <= (found.draft.latest else target)
     and apart(own, pauses[target]) <= reach
     and fit.fits_every_night(
       most_words_in(findings, target) + found.draft.words,

@@ -8,6 +8,10 @@ import ./show { Show }
 fn moved(outlines: [Str], drafts: [(Str, Str, Int)], reach: Millis = 60_000) -> Text {
   var text = "cue,earliest,text\n"
   for (cue, earliest, words) in drafts { text.add("{cue},{earliest},{"word ".repeat(words)}\n") }
+  moved_by_sheet(outlines, text, reach)
+}
+
+fn moved_by_sheet(outlines: [Str], text: Str, reach: Millis = 60_000) -> Text {
   matched = Show.of(nights(outlines))
   Plan.of(matched, draft.read(text, matched), 60, reach).findings
     .map(found => {
@@ -28,6 +32,25 @@ test "it only goes earlier as far as its earliest cue" {
   expect moved([outline], [("c", "a", 3)]) == "a"
   expect moved([outline], [("c", "b", 3)]) == "-"
   expect moved([outline], [("c", "", 3)]) == "-"
+}
+
+test "it only goes later as far as its latest cue" {
+  (latest, target) = each(("", "c"), ("d", "c"), ("c", "c"), ("b", "-"), ("a", "-"))
+  expect moved_by_sheet(["a 1 b 1 c 5 d 1 e"], "cue,latest,text\na,{latest},He sits down.")
+    == target
+}
+
+test "a latest cue that rules out the nearest pause leaves an earlier one open" {
+  (latest, target) = each(("", "c"), ("b", "a"))
+  text = "cue,earliest,latest,text\nb,a,{latest},He sits down."
+  expect moved_by_sheet(["a 5 b 1 c 5 d"], text) == target
+}
+
+test "nothing moves to a pause that changed sides with a latest cue" {
+  outlines = ["a 1 b 0 c 5 d 0 knock 0 e", "a 1 b 0 knock 0 c 5 d 0 e"]
+  expect moved_by_sheet(outlines, "cue,latest,text\na,,He sits down.") == "c"
+  expect moved_by_sheet(outlines, "cue,latest,text\na,knock,He sits down.") == "-"
+  expect moved_by_sheet(outlines, "cue,latest,text\na,,He sits down.\nd,knock,Dusk.") == "- -"
 }
 
 test "it may join its neighbor's pause, but not pass it or crowd it" {

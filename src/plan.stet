@@ -54,9 +54,10 @@ pub fn Plan.of(take show: Show, drafts: [Draft], rate: Rate, reach: Millis) -> P
   // A description that could move does, to the nearest pause that's open to it.
   claim every at, found in result.findings {
     cues = drafts.map(each => each.pause)
+    limits = drafts.map(each => each.earliest) + drafts.filter_map(each => each.latest)
     if found.verdict is not :safe and result.show.is_settled(found.draft.pause, cues) {
       every target in 0..result.show.pauses.size {
-        if result.show.is_steady(target, cues + drafts.map(each => each.earliest))
+        if result.show.is_steady(target, cues + limits)
             and moves.is_open(target, at, result.findings, result.show.pauses, rate, reach) {
           moves.is_as_near(found, target, result.show.pauses)
         }
@@ -65,12 +66,13 @@ pub fn Plan.of(take show: Show, drafts: [Draft], rate: Rate, reach: Millis) -> P
   }
 
   // In each performance, even one that was played out of order, a move has room, isn't before its
-  // earliest cue and reverses nothing.
+  // earliest cue or past its latest, and reverses nothing.
   claim every found in result.findings {
     if found.move is some(target) {
       words = moves.most_words_in(result.findings, target)
       timed.fits_every_night(words, result.show, result.show.pauses[target], rate)
         and not result.show.ever_before(target, found.draft.earliest)
+        and not (found.draft.latest is some(last) and result.show.ever_before(last, target))
     }
   }
 
@@ -80,7 +82,8 @@ pub fn Plan.of(take show: Show, drafts: [Draft], rate: Rate, reach: Millis) -> P
 
   var findings = review.judge_all(drafts, show.pauses, rate)
   drafted = drafts.map(each => each.pause)
-  named = drafted + drafts.map(each => each.earliest)
+  limits = drafts.map(each => each.earliest) + drafts.filter_map(each => each.latest)
+  named = drafted + limits
   steady = show.steady_pauses(named)
   moves.suggest(edit findings, show.pauses, steady, show.settled_pauses(drafted), rate, reach)
 

@@ -31,6 +31,7 @@ fn check_verdicts(stage: Stage, plan: Plan) {
   expect plan.findings.map(found => Description {
     cue: plan.cue(found.draft.pause),
     earliest: plan.cue(found.draft.earliest),
+    latest: found.draft.latest.map(pause => plan.cue(pause)),
     words: found.draft.words,
   }) == descriptions
 
@@ -101,6 +102,10 @@ fn check_choices(stage: Stage, plan: Plan) {
       for night in stage.nights {
         at = night.position(cues[i]) else panic("the cue wasn't spoken")
         if night.position(each.earliest) is some(earliest) { expect earliest <= at }
+        if each.latest is some(label) and night.position(label) is some(latest) {
+          expect at <= latest
+        }
+
         for j, cue in cues {
           other = night.position(cue) else continue
           expect if j < i { other <= at } else { at <= other }
@@ -126,7 +131,7 @@ fn changed_sides(stage: Stage, one: Str, other: Str) -> Bool {
 }
 
 fn is_steady(stage: Stage, cue: Str) -> Bool {
-  named = stage.written.flat_map(each => [each.cue, each.earliest])
+  named = stage.written.flat_map(each => [each.cue, each.earliest, each.latest else each.cue])
   stage.is_dependable(cue) and stage.cues.all(other => {
     not (stage.is_dependable(other) or named.has(other)) or not changed_sides(stage, cue, other)
   })
@@ -140,6 +145,7 @@ fn check_nearest(stage: Stage, plan: Plan) {
     for place in stage.place(each.earliest)..stage.cues.size {
       cue = stage.cues[place]
       if cue == each.cue or not is_steady(stage, cue) { continue }
+      if each.latest is some(latest) and place > stage.place(latest) { continue }
 
       var words = each.words, is_in_order = true
       for j, other in descriptions {
@@ -195,6 +201,7 @@ fn oddities(run: Run, stage: Stage) -> List<Text> {
     (run.others.any(other => other?.slips.count(slip => slip is not none) == 2), "two slips"),
     (stage.nights.any(night => night.lines.size <= 5), "a partial recording"),
     (cues.any(one => cues.any(other => changed_sides(stage, one, other))), "a night out of order"),
+    (stage.written.any(each => each.latest is not none), "a latest cue"),
     (stage.nights.any(night => night.has_line_inside_another()), "a line inside another"),
   ]
   kinds.filter(kind => kind.0).map(kind => kind.1)
@@ -218,5 +225,5 @@ test "all of that holds in likely runs, where each kind of oddity often meets a 
     }
   }
 
-  expect moves_with.size == 5 and moves_with.all((_, count) => count >= 50)
+  expect moves_with.size == 6 and moves_with.all((_, count) => count >= 50)
 }

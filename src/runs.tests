@@ -28,7 +28,7 @@ pub type Length = Int where 0 <= it <= 6
 pub type Wait = Int where -4 <= it <= 6
 
 pub data Outline { beats: [Beat; 11], slips: [Slip?; 3] }
-pub data Wish { cue: Spot, earliest: Spot, words: Few }
+pub data Wish { cue: Spot, earliest: Spot, latest: Spot? = none, words: Few }
 
 // Any of the performances may depart from the script, even the first.
 pub data Run {
@@ -42,7 +42,7 @@ pub data Run {
 // The times are in milliseconds.
 pub data Played { label: Text, start: Int, end: Int }
 pub data Night { lines: List<Played> }
-pub data Description { cue: Text, earliest: Text, words: Int }
+pub data Description { cue: Text, earliest: Text, latest: Text?, words: Int }
 
 // `cues` has the lines that another ever followed, in running order. The descriptions are in the
 // order of their sheet.
@@ -111,6 +111,7 @@ pub fn Run.stage(self) -> Stage {
   written = @wishes.filter_map(wish => wish).map(wish => Description {
     cue: cues[wish.cue % cues.size],
     earliest: cues[min(wish.earliest, wish.cue % cues.size)],
+    latest: wish.latest.map(spot => cues[max(spot % cues.size, wish.cue % cues.size)]),
     words: wish.words,
   })
 
@@ -190,8 +191,10 @@ pub fn Stage.plan(self) -> Plan {
     performances.push(performance.read("night{at + 1}", text))
   }
 
-  var text = "cue,earliest,text\n"
-  for each in @written { text.add("{each.cue},{each.earliest},{each.text()}\n") }
+  var text = "cue,earliest,latest,text\n"
+  for each in @written {
+    text.add("{each.cue},{each.earliest},{each.latest else ""},{each.text()}\n")
+  }
 
   matched = Show.of(performances)
   Plan.of(matched, draft.read(text, matched), @rate, @reach)
@@ -235,6 +238,10 @@ pub fn Run.likely(seed: u64) -> Run {
   for at in 0..rng.between(1, 3) { run.others[at] = random_outline(edit rng) }
   for at in 0..rng.between(1, 4) {
     run.wishes[at] = Wish { cue: rng.below(10), earliest: rng.below(4), words: rng.between(1, 6) }
+  }
+
+  for edit wish in run.wishes {
+    if edit wish is some(each) and rng.chance(0.3) { each.latest = rng.below(10) }
   }
 
   run
