@@ -25,12 +25,13 @@ fn without_stops(text: Str) -> Text {
   chars = text.char_list()
   var spaced = ""
   for at, c in chars {
-    is_stop = c is '.' | ',' | ';' | ':' | '!' | '?'
-    spaced.push_char(if is_stop and not is_between_digits(chars, at) { ' ' } else { c })
+    spaced.push_char(if is_stop(c) and not is_between_digits(chars, at) { ' ' } else { c })
   }
 
   spaced
 }
+
+pub fn is_stop(c: Char) -> Bool { c is '.' | ',' | ';' | ':' | '!' | '?' }
 
 fn is_between_digits(chars: [Char], at: Size) -> Bool {
   [at - 1, at + 1].all(side => chars.get(side) is some(c) and unicode.is_digit(c))

@@ -1,0 +1,46 @@
+// A description's optional phrases, which are in square brackets.
+import ./fit
+
+// Whether every bracket has its partner, and no pair is inside another.
+pub fn are_paired(text: Str) -> Bool {
+  pieces = text.split('[').list()
+  not pieces[0].has(']') and pieces[1..].all(piece => piece.count("]") == 1)
+}
+
+pub fn without_any(text: Str) -> Text { keep_first(text, 0) }
+
+// Drops phrases, from the last to the first, until there are at most `most` words or no phrases.
+pub fn shortened(text: Str, most: Int) -> Text {
+  claim fit.count_words(result) <= most or result == without_any(text)
+
+  // Keeping another phrase never makes for fewer words, so this can be a binary search.
+  choices = List.filled_by(text.count("["), at => at + 1)
+  kept = choices.partition_point(count => fit.count_words(keep_first(text, count)) <= most)
+  keep_first(text, kept)
+}
+
+// Keeps the first `kept` phrases, with their brackets, and drops the others.
+fn keep_first(text: Str, kept: Int) -> Text {
+  pieces = text.split('[').list()
+  var result = "{pieces[0]}"
+  for at, piece in pieces[1..] {
+    if at < kept {
+      result.add("[{piece}")
+    } else {
+      close_up(edit result, piece.cut(']').1 else panic("the brackets are paired"))
+    }
+  }
+
+  result
+}
+
+// Joins what was on either side of a dropped phrase.
+fn close_up(edit before: Text, after: Str) {
+  before.truncate(before.trim_end().size)
+  rest = after.trim_start()
+  if not before.is_empty() and rest.decode_char(0) is some((first, _)) and not fit.is_stop(first) {
+    before.add(" ")
+  }
+
+  before.add(rest)
+}
