@@ -1,0 +1,32 @@
+import ./fixtures { nights }
+import ./show { Show }
+
+// At this rate a word takes a second.
+fn entries_of(outlines: [Str], rows: Str) -> List<Entry> {
+  matched = Show.of(nights(outlines))
+  entries(Plan.of(matched, draft.read("cue,earliest,text\n{rows}", matched), 60, 30_000))
+}
+
+fn places(outlines: [Str], rows: Str) -> List<Place> {
+  entries_of(outlines, rows).map(entry => entry.place)
+}
+
+test "a description stays if it fits without its phrases, though the findings would move it" {
+  expect places(["a 2 b 9 c"], "a,,He [slowly] sits.") == [:stays]
+  expect places(["a 2 b 9 c"], "a,,He slowly sits.") == [:moved(1)]
+}
+
+test "it's only said if quiet when there's no move for it" {
+  expect places(["a 5 b 0 c 2 d", "a 5 c 2 d"], "a,,He sits.") == [:moved(2)]
+  expect places(["a 5 b 0 c 2 d", "a 5 c 2 d"], "a,,He [slowly] sits.") == [:if_quiet]
+}
+
+test "one that's left out or moved takes no room from the next" {
+  expect places(["a 2 b"], "a,,He sits down.\na,,She stands.") == [:left_out(1), :stays]
+  expect places(["a 3 b 2 c"], "b,a,He sits down.\nb,,She stands.") == [:moved(0), :stays]
+}
+
+test "the cut counts those already placed, and is never more than what's outside the brackets" {
+  rows = "a,,He [slowly] sits.\na,,She stands up.\na,,Dusk.\na,,Night [soon] falls."
+  expect places(["a 3 b"], rows) == [:stays, :left_out(2), :stays, :left_out(2)]
+}
