@@ -30,3 +30,28 @@ test "the cut counts those already placed, and is never more than what's outside
   rows = "a,,He [slowly] sits.\na,,She stands up.\na,,Dusk.\na,,Night [soon] falls."
   expect places(["a 3 b"], rows) == [:stays, :left_out(2), :stays, :left_out(2)]
 }
+
+fn texts(outlines: [Str], rows: Str) -> Text {
+  entries_of(outlines, rows).map(entry => entry.text).join(" ")
+}
+
+test "a pause loses phrases from its last to its first, just until it holds what's there" {
+  (room, expected) = each(
+    (9, "Tom [very slowly] sits[ down]. Mara [at last] turns."),
+    (8, "Tom [very slowly] sits[ down]. Mara turns."),
+    (6, "Tom [very slowly] sits. Mara turns."),
+    (5, "Tom sits. Mara turns."),
+  )
+  rows = "a,,Tom [very slowly] sits[ down].\na,,Mara [at last] turns."
+  expect texts(["a {room} b"], rows) == expected
+}
+
+test "one pause's phrases are no concern of another's" {
+  expect texts(["a 3 b 2 c"], "a,,He [slowly] sits.\nb,,She [slowly] stands.")
+    == "He [slowly] sits. She stands."
+}
+
+test "one that's moved or left out keeps its whole text" {
+  expect texts(["a 1 b 3 c"], "a,,He [slowly] sits.") == "He [slowly] sits."
+  expect texts(["a 1 b"], "a,,He [slowly] sits.") == "He [slowly] sits."
+}
