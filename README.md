@@ -24,6 +24,7 @@ the findings as plain text:
 | `--reach SECONDS` | How far a description may be moved. The default is 30. |
 | `--title TEXT` | The chart's heading. |
 | `--all` | Also chart the unused pauses that never reach a second. |
+| `--script` | Print a script to read in the booth, instead of the findings. It needs `--descriptions`, and doesn't change the pages. |
 
 It exits with 0 even if descriptions overrun. It exits with 1 for a mistake in a sheet, 2 for a wrong
 option, a performance that's named twice or a file that can't be read, and 3 if the pages or the text
@@ -87,6 +88,33 @@ there. It's in the pause's row, in the text whatever the verdict, and in any adv
 
 A purple arrow points to the nearest pause that it could move to. You can take any of these moves and
 leave the rest.
+
+## The booth script
+`--script` takes the moves and trims the descriptions for you. It has a block for each pause that's used:
+
+    After L11 (MARA): … there hasn't been a boat since last Tuesday.
+      Wait for Song to end.
+      SAY (from L9): Tom pockets an envelope.
+      SAY: Mara [slowly] turns.
+      Clear by L12 (TOM), in 5.9 s.
+
+That gives the cue's last eight words, what to say, and the next line with the pause's shortest length.
+
+**Optional phrases.** Put square brackets around words that you can do without, as in
+`Tom [slowly] sits[, shivering].` The findings and the pages still judge the whole text. The script
+refuses a description whose brackets nest or don't pair, or that has no word outside them.
+
+The descriptions are placed in running order. One *fits* if it and those already placed in its own pause,
+all without their optional phrases, are within that pause's shortest length. The first of these applies:
+1. **SAY:** it fits, and its pause is dependable.
+2. **SAY (from L9):** the findings suggest a move, so it goes there. L9 is its own cue.
+3. **IF QUIET:** it fits, but some performance didn't have the pause.
+4. **LEFT OUT L25, CUT 3 WORDS:** it takes no room, and is listed whole after the blocks. That's the
+   fewest words to cut outside its brackets so that it fits, or else all of those.
+
+Then each pause loses optional phrases, from its last to its first, just until what's there is within its
+shortest length. So even a safe description may lose one to make room for the next. A phrase that's kept
+keeps its brackets, and there's time to say it.
 
 ## What's proved, and what's tested
 The proofs start from the labels, times and word counts that were read from the sheets, and end at

@@ -1,6 +1,7 @@
 // The describer's draft descriptions, each tied to the pause after its cue.
 import ./fit
 import ./performance { label_key }
+import ./phrases
 import ./sheet
 import ./show { Show }
 
@@ -15,7 +16,7 @@ const columns = sheet.Columns {
 }
 
 // Returns the drafts in running order. Those with the same cue keep the sheet's order.
-pub fn read(text: Str, show: Show) -> List<Draft> {
+pub fn read(text: Str, show: Show, is_for_booth: Bool = false) -> List<Draft> {
   claim if succeeds { in_order(result) }
 
   // No row is lost.
@@ -28,7 +29,11 @@ pub fn read(text: Str, show: Show) -> List<Draft> {
   rows = sheet.rows(text, columns)
   for row in rows { row.refuse_hidden_rows(each => read_draft(each, show)) }
 
-  var drafts = rows.map(row => read_draft(row, show))
+  var drafts = rows.map(row => {
+    if is_for_booth { refuse_wrong_brackets(row) }
+    read_draft(row, show)
+  })
+
   drafts.sort_by(draft => draft.pause)
   drafts
 }
@@ -85,6 +90,18 @@ fn read_draft(row: sheet.Row, show: Show) -> Draft {
   words = fit.count_words(text)
   if words == 0 { fail row.mistake("the description has no words") }
   Draft { text, words, pause, earliest, latest }
+}
+
+// Only the booth script drops phrases, so the findings take brackets however they come.
+fn refuse_wrong_brackets(row: sheet.Row) {
+  text = row.required("text")
+  if not phrases.are_paired(text) {
+    fail row.mistake("the description's square brackets nest, or don't pair")
+  }
+
+  if text.has('[') and fit.count_words(phrases.without_any(text)) == 0 {
+    fail row.mistake("the description has no word outside its square brackets")
+  }
 }
 
 fn read_cue(row: sheet.Row, column: Str, show: Show) -> Size {

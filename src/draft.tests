@@ -81,6 +81,14 @@ test "a stray quote can't hide a description" {
     == "2: a quote in this row takes in the rows below it. Close it, or leave it out"
 }
 
+test "nor can it in the script, where the hidden rows have half a phrase each" {
+  text = "cue,text\na,\"He [sits.\nb,She] stands.\""
+  expect read(text, Show.of(nights(["a 1 b 1 c"])), is_for_booth: true) fails sheet.Mistake {
+    line: 2,
+    ..,
+  }
+}
+
 test "a cell with line breaks isn't taken for hidden rows, though a cue falls in the right place" {
   row = each("\",go\",a,\" 1,5\n,\nword\",a", "\"1,5 1,5 go\",a,\",\n1,51,5\",a")
   expect read("text,earliest,notes,cue\n{row}", Show.of(nights(["a 1 b"]))).size == 1

@@ -1,8 +1,10 @@
-// The command: it reads the sheets that it's given, saves the chart and prints the report.
+// The command: it reads the sheets that it's given, saves the chart, and prints the report or the
+// booth script.
 import cli
 import io
 import printf
 import system
+import ./booth
 import ./chart
 import ./draft
 import ./fit
@@ -20,11 +22,12 @@ data Options {
   rate: fit.Rate,  // how many words you speak in a minute
   // a CSV file with the columns cue and text, and maybe earliest and latest
   descriptions: cli.File?,
-  reach: Seconds = 30,                     // how far a description may be moved
-  out: cli.File?,                          // where to save the chart, as page-001.svg and so on
+  reach: Seconds = 30,  // how far a description may be moved
+  out: cli.File?,  // where to save the chart, as page-001.svg and so on
   title: Text = "Room Between the Lines",  // the chart's heading
-  all: Bool,                               // also chart the pauses that never reach a second
-}
+  all: Bool,  // also chart the pauses that never reach a second
+  script: Bool,  // print a script to read in the booth, instead of the findings
+} where not script or descriptions is not none, "--script needs --descriptions"
 
 type Files = List<cli.File> where it.size > 0
 type Seconds = Int where 0 <= it <= 100_000_000_000
@@ -96,7 +99,9 @@ fn read_plan(options: Options) -> Plan {
   var drafts = List<draft.Draft>()
   if options.descriptions is some(file) {
     text = read_sheet(file)
-    drafts = draft.read(text, matched) catch e { fail mistake_in(file, e) }
+    drafts = draft.read(text, matched, is_for_booth: options.script) catch e {
+      fail mistake_in(file, e)
+    }
   }
 
   Plan.of(matched, drafts, options.rate, options.reach * 1000)
@@ -117,7 +122,8 @@ fn run(options: Options) {
     }
   }
 
-  io.with_stdout(add => add(report.text(worked_out))) catch e {
+  printed = if options.script { booth.text(worked_out) } else { report.text(worked_out) }
+  io.with_stdout(add => add(printed)) catch e {
     fail Failure { trouble: :unwritable, message: "the report is incomplete: {e}" }
   }
 }
