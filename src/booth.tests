@@ -1,6 +1,8 @@
+import random
 import ./draft
 import ./fixtures { nights }
 import ./performance { Performance }
+import ./runs { Description, Run, Stage, Wish }
 
 // At this rate a word takes a second.
 fn script_of(performances: [Performance], rows: Str) -> Text {
@@ -49,4 +51,220 @@ test "the speakers and the cue's words may come from any sheet" {
 test "a long cue is cut to its last eight words, split at spaces only" {
   expect ending("1 2 3 4 5 6 7 and/or—so") == "1 2 3 4 5 6 7 and/or—so"
   expect ending("1 2 3 4 — 6 7 8 9") == "… 2 3 4 — 6 7 8 9"
+}
+
+// The rest go from made-up sheets to the printed script. Each word is different, and starts with
+// its description's row, so that it can be traced.
+data Part { words: List<Text>, is_optional: Bool }
+data Typed { row: Int, description: Description, parts: List<Part> }
+
+fn Typed.of(row: Int, description: Description, edit rng: random.Rng) -> Typed {
+  var parts = List<Part>()
+  for at in 0..description.words {
+    if at == 0 or rng.chance(0.7) { parts.push(Part { words: [], is_optional: rng.chance(0.5) }) }
+    parts[parts.size - 1].words.push("{row}w{at}")
+  }
+
+  parts[rng.below(parts.size)].is_optional = false
+  Typed { row, description, parts }
+}
+
+fn written_out(parts: [Part]) -> Text {
+  parts
+    .map(each => if each.is_optional { "[{each.words.join(" ")}]" } else { each.words.join(" ") })
+    .join(" ")
+}
+
+fn Typed.needed(self) -> List<Text> {
+  @parts.filter(each => not each.is_optional).flat_map(each => each.words)
+}
+
+// `typed` is in running order, and `moves` has the cue that the findings suggest for each.
+data Trial { stage: Stage, typed: List<Typed>, moves: List<Text?>, script: Text }
+
+fn Trial.of(run: Run, seed: u64) -> Trial {
+  var rng = random.new(seed), typed = List<Typed>()
+  stage = run.stage()
+  for row, each in stage.written { typed.push(Typed.of(row, each, edit rng)) }
+  plan = stage.plan_with(typed.map(each => written_out(each.parts)))
+  typed.sort_by(each => stage.place(each.description.cue))
+  moves = plan.findings.map(found => found.move.map(to => "{stage.cues[to]}"))
+  Trial { stage, typed, moves, script: text(plan).lower_ascii() }
+}
+
+data Spoken { cue: Text, mark: Text, needed: Int, parts: List<Part> }
+
+// A slow model of the script, in lower case, up to the line about the performances. It follows the
+// ticket's words, and calls none of the program's code.
+fn Trial.expected(self) -> Text {
+  var placed = List<Spoken>(), left_out = ""
+  for at, each in @typed {
+    own = each.description.cue
+    needed = each.needed().size
+    ahead = placed.sum(other => if other.cue == own { other.needed } else { 0 })
+    fits = ahead + needed <= @stage.room(own)
+    if fits and @stage.is_dependable(own) {
+      placed.push(Spoken { cue: own, mark: "say", needed, parts: each.parts })
+    } else if @moves[at] is some(cue) {
+      placed.push(Spoken { cue, mark: "say (from {own})", needed, parts: each.parts })
+    } else if fits {
+      placed.push(Spoken { cue: own, mark: "if quiet", needed, parts: each.parts })
+    } else {
+      var cut = 1
+      while cut < needed and ahead + needed - cut > @stage.room(own) { cut += 1 }
+      verdict = runs.printed(:overrun(cut)).lower_ascii()
+      left_out.add("left out {own}, {verdict}: {written_out(each.parts)}\n")
+    }
+  }
+
+  blocks =
+    @stage.cues.map(cue => expected_block(@stage, cue, placed.filter(each => each.cue == cue)))
+  blocks.join("") + if left_out.is_empty() { "" } else { "{left_out}\n" }
+}
+
+fn expected_block(stage: Stage, cue: Str, take here: List<Spoken>) -> Text {
+  if here.is_empty() { return "" }
+  while here.sum(each => each.parts.sum(one => one.words.size)) > stage.room(cue) {
+    edit last = here.last_where(each => each.parts.any(one => one.is_optional))
+      else panic("what's needed fits")
+    _ = last.parts.remove(
+      last.parts.find_last_where(one => one.is_optional) else panic("it has one")
+    )
+  }
+
+  var lines = "after {cue}\n"
+  if stage.wait(cue) is some(sentence) { lines.add("  {sentence}\n") }
+  for each in here { lines.add("  {each.mark}: {written_out(each.parts)}\n") }
+  recordings = stage.recordings(cue)
+  shortest = recordings.map(lull => lull.length).min() else panic("it was recorded")
+  lines + "  clear by {recordings[0].next}, in {F64(shortest) / 1000.0} s.\n\n"
+}
+
+fn Trial.check_against_model(self) {
+  lines = @script.lines()
+  expect lines[..lines.size - 2].map(line => "{line}\n").join("") == @expected()
+  expect lines[lines.size - 1].ends_with(
+    ": {@script.count("  say")} to say, {@script.count("  if quiet")} if quiet, "
+      + "{@script.count("left out ")} left out."
+  )
+}
+
+// A description as the script has it. `cue` is its block's, and is none if it's left out.
+data Printed { row: Int, cue: Text?, mark: Text, words: List<Text> }
+
+fn Trial.read_back(self) -> List<Printed> {
+  var found = List<Printed>(), cue: Text? = none
+  lines = @script.lines()
+  for line in lines[..lines.size - 2] {
+    if line.is_empty() { cue = none }
+    if line.strip_prefix("after ") is some(label) { cue = "{label}" }
+    (mark, some(said)) = line.trim().cut(':') else continue
+    words = said.words().map(word => "{word.trim_prefix("[").trim_suffix("]")}")
+    row = words[0].cut('w').0.to_int() else panic("a word starts with its row")
+    found.push(Printed { row, cue, mark, words })
+  }
+
+  found
+}
+
+fn Trial.check_silence(self) {
+  for paragraph in @script.split_text("\n\n") {
+    lines = paragraph.lines()
+    words = lines.sum(line => {
+      if line.starts_with("  say") { (line.cut(':').1 else "").words().count() } else { 0 }
+    })
+
+    if words > 0 {
+      _ = @stage.check_in_the_booth(lines[0].trim_prefix("after "), lines[1], words)
+    }
+  }
+}
+
+fn Trial.check_nothing_is_lost(self) {
+  printed = @read_back()
+  expect printed.size == @typed.size
+  for each in @typed {
+    [found] = printed.filter(one => one.row == each.row) else panic("it isn't there just once")
+    whole = each.parts.flat_map(one => one.words)
+    expect found.words == whole.filter(word => found.words.has(word) or each.needed().has(word))
+    if found.cue is none { expect found.words == whole }
+  }
+}
+
+fn Trial.check_order(self) {
+  placed = @read_back().filter(one => one.cue is not none)
+  typed = @typed.filter(each => placed.any(one => one.row == each.row))
+  expect placed.map(one => one.row) == typed.map(each => each.row)
+
+  for night in @stage.nights {
+    heard = placed.map(one => night.position(try one.cue))
+    drafted = typed.map(each => night.position(each.description.cue))
+    for i, each in typed {
+      if placed[i].cue == each.description.cue { continue }
+      at = heard[i] else panic("it was moved to a cue that wasn't spoken")
+      if night.position(each.description.earliest) is some(earliest) { expect earliest <= at }
+      if each.description.latest is some(label) and night.position(label) is some(latest) {
+        expect at <= latest
+      }
+
+      for j in 0..typed.size {
+        other = heard[j] else continue
+        expect if j < i { other <= at } else { at <= other }
+        if drafted[i] is some(own) and drafted[j] is some(its) {
+          expect ((own, i) < (its, j)) == ((at, i) < (other, j))
+        }
+      }
+    }
+  }
+}
+
+test "the script is the slow model's" (run: Run, seed: u64) {
+  Trial.of(run, seed).check_against_model()
+}
+
+test "if she waits as she's told to and reads the SAY lines, she's heard alone" (
+  run: Run,
+  seed: u64,
+) {
+  Trial.of(run, seed).check_silence()
+}
+
+test "each description is there once, and loses only optional words" (run: Run, seed: u64) {
+  Trial.of(run, seed).check_nothing_is_lost()
+}
+
+test "the script keeps her order and her limits on every night" (run: Run, seed: u64) {
+  Trial.of(run, seed).check_order()
+}
+
+// A likely run seldom has two descriptions in one pause, so this has four short ones in two.
+fn crowded(seed: u64) -> Run {
+  var rng = random.new(seed), run = Run { ..Run.likely(seed), is_fast: true }
+  first = rng.below(7)
+  for edit wish in run.wishes {
+    wish = Wish { cue: first + rng.below(2), earliest: rng.below(4), words: rng.between(1, 4) }
+  }
+
+  run
+}
+
+test "all of that holds in likely and crowded runs, which often have each kind of line" {
+  set_time_limit(120s)
+  var seen = Map<Text, Int>()
+  for seed in 0..5000 {
+    run = if seed < 3000 { Run.likely(u64(seed)) } else { crowded(u64(seed)) }
+    trial = Trial.of(run, u64(seed + 5000))
+    trial.check_against_model()
+    trial.check_silence()
+    trial.check_nothing_is_lost()
+    trial.check_order()
+    for kind in ["say:", "say (from", "if quiet:", "left out ", "end.\n  say", "]\n  say"] {
+      if trial.script.contains(kind) { seen.increment(kind) }
+    }
+
+    printed_words = trial.read_back().sum(one => one.words.size)
+    if printed_words < trial.typed.sum(each => each.description.words) { seen.increment("dropped") }
+  }
+
+  expect seen.size == 7 and seen.all((_, count) => count >= 50)
 }

@@ -50,28 +50,6 @@ test "the report says of each description what was worked out for it" {
   }
 }
 
-// Has her go by what's printed. She waits out the cue, and any line that `told` names and that's
-// under way, and then she speaks. Returns whether she ever had to wait.
-fn check_in_the_booth(stage: Stage, cue: Str, told: Str, words: Int) -> Bool {
-  named = (told.cut_text("wait for ").1 else "").trim_suffix(" to end.").split_text(", ").list()
-  var has_waited = false
-  for night in stage.nights {
-    var now = night.lines[night.position(cue) else panic("the cue wasn't spoken")].end
-    for line in night.lines {
-      if named.has(line.label) and line.start <= now < line.end {
-        now = line.end
-        has_waited = true
-      }
-    }
-
-    for line in night.lines {
-      expect line.end <= now or words * 60_000 <= (line.start - now) * stage.rate
-    }
-  }
-
-  has_waited
-}
-
 // Tries each safe description and each move, and returns how many of them had her wait.
 fn check_as_told(stage: Stage) -> Int {
   plan = stage.plan()
@@ -86,7 +64,7 @@ fn check_as_told(stage: Stage) -> Int {
       (target, lines[lines.size - 1], plan.occupants()[target].words())
     }
 
-    if check_in_the_booth(stage, stage.cues[pause], told, words) { waits += 1 }
+    if stage.check_in_the_booth(stage.cues[pause], told, words) { waits += 1 }
   }
 
   waits

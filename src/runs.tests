@@ -167,6 +167,28 @@ pub fn Stage.descriptions(self) -> List<Description> {
   @written.sorted_by(each => @place(each.cue))
 }
 
+// Has her go by what's printed. She waits out the cue, and any line that `told` names and that's
+// under way, and then she speaks. Returns whether she ever had to wait.
+pub fn Stage.check_in_the_booth(self, cue: Str, told: Str, words: Int) -> Bool {
+  named = (told.cut_text("wait for ").1 else "").trim_suffix(" to end.").split_text(", ").list()
+  var has_waited = false
+  for night in @nights {
+    var now = night.lines[night.position(cue) else panic("the cue wasn't spoken")].end
+    for line in night.lines {
+      if named.has(line.label) and line.start <= now < line.end {
+        now = line.end
+        has_waited = true
+      }
+    }
+
+    for line in night.lines {
+      expect line.end <= now or words * 60_000 <= (line.start - now) * @rate
+    }
+  }
+
+  has_waited
+}
+
 pub fn Description.text(self) -> Text { "word ".repeat(@words).trim() }
 
 pub fn printed(verdict: Verdict) -> Text {
@@ -178,8 +200,11 @@ pub fn printed(verdict: Verdict) -> Text {
   }
 }
 
-// Writes the sheets, and has the program read them. Every other night's labels are in capitals.
-pub fn Stage.plan(self) -> Plan {
+pub fn Stage.plan(self) -> Plan { @plan_with(@written.map(each => each.text())) }
+
+// Writes the sheets, with a text for each of `written`, and has the program read them. Every other
+// night's labels are in capitals.
+pub fn Stage.plan_with(self, texts: [Text]) -> Plan {
   var performances = List<performance.Performance>()
   for at, night in @nights {
     var text = "line,start,end\n"
@@ -192,8 +217,8 @@ pub fn Stage.plan(self) -> Plan {
   }
 
   var text = "cue,earliest,latest,text\n"
-  for each in @written {
-    text.add("{each.cue},{each.earliest},{each.latest else ""},{each.text()}\n")
+  for at, each in @written {
+    text.add("{each.cue},{each.earliest},{each.latest else ""},{texts[at]}\n")
   }
 
   matched = Show.of(performances)
