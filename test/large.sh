@@ -29,3 +29,17 @@ for verdict in SAFE UNSURE CUT; do
   [ "$reported" -gt 0 ]
   [ "$reported" = "$charted" ]
 done
+
+# The script has each description once. All that it drops is in the brackets.
+sed 's/ to the window/[ to the window]/' drafts.csv > phrased.csv
+"$PROGRAM" night*.csv --rate 150 --descriptions phrased.csv --script > script
+grep -q '^4,000 descriptions: ' script
+[ "$(grep -cE '^(  SAY|  IF QUIET|LEFT OUT)' script)" = 4000 ]
+[ "$(grep -cE ': She crosses(\[ to the window\])? and waits\.$' script)" = 3999 ]
+
+# One description may have any number of phrases to drop.
+printf 'line,start,end\na,0,1\nb,4,5\n' > short.csv
+awk 'BEGIN { printf "cue,text\na,She waits"; for (i = 0; i < 100000; i++) printf " [on]"; print "." }' \
+  > endless.csv
+"$PROGRAM" short.csv --rate 60 --descriptions endless.csv --script > script
+grep -qxF '  SAY: She waits [on].' script
