@@ -22,18 +22,18 @@ pub fn read(text: Str, show: Show, is_for_booth: Bool = false) -> List<Draft> {
   // No row is lost.
   claim if succeeds and sheet.rows(text, columns) returns rows {
     result.size == rows.size and every row in rows {
-      any draft in result { read_draft(row, show) returns read and read == draft }
+      any draft in result {
+        read_draft(row, show, is_for_booth) returns read and read == draft
+      }
     }
   }
 
   rows = sheet.rows(text, columns)
-  for row in rows { row.refuse_hidden_rows(each => read_draft(each, show)) }
+  for row in rows {
+    row.refuse_hidden_rows(each => read_draft(each, show, is_for_booth: false))
+  }
 
-  var drafts = rows.map(row => {
-    if is_for_booth { refuse_wrong_brackets(row) }
-    read_draft(row, show)
-  })
-
+  var drafts = rows.map(row => read_draft(row, show, is_for_booth))
   drafts.sort_by(draft => draft.pause)
   drafts
 }
@@ -44,7 +44,7 @@ pub spec fn in_order(drafts: [Draft]) -> Bool {
   }
 }
 
-fn read_draft(row: sheet.Row, show: Show) -> Draft {
+fn read_draft(row: sheet.Row, show: Show, is_for_booth: Bool) -> Draft {
   claim if succeeds {
     result.text == row.optional("text") and result.words == fit.count_words(result.text)
   }
@@ -89,6 +89,7 @@ fn read_draft(row: sheet.Row, show: Show) -> Draft {
   text = row.required("text")
   words = fit.count_words(text)
   if words == 0 { fail row.mistake("the description has no words") }
+  if is_for_booth { refuse_wrong_brackets(row) }
   Draft { text, words, pause, earliest, latest }
 }
 
@@ -99,7 +100,7 @@ fn refuse_wrong_brackets(row: sheet.Row) {
     fail row.mistake("the description's square brackets nest, or don't pair")
   }
 
-  if text.has('[') and fit.count_words(phrases.without_any(text)) == 0 {
+  if fit.count_words(phrases.without_any(text)) == 0 {
     fail row.mistake("the description has no word outside its square brackets")
   }
 }
