@@ -15,6 +15,24 @@ pub type Plan {
   pub readonly reach: Millis,
   pub readonly findings: List<Finding>,
 }
+  claim moves.stay_in_order(@findings)
+  claim every found in @findings {
+    moves.is_allowed(found, @findings, @show.pauses, @rate, @reach)
+  }
+
+  // In each performance, even one that was played out of order, a move has room, isn't before its
+  // earliest cue or past its latest, and reverses nothing.
+  claim every found in @findings {
+    if found.move is some(target) {
+      words = moves.most_words_in(@findings, target)
+      timed.fits_every_night(words, @show, @show.pauses[target], @rate)
+        and is_within_limits(target, found.draft, @show)
+    }
+  }
+
+  claim every j, second in @findings {
+    every i in 0..j { are_never_reversed(@findings[i], second, @show) }
+  }
 
 // `reach` is how far from its own pause a description may be moved.
 pub fn Plan.of(take show: Show, drafts: [Draft], rate: Rate, reach: Millis) -> Plan {
@@ -46,11 +64,6 @@ pub fn Plan.of(take show: Show, drafts: [Draft], rate: Rate, reach: Millis) -> P
     timed.is_right(found.verdict, found.draft.words, found.ahead, result.show, pause, rate)
   }
 
-  claim moves.stay_in_order(result.findings)
-  claim every found in result.findings {
-    moves.is_allowed(found, result.findings, result.show.pauses, rate, reach)
-  }
-
   // A description that could move does, to the nearest pause that's open to it.
   claim every at, found in result.findings {
     cues = drafts.map(each => each.pause)
@@ -65,21 +78,6 @@ pub fn Plan.of(take show: Show, drafts: [Draft], rate: Rate, reach: Millis) -> P
     }
   }
 
-  // In each performance, even one that was played out of order, a move has room, isn't before its
-  // earliest cue or past its latest, and reverses nothing.
-  claim every found in result.findings {
-    if found.move is some(target) {
-      words = moves.most_words_in(result.findings, target)
-      timed.fits_every_night(words, result.show, result.show.pauses[target], rate)
-        and not result.show.ever_before(target, found.draft.earliest)
-        and not (found.draft.latest is some(last) and result.show.ever_before(last, target))
-    }
-  }
-
-  claim every j, second in result.findings {
-    every i in 0..j { are_never_reversed(result.findings[i], second, result.show) }
-  }
-
   var findings = review.judge_all(drafts, show.pauses, rate)
   drafted = drafts.map(each => each.pause)
   limits = drafts.map(each => each.earliest) + drafts.filter_map(each => each.latest)
@@ -90,8 +88,15 @@ pub fn Plan.of(take show: Show, drafts: [Draft], rate: Rate, reach: Millis) -> P
   proof verdicts_hold_of_timings(findings, show, rate)
   proof room_holds_of_timings(findings, show, rate, reach)
   proof order_holds_each_night(findings, show, drafted, named)
+  proof limits_hold_each_night(findings, show, named, rate, reach)
 
   Plan { show, rate, reach, findings }
+}
+
+// Whether no performance had a pause before a description's earliest cue, or past its latest.
+pub spec fn is_within_limits(pause: Int, draft: Draft, show: Show) -> Bool {
+  not show.ever_before(pause, draft.earliest)
+    and not (draft.latest is some(latest) and show.ever_before(latest, pause))
 }
 
 // If either of two descriptions has a move, then no performance would have had the second before

@@ -65,3 +65,25 @@ proof fn order_holds_each_night(findings: [Finding], show: Show, drafted: [Size]
     never_reversed(findings[i], second, show, drafted, named)
   }
 }
+
+proof fn limits_hold_each_night(
+  findings: [Finding],
+  show: Show,
+  named: [Size],
+  rate: Rate,
+  reach: Millis,
+) {
+  require every found in findings { moves.is_allowed(found, findings, show.pauses, rate, reach) }
+  require every found in findings {
+    if found.move is some(target) { show.is_steady(target, named) }
+  }
+
+  require every found in findings { named.has(found.draft.earliest) }
+  require every found in findings {
+    if found.draft.latest is some(latest) { named.has(latest) }
+  }
+
+  claim every found in findings {
+    if found.move is some(target) { is_within_limits(target, found.draft, show) }
+  }
+}
