@@ -100,7 +100,7 @@ fn refuse_wrong_brackets(row: sheet.Row) {
     fail row.mistake("the description's square brackets nest, or don't pair")
   }
 
-  if fit.count_words(phrases.without_any(text)) == 0 {
+  if phrases.needed_words(text) == 0 {
     fail row.mistake("the description has no word outside its square brackets")
   }
 }

@@ -7,15 +7,17 @@ pub fn are_paired(text: Str) -> Bool {
   not pieces[0].has(']') and pieces[1..].all(piece => piece.count("]") == 1)
 }
 
-pub fn without_any(text: Str) -> Text { keep_first(text, 0) }
+// Counts the words that are left without any of the phrases.
+pub fn needed_words(text: Str) -> Size { fit.count_words(keep_first(text, 0)) }
 
 // Drops phrases, from the last to the first, until there are at most `most` words or no phrases.
 pub fn shortened(text: Str, most: Int) -> Text {
-  claim fit.count_words(result) <= most or result == without_any(text)
+  claim fit.count_words(result) <= most or fit.count_words(result) == needed_words(text)
 
   // Keeping another phrase never makes for fewer words, so this can be a binary search.
   choices = List.filled_by(text.count("["), at => at + 1)
   kept = choices.partition_point(count => fit.count_words(keep_first(text, count)) <= most)
+  prove kept == 0 or choices[kept - 1] == kept
   keep_first(text, kept)
 }
 

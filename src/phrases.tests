@@ -5,6 +5,8 @@ test "brackets have to pair, and not nest" {
   expect not are_paired(each("He [sits.", "He] sits.", "]He[", "[He [slowly]] sits", "[He] sits]"))
 }
 
+fn without_any(text: Str) -> Text { keep_first(text, 0) }
+
 test "a dropped phrase and the spaces around it become one space" {
   text = each("He [slowly] sits.", "He[slowly]sits.", "He[ slowly] sits.", "He [so] [slowly] sits.")
   expect without_any(text) == "He sits."

@@ -1,9 +1,15 @@
 // Where each description goes in the booth script, and what's said of it there.
+part proofs/placing
+
 import ./draft { Draft }
 import ./fit { Rate, Verdict }
+import ./moves
 import ./pause { Pause }
 import ./phrases
-import ./plan { Plan }
+import ./plan { Plan, is_within_limits }
+import ./review { Finding }
+import ./show { Show }
+import ./timed
 
 pub type Place =
   | stays
@@ -28,20 +34,67 @@ pub fn Entry.pause(self) -> Size? {
 // Returns an entry for each description, in running order. Their brackets have to be paired, with
 // a word outside them.
 pub fn entries(plan: Plan) -> List<Entry> {
+  // Each description has one entry, placed by the first rule that applies.
+  claim are_placed_right(result, plan)
+  claim every entry in result { is_counted(entry) }
+
+  // In every performance there's time for all the SAY lines of a pause, as they're printed.
+  claim every at, pause in plan.show.pauses {
+    words = said_in(result, at)
+    words == 0 or timed.fits_every_night(words, plan.show, pause, plan.rate)
+  }
+
+  // No performance would have had a move outside its limits, or out of order.
+  claim every entry in result {
+    if entry.place is :moved(to) { is_within_limits(to, entry.draft, plan.show) }
+  }
+
+  claim every j, second in result {
+    every i in 0..j { keep_their_order(result[i], second, plan.show) }
+  }
+
   var placed = place_whole(plan)
+  spec whole = placed
   drop_phrases(edit placed, plan.show.pauses, plan.rate)
+
+  proof places_are_kept(whole, placed, plan)
+  proof say_lines_have_time(placed, plan)
+  proof moves_keep_order_and_limits(placed, plan)
+
   placed
 }
 
 fn place_whole(plan: Plan) -> List<Entry> {
+  claim are_placed_right(result, plan)
+  claim every entry in result { is_counted(entry) }
+  claim every at, pause in plan.show.pauses {
+    fit.can_say(needed_in(result, at), pause.shortest, plan.rate)
+  }
+
   pauses = plan.show.pauses
   var placed = List<Entry>(), used = List<Size>.filled(pauses.size, 0)
-  for found in plan.findings {
+  for at, found in plan.findings {
+    invariant placed.size == at and used.size == pauses.size
+    invariant every entry in placed { is_counted(entry) }
+    invariant every i, entry in placed {
+      is_placed_right(entry, plan.findings[i], placed[..i], plan)
+    }
+
+    invariant every pause, words in used { words == needed_in(placed, pause) }
+    invariant every pause, words in used { fit.can_say(words, pauses[pause].shortest, plan.rate) }
+
+    // The findings left room for a move, even with every description whole.
+    invariant every pause, words in used {
+      words <= moves.most_words_in(plan.findings[..at], pause)
+    }
+
     draft = found.draft
-    needed = fit.count_words(phrases.without_any(draft.text))
+    needed = phrases.needed_words(draft.text)
     verdict = fit.judge(needed, used[draft.pause], pauses[draft.pause], plan.rate)
     place = choose_place(verdict, found.move)
-    entry = Entry { draft, needed, place, text: draft.text, words: draft.words }
+    proof if place is :moved(to) { move_has_room(plan, at, to) }
+
+    entry = Entry { draft, needed, place, text: draft.text, words: fit.count_words(draft.text) }
     if entry.pause() is some(pause) { used[pause] += needed }
     placed.push(entry)
   }
@@ -59,12 +112,38 @@ table choose_place(verdict: Verdict, move: Size?) -> Place {
 
 // Drops phrases, from each pause's last to its first, just until what's there fits.
 fn drop_phrases(edit placed: List<Entry>, pauses: [Pause], rate: Rate) {
+  proved require every entry in placed { is_counted(entry) }
+  proved require every at, pause in pauses {
+    fit.can_say(needed_in(placed, at), pause.shortest, rate)
+  }
+
+  claim only_texts_differ(old placed, placed)
+  claim every entry in placed { is_counted(entry) }
+  claim every at, pause in pauses { fit.can_say(words_in(placed, at), pause.shortest, rate) }
+
   var spare = pauses.map(pause => fit.words_within(pause.shortest, rate))
-  for entry in placed {
+  for at, entry in placed {
+    invariant spare.size == pauses.size and every pause, words in spare {
+      words == fit.words_within(pauses[pause].shortest, rate) - words_in(placed[..at], pause)
+    }
+
     if entry.pause() is some(pause) { spare[pause] -= entry.words }
   }
 
   for at in reverse 0..placed.size {
+    invariant only_texts_differ(old placed, placed)
+    invariant every entry in placed { is_counted(entry) }
+    invariant spare.size == pauses.size and every pause, words in spare {
+      words == fit.words_within(pauses[pause].shortest, rate) - words_in(placed, pause)
+    }
+
+    // A pause that's still too full has lost all its phrases so far.
+    invariant every i in at..placed.size {
+      if placed[i].pause() is some(pause) and spare.get(pause) is some(words) and words < 0 {
+        placed[i].words == placed[i].needed
+      }
+    }
+
     pause = placed[at].pause() else continue
     if spare[pause] >= 0 { continue }
     room = spare[pause] + placed[at].words
@@ -73,4 +152,73 @@ fn drop_phrases(edit placed: List<Entry>, pauses: [Pause], rate: Rate) {
     placed[at] = Entry { ..placed[at], text, words }
     spare[pause] = room - words
   }
+
+  prove every at, words in spare { words >= 0 } by {
+    if words < 0 { bare_words_are_needed(old placed, placed, at) }
+  }
+}
+
+spec fn are_placed_right(placed: [Entry], plan: Plan) -> Bool {
+  placed.size == plan.findings.size and every at, entry in placed {
+    is_placed_right(entry, plan.findings[at], placed[..at], plan)
+  }
+}
+
+spec fn is_placed_right(entry: Entry, found: Finding, earlier: [Entry], plan: Plan) -> Bool {
+  own = plan.show.pauses.get(found.draft.pause) else return false
+  ahead = needed_in(earlier, found.draft.pause)
+  entry.draft == found.draft and match entry.place {
+    :stays => fit.is_right(:safe, entry.needed, ahead, own, plan.rate)
+    :moved(to) => found.move == to and not fit.is_right(:safe, entry.needed, ahead, own, plan.rate)
+    :if_quiet => found.move is none and fit.is_right(:unsure, entry.needed, ahead, own, plan.rate)
+    :left_out(cut) =>
+      found.move is none and fit.is_right(:overrun(cut), entry.needed, ahead, own, plan.rate)
+  }
+}
+
+// Whether an entry's numbers are those of its texts.
+spec fn is_counted(entry: Entry) -> Bool {
+  fit.count_words(entry.text) returns _
+    and fit.count_words(entry.text) == entry.words
+    and phrases.needed_words(entry.draft.text) returns _
+    and phrases.needed_words(entry.draft.text) == entry.needed
+}
+
+// Whether the script has two entries in their order, and if either was moved, so would every
+// performance, with the move and without it.
+spec fn keep_their_order(first: Entry, second: Entry, show: Show) -> Bool {
+  one = first.pause() else return true
+  other = second.pause() else return true
+  one <= other
+    and if first.place is :moved(_) or second.place is :moved(_) {
+      not show.ever_before(other, one)
+        and not show.ever_before(second.draft.pause, first.draft.pause)
+    } else {
+      true
+    }
+}
+
+spec fn only_texts_differ(before: [Entry], after: [Entry]) -> Bool {
+  before.size == after.size and every at, entry in after {
+    entry.draft == before[at].draft
+      and entry.needed == before[at].needed
+      and entry.place == before[at].place
+  }
+}
+
+spec fn needed_in(placed: [Entry], pause: Int) -> Int {
+  placed.sum(entry => if entry.pause() == pause { entry.needed } else { 0 })
+}
+
+spec fn words_in(placed: [Entry], pause: Int) -> Int {
+  placed.sum(entry => if entry.pause() == pause { entry.words } else { 0 })
+}
+
+// The words in a pause's SAY lines.
+spec fn said_in(placed: [Entry], pause: Int) -> Int {
+  placed.sum(entry => if entry.pause() == pause and entry.place is not :if_quiet {
+    entry.words
+  } else {
+    0
+  })
 }
