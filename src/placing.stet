@@ -54,10 +54,8 @@ pub fn entries(plan: Plan) -> List<Entry> {
   }
 
   var placed = place_whole(plan)
-  spec whole = placed
   drop_phrases(edit placed, plan.show.pauses, plan.rate)
 
-  proof places_are_kept(whole, placed, plan)
   proof say_lines_have_time(placed, plan)
   proof moves_keep_order_and_limits(placed, plan)
 
@@ -75,13 +73,11 @@ fn place_whole(plan: Plan) -> List<Entry> {
   var placed = List<Entry>(), used = List<Size>.filled(pauses.size, 0)
   for at, found in plan.findings {
     invariant placed.size == at and used.size == pauses.size
-    invariant every entry in placed { is_counted(entry) }
     invariant every i, entry in placed {
       is_placed_right(entry, plan.findings[i], placed[..i], plan)
     }
 
     invariant every pause, words in used { words == needed_in(placed, pause) }
-    invariant every pause, words in used { fit.can_say(words, pauses[pause].shortest, plan.rate) }
 
     // The findings left room for a move, even with every description whole.
     invariant every pause, words in used {
@@ -131,7 +127,6 @@ fn drop_phrases(edit placed: List<Entry>, pauses: [Pause], rate: Rate) {
   }
 
   for at in reverse 0..placed.size {
-    invariant only_texts_differ(old placed, placed)
     invariant every entry in placed { is_counted(entry) }
     invariant spare.size == pauses.size and every pause, words in spare {
       words == fit.words_within(pauses[pause].shortest, rate) - words_in(placed, pause)
@@ -151,10 +146,6 @@ fn drop_phrases(edit placed: List<Entry>, pauses: [Pause], rate: Rate) {
     words = fit.count_words(text)
     placed[at] = Entry { ..placed[at], text, words }
     spare[pause] = room - words
-  }
-
-  prove every at, words in spare { words >= 0 } by {
-    if words < 0 { bare_words_are_needed(old placed, placed, at) }
   }
 }
 

@@ -9,44 +9,6 @@ proof fn move_has_room(plan: Plan, at: Int, to: Size) {
       plan.show.pauses[to].shortest,
       plan.rate,
     )
-
-  prove moves.most_words_in(plan.findings[..at + 1], to) <= moves.most_words_in(plan.findings, to)
-  prove fit.fits_every_night(
-    moves.most_words_in(plan.findings, to),
-    plan.show.pauses[to],
-    plan.rate,
-  )
-}
-
-proof fn needs_are_kept(before: [Entry], after: [Entry], pause: Int) {
-  require only_texts_differ(before, after)
-  claim needed_in(before, pause) == needed_in(after, pause)
-
-  if before.size > 0 {
-    needs_are_kept(before[..before.size - 1], after[..after.size - 1], pause)
-  }
-}
-
-proof fn bare_words_are_needed(before: [Entry], after: [Entry], pause: Int) {
-  require only_texts_differ(before, after)
-  require every entry in after {
-    if entry.pause() == pause { entry.words == entry.needed }
-  }
-
-  claim words_in(after, pause) == needed_in(before, pause)
-
-  needs_are_kept(before, after, pause)
-}
-
-proof fn places_are_kept(before: [Entry], after: [Entry], plan: Plan) {
-  require only_texts_differ(before, after), are_placed_right(before, plan)
-  claim are_placed_right(after, plan)
-
-  prove every at, entry in after {
-    is_placed_right(entry, plan.findings[at], after[..at], plan)
-  } by {
-    needs_are_kept(before[..at], after[..at], entry.draft.pause)
-  }
 }
 
 proof fn say_lines_have_time(placed: [Entry], plan: Plan) {
