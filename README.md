@@ -118,7 +118,8 @@ keeps its brackets, and there's time to say it.
 
 ## What's proved, and what's tested
 The proofs start from the labels, times and word counts that were read from the sheets, and end at
-the verdicts, the moves and the lines to wait for. Reading those in and drawing them out are only tested.
+the verdicts, the moves, the lines to wait for and the script's places. Reading those in and drawing them
+out are only tested.
 
 **Proved of the verdicts**
 - A safe description, together with those ahead of it in its pause, can be said in every performance
@@ -141,9 +142,18 @@ the verdicts, the moves and the lines to wait for. Reading those in and drawing 
   in every performance holds all that's drafted or suggested for it.
 - Whichever moves you take, the descriptions keep their running order. In each performance that had
   both of their cues, two of them are also heard in the same order as without the moves.
-- No move goes before its earliest cue, in the running order or in any performance that had that line.
+- No move goes before its earliest cue or past its latest, in the running order or in any performance
+  that had that line.
 - No move is missed, and none could be nearer, with the other suggestions left as they are. That
   leaves out the pauses and cues that changed sides on some night, as NOTES.md says.
+
+**Proved of the script,** which is worked out first and then printed
+- Each description gets one place, by the first of the four rules that applies, and one that's left out
+  gets the cut that rule 4 gives.
+- A pause's SAY lines, counted as they stand once phrases are dropped, can all be said in that pause in
+  every performance. So if you wait as above, they meet no line.
+- The descriptions that are placed keep their running order. No move changes which of two is heard first,
+  or goes before its earliest cue or past its latest, in any performance.
 
 **Proved of the pages:** a file that was found in the folder is only replaced or removed after it has
 passed the check for this program's signature. No page is saved until all the old ones that were found
@@ -162,14 +172,18 @@ removal failed.
   saves what was worked out.
 - The text and the pages: that every description is there, in its own row with its own verdict, that
   the lines to wait for are named, and that each arrow joins the right two rows.
+- The script's text: that each description is printed once, in its own block with its own mark, and loses
+  only words in brackets. Which phrases are dropped and that no more are, the spaces that they leave, and
+  that wrong brackets are refused.
 - The check for the signature, and finding the old pages. That the folder's pages are whole and from one
   run, even with a kill, a power cut, a failing disk or two runs at once, and that a mistake in a sheet or
   an option leaves them alone.
 
-The tests compare the pauses, verdicts and moves with a slow model, on thousands of made-up runs. Those
-have overlapping lines, partial recordings, and lines that are dropped, ad-libbed or out of order, on
-any night and several at a time.
+The tests compare the pauses, verdicts, moves and printed script with a slow model, on thousands of
+made-up runs. Those have overlapping lines, partial recordings, and lines that are dropped, ad-libbed or
+out of order, on any night and several at a time.
 
-**Checked as it runs:** numbers against overflow, and that every timed line is in the running order.
+**Checked as it runs:** numbers against overflow, that every timed line is in the running order, and that
+a description without its phrases has a word left, and no more words than it had with them.
 
 20 performances of 20,000 lines take about a second and 180 MB.
