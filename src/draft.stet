@@ -30,6 +30,7 @@ pub fn read(text: Str, show: Show, is_for_booth: Bool = false) -> List<Draft> {
 
   rows = sheet.rows(text, columns)
   for row in rows {
+    // A hidden row is still hidden if its brackets are wrong.
     row.refuse_hidden_rows(each => read_draft(each, show, is_for_booth: false))
   }
 
