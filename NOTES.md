@@ -24,6 +24,8 @@ None.
     brackets.
 13. The script keeps my descriptions in order. Its moves are among the suggested ones, so 4 to 6 hold of
     them too.
+14. Every short form that reaches the script is written out as its own full form, and the text around it
+    is untouched. Without `--names`, `@` is ordinary text.
 
 ## Other rules
 - Labels and column names match whatever their case. A label that's twice in one performance is refused.
@@ -71,6 +73,15 @@ None.
 - A description that's left out is told what to cut to fit behind those that were placed before it.
   Later ones may have used the room since.
 - A script that's refused for its brackets saves no pages, though the same run without `--script` would.
+- I say a name's full form, so that's what is counted everywhere, even where the findings and the pages
+  show its short form. Otherwise 1 and 2 wouldn't hold. The words to cut are written-out words too.
+- A full form is printed whole. Square brackets in it aren't an optional phrase, and needn't pair.
+- Phrases are dropped from a description as I typed it, and then its names are written out.
+- A short form's letters and digits may be of any script, and an accent or a vowel sign is part of the
+  letter that it's on. So in Chinese or Japanese, a short form needs a space or punctuation after it.
+- A short form that the names sheet lacks is refused even in a phrase that would be dropped.
+- The names sheet is checked even without `--descriptions`. One with no rows lacks every short form.
+- Only a description is checked for being split across an ignored column. A full form isn't.
 - All pages have one scale, of up to 20 seconds. A longer row is shrunk by itself, and says so.
 - A page that was edited by hand is still replaced, if it keeps this program's signature.
 - Pages are removed and made anew, so a link or a permission that was put on one isn't kept.
