@@ -1,0 +1,55 @@
+// The describer's short forms for names, such as @M, and the full forms that she says for them.
+import unicode
+import ./fit
+import ./performance { label_key }
+import ./sheet
+
+// Each full form is kept under its short form's key.
+pub type Names { full_forms: Map<Text, Text> }
+
+data Name { short: Text, full: Text }
+
+const columns = sheet.Columns { required: ["short", "full"], optional: [] }
+
+pub fn read(text: Str) -> Names {
+  var full_forms = Map<Text, Text>(), seen_at = Map<Text, Int>()
+  for row in sheet.rows(text, columns) {
+    row.refuse_hidden_rows(each => read_name(each))
+    name = read_name(row)
+    key = label_key(name.short)
+    if seen_at.get(key) is some(earlier) {
+      fail row.mistake(
+        "\"{name.short}\" is on line {earlier} too. Give each name its own short form"
+      )
+    }
+
+    seen_at[key] = row.line
+    full_forms[key] = name.full
+  }
+
+  Names { full_forms }
+}
+
+fn read_name(row: sheet.Row) -> Name {
+  short = row.required("short")
+  if leading_short(short) != short {
+    fail row.mistake("the short form \"{short}\" may only have letters and digits")
+  }
+
+  full = row.required("full")
+  if fit.count_words(full) == 0 { fail row.mistake("the full form has no words") }
+  Name { short, full }
+}
+
+// `short` is without its @.
+fn Names.full_form(self, short: Str) -> Text? { try @full_forms.get(label_key(short)) }
+
+// Returns the letters and digits that a text starts with.
+fn leading_short(text: Str) -> Str {
+  if text.decode_char(0) is some((first, _)) and is_mark(first) { return "" }
+  unicode.split_prefix_where(text, c => unicode.is_letter(c) or unicode.is_digit(c) or is_mark(c)).0
+}
+
+// An accent may be a character of its own, after its letter. If it ended a short form, @É could be
+// taken for @E, who is somebody else.
+fn is_mark(c: Char) -> Bool { unicode.category(c) is :nonspacing_mark | :spacing_mark }
