@@ -44,6 +44,38 @@ fn read_name(row: sheet.Row) -> Name {
 // `short` is without its @.
 fn Names.full_form(self, short: Str) -> Text? { try @full_forms.get(label_key(short)) }
 
+// Returns the first of a description's short forms that has no full form, without its @.
+pub fn Names.first_unknown(self, text: Str) -> Text? {
+  for piece in text.split('@').list()[1..] {
+    short = leading_short(piece)
+    if not short.is_empty() and @full_form(short) is none { return short }
+  }
+
+  none
+}
+
+// Returns a description as she says it. If there are names, they have to include all that it uses.
+pub fn written_out(text: Str, names: Names?) -> Text {
+  known = names else return text
+  pieces = text.split('@').list()
+  var result = "{pieces[0]}"
+  for piece in pieces[1..] {
+    short = leading_short(piece)
+    if short.is_empty() {
+      result.add("@")
+    } else {
+      result.add(known.full_form(short) else panic("an unknown short form was refused"))
+    }
+
+    result.add(piece[short.size..])
+  }
+
+  result
+}
+
+// Counts the words that she says for a description.
+pub fn spoken_words(text: Str, names: Names?) -> Size { fit.count_words(written_out(text, names)) }
+
 // Returns the letters and digits that a text starts with.
 fn leading_short(text: Str) -> Str {
   if text.decode_char(0) is some((first, _)) and is_mark(first) { return "" }

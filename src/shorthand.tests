@@ -1,3 +1,5 @@
+import random
+
 fn names(rows: Str) -> Names { read("short,full\n{rows}") }
 
 fn mistake_in(rows: Str) -> Text {
@@ -38,4 +40,70 @@ test "a name needs a short form, and a word in its full form" {
 test "a stray quote can't hide a name" {
   expect mistake_in("M,\"Mara\nT,Tom\"")
     == "2: a quote in this row takes in the rows below it. Close it, or leave it out"
+}
+
+const cast = "M,Mara\nMo,Maureen\nH,the harbor master\nE,Edie\nÉ,Émile\nS,@M\n7,the [old] cook["
+
+test "a short form is all the letters and digits after an @, in any case" {
+  expect written_out("@h takes @M's hand, and @MO's.", names(cast))
+    == "the harbor master takes Mara's hand, and Maureen's."
+  expect written_out("@M@E/@@M-@7", names(cast)) == "MaraEdie/@Mara-the [old] cook["
+}
+
+test "an accent belongs to its letter, however it's typed" {
+  expect written_out("@{each("É", "é", "E\u{301}")} waves.", names(cast)) == "Émile waves."
+}
+
+test "an @ with no letter or digit after it is ordinary text" {
+  text = each("@", "meet @ noon @", "@@", "@-M @[M] @_M @\u{301}M", "")
+  expect names(cast).first_unknown(text) is none and written_out(text, names(cast)) == text
+}
+
+test "a full form isn't searched for more short forms" {
+  expect written_out("@S and @M", names(cast)) == "@M and Mara"
+  expect names("S,@nobody").first_unknown("@S") is none
+}
+
+test "without names, an @ is ordinary text" (text: Text) {
+  expect written_out("@M {text}", none) == "@M {text}"
+}
+
+test "a short form is unknown even if a known one starts it" {
+  expect names(cast).first_unknown("@M and @Ms, @T") == "Ms"
+  expect names("").first_unknown("to tom@harbor.example") == "harbor"
+}
+
+test "the words that she says are those of the full forms" {
+  expect spoken_words("@M lets @H's dog in.", names(cast)) == 7
+  expect spoken_words("@M lets @H's dog in.", none) == 5
+}
+
+// Each text is made along with what it should become, so nothing here looks for a short form.
+test "each short form becomes its own full form, and the text around it is untouched" {
+  known = names(cast)
+  forms: List<(Text, Text)> = [
+    ("M", "Mara"),
+    ("m", "Mara"),
+    ("mO", "Maureen"),
+    ("h", "the harbor master"),
+    ("E", "Edie"),
+    ("e\u{301}", "Émile"),
+    ("S", "@M"),
+    ("7", "the [old] cook["),
+  ]
+  breaks: List<Text> = [" ", "'s", ".", ",", "-", "—", "_", "[", "]", "²", "@ ", "@@.", "🙂"]
+  words: List<Text> = ["", "", "M", "o", "Zoë", "7", "窗", "@"]
+  for seed in 0..3000 {
+    var rng = random.new(u64(seed)), typed = "", expected = ""
+    for _ in 0..rng.below(6) {
+      word = words[rng.below(words.size)]
+      (short, full) = forms[rng.below(forms.size)]
+      after = breaks[rng.below(breaks.size)]
+      typed.add("{word}@{short}{after}")
+      expected.add("{word}{full}{after}")
+    }
+
+    expect (typed, written_out(typed, known)) == (typed, expected)
+    expect known.first_unknown(typed) is none and known.first_unknown("{typed}@Mx {typed}") == "Mx"
+  }
 }
