@@ -1,10 +1,11 @@
 // The describer's draft descriptions, each tied to the pause after its cue.
-import ./fit
 import ./performance { label_key }
 import ./phrases
 import ./sheet
+import ./shorthand { Names }
 import ./show { Show }
 
+// `text` is as she typed it, but `words` counts it as she says it, with its names written out.
 // `pause`, `earliest` and `latest` are positions in the show's pauses.
 pub data Draft { text: Text, words: Size, pause: Size, earliest: Size, latest: Size? = none }
   where words > 0 and earliest <= pause <= (latest else pause)
@@ -16,25 +17,30 @@ const columns = sheet.Columns {
 }
 
 // Returns the drafts in running order. Those with the same cue keep the sheet's order.
-pub fn read(text: Str, show: Show, is_for_booth: Bool = false) -> List<Draft> {
+pub fn read(
+  text: Str,
+  show: Show,
+  names: Names? = none,
+  is_for_booth: Bool = false,
+) -> List<Draft> {
   claim if succeeds { in_order(result) }
 
   // No row is lost.
   claim if succeeds and sheet.rows(text, columns) returns rows {
     result.size == rows.size and every row in rows {
       any draft in result {
-        read_draft(row, show, is_for_booth) returns read and read == draft
+        read_draft(row, show, names, is_for_booth) returns read and read == draft
       }
     }
   }
 
   rows = sheet.rows(text, columns)
   for row in rows {
-    // A hidden row is still hidden if its brackets are wrong.
-    row.refuse_hidden_rows(each => read_draft(each, show, is_for_booth: false))
+    // A hidden row is still hidden if its brackets or its short forms are wrong.
+    row.refuse_hidden_rows(each => read_draft(each, show, names: none, is_for_booth: false))
   }
 
-  var drafts = rows.map(row => read_draft(row, show, is_for_booth))
+  var drafts = rows.map(row => read_draft(row, show, names, is_for_booth))
   drafts.sort_by(draft => draft.pause)
   drafts
 }
@@ -45,9 +51,10 @@ pub spec fn in_order(drafts: [Draft]) -> Bool {
   }
 }
 
-fn read_draft(row: sheet.Row, show: Show, is_for_booth: Bool) -> Draft {
+fn read_draft(row: sheet.Row, show: Show, names: Names?, is_for_booth: Bool) -> Draft {
   claim if succeeds {
-    result.text == row.optional("text") and result.words == fit.count_words(result.text)
+    result.text == row.optional("text")
+      and result.words == shorthand.spoken_words(result.text, names)
   }
 
   claim if succeeds { follows(result.pause, row.optional("cue"), show) }
@@ -88,7 +95,11 @@ fn read_draft(row: sheet.Row, show: Show, is_for_booth: Bool) -> Draft {
   }
 
   text = row.required("text")
-  words = fit.count_words(text)
+  if names is some(known) and known.first_unknown(text) is some(short) {
+    fail row.mistake("the names sheet has no short form \"{short}\"")
+  }
+
+  words = shorthand.spoken_words(text, names)
   if words == 0 { fail row.mistake("the description has no words") }
   if is_for_booth { refuse_wrong_brackets(row) }
   Draft { text, words, pause, earliest, latest }

@@ -93,3 +93,26 @@ test "a cell with line breaks isn't taken for hidden rows, though a cue falls in
   row = each("\",go\",a,\" 1,5\n,\nword\",a", "\"1,5 1,5 go\",a,\",\n1,51,5\",a")
   expect read("text,earliest,notes,cue\n{row}", Show.of(nights(["a 1 b"]))).size == 1
 }
+
+fn named_drafts(text: Str) -> List<Draft> {
+  read(text, Show.of(nights(["a 1 b 1 c"])), shorthand.read("short,full\nH,the harbor master"))
+}
+
+test "a draft keeps its short forms, but its words are those that she says" {
+  expect named_drafts("cue,text,notes\na,@H sits[ by @h].,ask @nobody")
+    == [Draft { text: "@H sits[ by @h].", words: 8, pause: 0, earliest: 0 }]
+}
+
+test "an unknown short form is refused, even in a phrase" {
+  _ = named_drafts("cue,text\na,@H sits.\nb,{each("@Ho stands.", "@H stands[ by @Ho].")}") catch e {
+    expect e == sheet.Mistake { line: 3, message: `the names sheet has no short form "Ho"` }
+    return
+  }
+
+  panic("it was accepted")
+}
+
+test "a stray quote in a note can't hide a description with an unknown short form" {
+  text = "cue,text,notes,more\na,@H sits.,,\"so\nb,@Ho stands.,,so\""
+  expect named_drafts(text) fails sheet.Mistake { line: 2, .. }
+}
