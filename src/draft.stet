@@ -101,18 +101,18 @@ fn read_draft(row: sheet.Row, show: Show, names: Names?, is_for_booth: Bool) -> 
 
   words = shorthand.spoken_words(text, names)
   if words == 0 { fail row.mistake("the description has no words") }
-  if is_for_booth { refuse_wrong_brackets(row) }
+  if is_for_booth { refuse_wrong_brackets(row, names) }
   Draft { text, words, pause, earliest, latest }
 }
 
 // Only the booth script drops phrases, so the findings take brackets however they come.
-fn refuse_wrong_brackets(row: sheet.Row) {
+fn refuse_wrong_brackets(row: sheet.Row, names: Names?) {
   text = row.required("text")
   if not phrases.are_paired(text) {
     fail row.mistake("the description's square brackets nest, or don't pair")
   }
 
-  if phrases.needed_words(text) == 0 {
+  if phrases.needed_words(text, names) == 0 {
     fail row.mistake("the description has no word outside its square brackets")
   }
 }

@@ -1,5 +1,7 @@
-// A description's optional phrases, which are in square brackets.
+// A description's optional phrases, which are in square brackets. They're found in the text as she
+// typed it, so a bracket in a name's full form never makes one.
 import ./fit
+import ./shorthand { Names, spoken_words }
 
 // Whether every bracket has its partner, and no pair is inside another.
 pub fn are_paired(text: Str) -> Bool {
@@ -8,15 +10,17 @@ pub fn are_paired(text: Str) -> Bool {
 }
 
 // Counts the words that are left without any of the phrases.
-pub fn needed_words(text: Str) -> Size { fit.count_words(keep_first(text, 0)) }
+pub fn needed_words(text: Str, names: Names?) -> Size { spoken_words(keep_first(text, 0), names) }
 
 // Drops phrases, from the last to the first, until there are at most `most` words or no phrases.
-pub fn shortened(text: Str, most: Int) -> Text {
-  claim fit.count_words(result) <= most or fit.count_words(result) == needed_words(text)
+// The result still has its short forms.
+pub fn shortened(text: Str, most: Int, names: Names? = none) -> Text {
+  claim spoken_words(result, names) <= most
+    or spoken_words(result, names) == needed_words(text, names)
 
   // Keeping another phrase never makes for fewer words, so this can be a binary search.
   choices = List.filled_by(text.count("["), at => at + 1)
-  kept = choices.partition_point(count => fit.count_words(keep_first(text, count)) <= most)
+  kept = choices.partition_point(count => spoken_words(keep_first(text, count), names) <= most)
   prove kept == 0 or choices[kept - 1] == kept
   keep_first(text, kept)
 }

@@ -8,6 +8,7 @@ import ./pause { Pause }
 import ./phrases
 import ./plan { Plan, is_within_limits }
 import ./review { Finding }
+import ./shorthand { Names }
 import ./show { Show }
 import ./timed
 
@@ -18,7 +19,7 @@ pub type Place =
   | left_out(cut: Int)
 
 // `needed` counts the description's words without its optional phrases. `text` is what the script
-// prints, and `words` counts that.
+// prints, with its names written out, and `words` counts that.
 pub data Entry { draft: Draft, needed: Size, place: Place, text: Text, words: Size }
   where 0 < needed <= draft.words
 
@@ -36,7 +37,7 @@ pub fn Entry.pause(self) -> Size? {
 pub fn entries(plan: Plan) -> List<Entry> {
   // Each description has one entry, placed by the first rule that applies.
   claim are_placed_right(result, plan)
-  claim every entry in result { is_counted(entry) }
+  claim every entry in result { is_counted(entry, plan.names) }
 
   // In every performance there's time for all the SAY lines of a pause, as they're printed.
   claim every at, pause in plan.show.pauses {
@@ -54,7 +55,7 @@ pub fn entries(plan: Plan) -> List<Entry> {
   }
 
   var placed = place_whole(plan)
-  drop_phrases(edit placed, plan.show.pauses, plan.rate)
+  drop_phrases(edit placed, plan.show.pauses, plan.rate, plan.names)
 
   proof say_lines_have_time(placed, plan)
   proof moves_keep_order_and_limits(placed, plan)
@@ -64,7 +65,7 @@ pub fn entries(plan: Plan) -> List<Entry> {
 
 fn place_whole(plan: Plan) -> List<Entry> {
   claim are_placed_right(result, plan)
-  claim every entry in result { is_counted(entry) }
+  claim every entry in result { is_counted(entry, plan.names) }
   claim every at, pause in plan.show.pauses {
     fit.can_say(needed_in(result, at), pause.shortest, plan.rate)
   }
@@ -85,12 +86,13 @@ fn place_whole(plan: Plan) -> List<Entry> {
     }
 
     draft = found.draft
-    needed = phrases.needed_words(draft.text)
+    needed = phrases.needed_words(draft.text, plan.names)
     verdict = fit.judge(needed, used[draft.pause], pauses[draft.pause], plan.rate)
     place = choose_place(verdict, found.move)
     proof if place is :moved(to) { move_has_room(plan, at, to) }
 
-    entry = Entry { draft, needed, place, text: draft.text, words: fit.count_words(draft.text) }
+    text = shorthand.written_out(draft.text, plan.names)
+    entry = Entry { draft, needed, place, text, words: fit.count_words(text) }
     if entry.pause() is some(pause) { used[pause] += needed }
     placed.push(entry)
   }
@@ -107,14 +109,14 @@ table choose_place(verdict: Verdict, move: Size?) -> Place {
 }
 
 // Drops phrases, from each pause's last to its first, just until what's there fits.
-fn drop_phrases(edit placed: List<Entry>, pauses: [Pause], rate: Rate) {
-  proved require every entry in placed { is_counted(entry) }
+fn drop_phrases(edit placed: List<Entry>, pauses: [Pause], rate: Rate, names: Names?) {
+  proved require every entry in placed { is_counted(entry, names) }
   proved require every at, pause in pauses {
     fit.can_say(needed_in(placed, at), pause.shortest, rate)
   }
 
   claim only_texts_differ(old placed, placed)
-  claim every entry in placed { is_counted(entry) }
+  claim every entry in placed { is_counted(entry, names) }
   claim every at, pause in pauses { fit.can_say(words_in(placed, at), pause.shortest, rate) }
 
   var spare = pauses.map(pause => fit.words_within(pause.shortest, rate))
@@ -127,7 +129,7 @@ fn drop_phrases(edit placed: List<Entry>, pauses: [Pause], rate: Rate) {
   }
 
   for at in reverse 0..placed.size {
-    invariant every entry in placed { is_counted(entry) }
+    invariant every entry in placed { is_counted(entry, names) }
     invariant spare.size == pauses.size and every pause, words in spare {
       words == fit.words_within(pauses[pause].shortest, rate) - words_in(placed, pause)
     }
@@ -142,7 +144,7 @@ fn drop_phrases(edit placed: List<Entry>, pauses: [Pause], rate: Rate) {
     pause = placed[at].pause() else continue
     if spare[pause] >= 0 { continue }
     room = spare[pause] + placed[at].words
-    text = phrases.shortened(placed[at].draft.text, room)
+    text = shorthand.written_out(phrases.shortened(placed[at].draft.text, room, names), names)
     words = fit.count_words(text)
     placed[at] = Entry { ..placed[at], text, words }
     spare[pause] = room - words
@@ -168,11 +170,11 @@ spec fn is_placed_right(entry: Entry, found: Finding, earlier: [Entry], plan: Pl
 }
 
 // Whether an entry's numbers are those of its texts.
-spec fn is_counted(entry: Entry) -> Bool {
+spec fn is_counted(entry: Entry, names: Names?) -> Bool {
   fit.count_words(entry.text) returns _
     and fit.count_words(entry.text) == entry.words
-    and phrases.needed_words(entry.draft.text) returns _
-    and phrases.needed_words(entry.draft.text) == entry.needed
+    and phrases.needed_words(entry.draft.text, names) returns _
+    and phrases.needed_words(entry.draft.text, names) == entry.needed
 }
 
 // Whether the script has two entries in their order, and if either was moved, so would every

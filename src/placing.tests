@@ -2,9 +2,11 @@ import ./fixtures { nights }
 import ./show { Show }
 
 // At this rate a word takes a second.
-fn entries_of(outlines: [Str], rows: Str) -> List<Entry> {
+fn entries_of(outlines: [Str], rows: Str, names: Names? = none) -> List<Entry> {
   matched = Show.of(nights(outlines))
-  entries(Plan.of(matched, draft.read("cue,earliest,text\n{rows}", matched), 60, 30_000))
+  entries(
+    Plan.of(matched, draft.read("cue,earliest,text\n{rows}", matched, names), 60, 30_000, names)
+  )
 }
 
 fn places(outlines: [Str], rows: Str) -> List<Place> {
@@ -54,4 +56,34 @@ test "one pause's phrases are no concern of another's" {
 test "one that's moved or left out keeps its whole text" {
   expect texts(["a 1 b 3 c"], "a,,He [slowly] sits.") == "He [slowly] sits."
   expect texts(["a 1 b"], "a,,He [slowly] sits.") == "He [slowly] sits."
+}
+
+// Places one description, in a pause that holds `room` words, with one name.
+fn with_name(full: Str, text: Str, room: Int) -> (Place, Text) {
+  entry = entries_of(["a {room} b"], "a,,{text}", shorthand.read("short,full\nH,{full}"))[0]
+  (entry.place, entry.text)
+}
+
+test "a name takes the room of its full form, inside a phrase or not" {
+  (room, place, text) = each(
+    (8, Place.stays, "the harbor master nods[ at the harbor master]."),
+    (7, Place.stays, "the harbor master nods."),
+    (4, Place.stays, "the harbor master nods."),
+    (3, Place.left_out(1), "the harbor master nods[ at the harbor master]."),
+  )
+  expect with_name("the harbor master", "@H nods[ at @H].", room) == (place, text)
+}
+
+test "a full form's brackets aren't a phrase, and needn't pair" {
+  full = each("the [old] cook", "the [old cook", "the] old cook", "[the old cook]")
+  expect with_name(full, "@H nods[ at @H].", 7) == (:stays, "{full} nods.")
+  expect with_name(full, "@H [nods].", 2) == (:left_out(1), "{full} [nods].")
+}
+
+test "dropping a phrase doesn't make or change a short form" {
+  expect with_name("Hal", "@H[ too]o @[ x]H", 4) == (:stays, "Hal o @ H")
+}
+
+test "a full form that starts with a stop keeps the space before it" {
+  expect with_name(".45", "At 10 [sharp] @H fires.", 4) == (:stays, "At 10 .45 fires.")
 }

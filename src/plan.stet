@@ -6,6 +6,7 @@ import ./draft { Draft }
 import ./fit { Rate }
 import ./moves
 import ./review { Finding }
+import ./shorthand { Names }
 import ./show { Show }
 import ./timed
 
@@ -14,6 +15,7 @@ pub type Plan {
   pub readonly rate: Rate,
   pub readonly reach: Millis,
   pub readonly findings: List<Finding>,
+  pub readonly names: Names?,
 }
   claim moves.stay_in_order(@findings)
   claim every found in @findings {
@@ -34,8 +36,15 @@ pub type Plan {
     every i in 0..j { are_never_reversed(@findings[i], second, @show) }
   }
 
-// `reach` is how far from its own pause a description may be moved.
-pub fn Plan.of(take show: Show, drafts: [Draft], rate: Rate, reach: Millis) -> Plan {
+// `reach` is how far from its own pause a description may be moved. `names` are those that the
+// drafts were read with.
+pub fn Plan.of(
+  take show: Show,
+  drafts: [Draft],
+  rate: Rate,
+  reach: Millis,
+  take names: Names? = none,
+) -> Plan {
   proved require draft.in_order(drafts)
 
   claim identical(result.show, old show) and result.rate == rate and result.reach == reach
@@ -90,7 +99,7 @@ pub fn Plan.of(take show: Show, drafts: [Draft], rate: Rate, reach: Millis) -> P
   proof order_holds_each_night(findings, show, drafted, named)
   proof limits_hold_each_night(findings, show, named, rate, reach)
 
-  Plan { show, rate, reach, findings }
+  Plan { show, rate, reach, findings, names }
 }
 
 // Whether no performance had a pause before a description's earliest cue, or past its latest.
