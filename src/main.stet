@@ -13,6 +13,7 @@ import ./performance { Performance }
 import ./plan { Plan }
 import ./report
 import ./sheet
+import ./shorthand { Names }
 import ./show { Show }
 
 // Shows which of a play's pauses are dependable, and which audio descriptions fit in them.
@@ -22,6 +23,8 @@ data Options {
   rate: fit.Rate,  // how many words you speak in a minute
   // a CSV file with the columns cue and text, and maybe earliest and latest
   descriptions: cli.File?,
+  // a CSV file with the columns short and full, to write out @M and the like
+  names: cli.File?,
   reach: Seconds = 30,  // how far a description may be moved
   out: cli.File?,  // where to save the chart, as page-001.svg and so on
   title: Text = "Room Between the Lines",  // the chart's heading
@@ -36,6 +39,7 @@ Options is cli.Cli {
   performances as "PERFORMANCE",
   rate as "-r --rate WORDS",
   descriptions as "-d --descriptions FILE",
+  names as "--names FILE",
   reach as "--reach SECONDS",
   out as "-o --out FOLDER"
 }
@@ -80,6 +84,12 @@ fn refuse_repeat(file: cli.File, earlier: [cli.File]) {
   }
 }
 
+fn read_names(named: cli.File?) -> Names? {
+  file = try named
+  text = read_sheet(file)
+  shorthand.read(text) catch e { fail mistake_in(file, e) }
+}
+
 fn read_plan(options: Options) -> Plan {
   // No performance is left out, since any of them may have had the shortest pause.
   claim if succeeds { result.show.performances.size == options.performances.size }
@@ -96,15 +106,16 @@ fn read_plan(options: Options) -> Plan {
   }
 
   matched = Show.of(performances)
+  names = read_names(options.names)
   var drafts = List<draft.Draft>()
   if options.descriptions is some(file) {
     text = read_sheet(file)
-    drafts = draft.read(text, matched, is_for_booth: options.script) catch e {
+    drafts = draft.read(text, matched, names, is_for_booth: options.script) catch e {
       fail mistake_in(file, e)
     }
   }
 
-  Plan.of(matched, drafts, options.rate, options.reach * 1000)
+  Plan.of(matched, drafts, options.rate, options.reach * 1000, names)
 }
 
 fn run(options: Options) {
