@@ -2,7 +2,9 @@ import random
 import ./draft
 import ./fixtures { nights }
 import ./performance { Performance }
+import ./report
 import ./runs { Description, Run, Stage, Wish }
+import ./shorthand
 
 // At this rate a word takes a second.
 fn script_of(performances: [Performance], rows: Str) -> Text {
@@ -82,13 +84,35 @@ fn Typed.needed(self) -> List<Text> {
 // `typed` is in running order, and `moves` has the cue that the findings suggest for each.
 data Trial { stage: Stage, typed: List<Typed>, moves: List<Text?>, script: Text }
 
-fn Trial.of(run: Run, seed: u64) -> Trial {
+// Types some words of a part as one short form, and adds its row to `sheet`.
+fn abbreviated(whole: Part, edit sheet: Text, edit rng: random.Rng) -> Part {
+  if rng.chance(0.2) { return whole }
+  from = rng.below(whole.words.size)
+  to = rng.between(from + 1, whole.words.size)
+  short = "N{whole.words[from]}"
+  sheet.add("{short},{whole.words[from..to].join(" ")}\n")
+  var words = copy whole.words
+  words.remove_range(from, to)
+  words.insert(from, if rng.chance(0.5) { "@{short}" } else { "@{short.upper_ascii()}" })
+  Part { ..whole, words }
+}
+
+// The model only ever sees the full forms, as if she had replaced the short ones by hand.
+fn plan_in_shorthand(stage: Stage, typed: [Typed], edit rng: random.Rng) -> Plan {
+  var sheet = "short,full\n"
+  texts =
+    typed.map(each => written_out(each.parts.map(one => abbreviated(one, edit sheet, edit rng))))
+  stage.plan_with(texts, shorthand.read(sheet))
+}
+
+fn Trial.of(run: Run, seed: u64, has_names: Bool = false) -> Trial {
   var rng = random.new(seed), typed = List<Typed>()
   stage = run.stage()
   for row, each in stage.written { typed.push(Typed.of(row, each, edit rng)) }
-  plan = stage.plan_with(typed.map(each => written_out(each.parts)))
+  by_hand = stage.plan_with(typed.map(each => written_out(each.parts)))
+  plan = if has_names { plan_in_shorthand(stage, typed, edit rng) } else { by_hand }
   typed.sort_by(each => stage.place(each.description.cue))
-  moves = plan.findings.map(found => found.move.map(to => "{stage.cues[to]}"))
+  moves = by_hand.findings.map(found => found.move.map(to => "{stage.cues[to]}"))
   Trial { stage, typed, moves, script: text(plan).lower_ascii() }
 }
 
@@ -267,4 +291,31 @@ test "all of that holds in likely and crowded runs, which often have each kind o
   }
 
   expect seen.size == 7 and seen.all((_, count) => count >= 50)
+}
+
+test "all of that holds if she types short forms, which may stand for several words" {
+  set_time_limit(120s)
+  for seed in 0..2000 {
+    run = if seed < 1000 { Run.likely(u64(seed)) } else { crowded(u64(seed)) }
+    trial = Trial.of(run, u64(seed + 5000), has_names: true)
+    trial.check_against_model()
+    trial.check_silence()
+    trial.check_nothing_is_lost()
+    trial.check_order()
+  }
+}
+
+test "the findings are those of the full forms, but show what she typed" (seed: u64) {
+  stage = Run.likely(seed).stage()
+  var rng = random.new(seed), typed = List<Typed>()
+  for row, each in stage.written { typed.push(Typed.of(row, each, edit rng)) }
+  by_hand = stage.plan_with(typed.map(each => written_out(each.parts)))
+  plan = plan_in_shorthand(stage, typed, edit rng)
+
+  var expected = report.text(by_hand)
+  for at, found in plan.findings {
+    expected = expected.replace(": {by_hand.findings[at].draft.text}\n", ": {found.draft.text}\n")
+  }
+
+  expect report.text(plan) == expected
 }

@@ -5,6 +5,7 @@ import ./draft
 import ./fit { Verdict }
 import ./performance
 import ./plan { Plan }
+import ./shorthand { Names }
 import ./show { Show }
 
 const labels: List<Text> = ["a", "b", "c", "d", "e", "f", "g", "h"]
@@ -204,7 +205,7 @@ pub fn Stage.plan(self) -> Plan { @plan_with(@written.map(each => each.text())) 
 
 // Writes the sheets, with a text for each of `written`, and has the program read them. Every other
 // night's labels are in capitals.
-pub fn Stage.plan_with(self, texts: [Text]) -> Plan {
+pub fn Stage.plan_with(self, texts: [Text], names: Names? = none) -> Plan {
   var performances = List<performance.Performance>()
   for at, night in @nights {
     var text = "line,start,end\n"
@@ -222,7 +223,7 @@ pub fn Stage.plan_with(self, texts: [Text]) -> Plan {
   }
 
   matched = Show.of(performances)
-  Plan.of(matched, draft.read(text, matched), @rate, @reach)
+  Plan.of(matched, draft.read(text, matched, names), @rate, @reach, names)
 }
 
 fn random_slip(edit rng: random.Rng) -> Slip? {
