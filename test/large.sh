@@ -43,3 +43,16 @@ awk 'BEGIN { printf "cue,text\na,She waits"; for (i = 0; i < 100000; i++) printf
   > endless.csv
 "$PROGRAM" short.csv --rate 60 --descriptions endless.csv --script > script
 grep -qxF '  SAY: She waits [on].' script
+
+# With a short form of its own in each description, the script is the one that she'd get by hand.
+awk 'BEGIN { print "short,full"; for (i = 0; i < 100000; i++) printf "n%d,the cook\n", i }' > names.csv
+awk '{ sub(/She/, "@N" NR); print }' phrased.csv > shorthand.csv
+sed 's/She/the cook/' phrased.csv > by_hand.csv
+"$PROGRAM" night*.csv --rate 150 --descriptions shorthand.csv --names names.csv --script > script
+"$PROGRAM" night*.csv --rate 150 --descriptions by_hand.csv --script | cmp - script
+
+# One description may have any number of short forms.
+awk 'BEGIN { printf "cue,text\na,Enter"; for (i = 0; i < 100000; i++) printf " [@N%d]", i; print "." }' \
+  > crowd.csv
+"$PROGRAM" short.csv --rate 60 --descriptions crowd.csv --names names.csv --script > script
+grep -qxF '  SAY: Enter [the cook].' script
