@@ -24,6 +24,9 @@ pub fn read(
   is_for_booth: Bool = false,
 ) -> List<Draft> {
   claim if succeeds { in_order(result) }
+  claim if succeeds {
+    every draft in result { is_counted(draft, names) }
+  }
 
   // No row is lost.
   claim if succeeds and sheet.rows(text, columns) returns rows {
@@ -49,6 +52,12 @@ pub spec fn in_order(drafts: [Draft]) -> Bool {
   every j in 0..drafts.size {
     every i in 0..j { drafts[i].pause <= drafts[j].pause }
   }
+}
+
+// Whether a draft's words are those that she says for it.
+pub spec fn is_counted(draft: Draft, names: Names?) -> Bool {
+  shorthand.spoken_words(draft.text, names) returns _
+    and shorthand.spoken_words(draft.text, names) == draft.words
 }
 
 fn read_draft(row: sheet.Row, show: Show, names: Names?, is_for_booth: Bool) -> Draft {

@@ -97,6 +97,12 @@ fn read_plan(options: Options) -> Plan {
     result.rate == options.rate and result.reach == options.reach * 1000
   }
 
+  // Each description is judged with the same names that the script writes out.
+  claim if succeeds { (result.names is none) == (options.names is none) }
+  claim if succeeds {
+    every found in result.findings { draft.is_counted(found.draft, result.names) }
+  }
+
   var performances = List<Performance>()
   for at, file in options.performances {
     refuse_repeat(file, options.performances[..at])

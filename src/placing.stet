@@ -38,6 +38,7 @@ pub fn entries(plan: Plan) -> List<Entry> {
   // Each description has one entry, placed by the first rule that applies.
   claim are_placed_right(result, plan)
   claim every entry in result { is_counted(entry, plan.names) }
+  claim every entry in result { is_written_out(entry, plan.names) }
 
   // In every performance there's time for all the SAY lines of a pause, as they're printed.
   claim every at, pause in plan.show.pauses {
@@ -66,6 +67,7 @@ pub fn entries(plan: Plan) -> List<Entry> {
 fn place_whole(plan: Plan) -> List<Entry> {
   claim are_placed_right(result, plan)
   claim every entry in result { is_counted(entry, plan.names) }
+  claim every entry in result { is_written_out(entry, plan.names) }
   claim every at, pause in plan.show.pauses {
     fit.can_say(needed_in(result, at), pause.shortest, plan.rate)
   }
@@ -111,12 +113,14 @@ table choose_place(verdict: Verdict, move: Size?) -> Place {
 // Drops phrases, from each pause's last to its first, just until what's there fits.
 fn drop_phrases(edit placed: List<Entry>, pauses: [Pause], rate: Rate, names: Names?) {
   proved require every entry in placed { is_counted(entry, names) }
+  proved require every entry in placed { is_written_out(entry, names) }
   proved require every at, pause in pauses {
     fit.can_say(needed_in(placed, at), pause.shortest, rate)
   }
 
   claim only_texts_differ(old placed, placed)
   claim every entry in placed { is_counted(entry, names) }
+  claim every entry in placed { is_written_out(entry, names) }
   claim every at, pause in pauses { fit.can_say(words_in(placed, at), pause.shortest, rate) }
 
   var spare = pauses.map(pause => fit.words_within(pause.shortest, rate))
@@ -175,6 +179,19 @@ spec fn is_counted(entry: Entry, names: Names?) -> Bool {
     and fit.count_words(entry.text) == entry.words
     and phrases.needed_words(entry.draft.text, names) returns _
     and phrases.needed_words(entry.draft.text, names) == entry.needed
+}
+
+// Whether an entry's text is its own description, whole or shortened, with the names written out.
+spec fn is_written_out(entry: Entry, names: Names?) -> Bool {
+  typed = entry.draft.text
+  is_said_as(typed, entry.text, names) or any room: Int {
+    phrases.shortened(typed, room, names) returns _
+      and is_said_as(phrases.shortened(typed, room, names), entry.text, names)
+  }
+}
+
+spec fn is_said_as(typed: Str, said: Str, names: Names?) -> Bool {
+  shorthand.written_out(typed, names) returns _ and shorthand.written_out(typed, names) == said
 }
 
 // Whether the script has two entries in their order, and if either was moved, so would every

@@ -48,6 +48,7 @@ pub fn Plan.of(
   proved require draft.in_order(drafts)
 
   claim identical(result.show, old show) and result.rate == rate and result.reach == reach
+  claim identical(result.names, old names)
 
   // Each description gets the right verdict, given those ahead of it in its pause.
   claim result.findings.size == drafts.size

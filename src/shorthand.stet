@@ -12,8 +12,17 @@ data Name { short: Text, full: Text }
 const columns = sheet.Columns { required: ["short", "full"], optional: [] }
 
 pub fn read(text: Str) -> Names {
+  // Each row's short form has that row's full form, so none is lost or replaced by another.
+  claim if succeeds and sheet.rows(text, columns) returns rows {
+    result.full_forms.size == rows.size and every row in rows { is_kept(row, result.full_forms) }
+  }
+
   var full_forms = Map<Text, Text>(), seen_at = Map<Text, Int>()
-  for row in sheet.rows(text, columns) {
+  rows = sheet.rows(text, columns)
+  for at, row in rows {
+    invariant full_forms.size == at and every i in 0..at { is_kept(rows[i], full_forms) }
+    invariant every key, _ in full_forms { seen_at.has(key) }
+
     row.refuse_hidden_rows(each => read_name(each))
     name = read_name(row)
     key = label_key(name.short)
@@ -30,7 +39,17 @@ pub fn read(text: Str) -> Names {
   Names { full_forms }
 }
 
+spec fn is_kept(row: sheet.Row, full_forms: Map<Text, Text>) -> Bool {
+  read_name(row) returns name
+    and label_key(name.short) returns _
+    and full_forms.get(label_key(name.short)) == name.full
+}
+
 fn read_name(row: sheet.Row) -> Name {
+  claim if succeeds {
+    result.short == row.optional("short") and result.full == row.optional("full")
+  }
+
   short = row.required("short")
   if leading_short(short) != short {
     fail row.mistake("the short form \"{short}\" may only have letters and digits")
@@ -56,6 +75,8 @@ pub fn Names.first_unknown(self, text: Str) -> Text? {
 
 // Returns a description as she says it. If there are names, they have to include all that it uses.
 pub fn written_out(text: Str, names: Names?) -> Text {
+  claim if names is none { result == text }
+
   known = names else return text
   pieces = text.split('@').list()
   var result = "{pieces[0]}"
