@@ -20,6 +20,7 @@ the findings as plain text:
 |-|-|
 | `-r`, `--rate WORDS` | How many words you speak in a minute. It's required. |
 | `-d`, `--descriptions FILE` | Your drafts. Without them, the chart has just the pauses, and the text only counts them. |
+| `--names FILE` | Your shorthand for names, such as `@M` for Mara. Without it, `@` is ordinary text. |
 | `-o`, `--out FOLDER` | Where to save the pages, in place of an earlier run's. If another file has a page's name, none is saved. Without it, you get just the text. |
 | `--reach SECONDS` | How far a description may be moved. The default is 30. |
 | `--title TEXT` | The chart's heading. |
@@ -65,6 +66,20 @@ either side, a row is refused if neither of those two cells is blank and the sec
 space. That goes even for a quoted cell or a real note. Put quotes around the text, or take out the
 space. **A split with no space after it isn't caught:** `L1,He sits,then stands.` is judged as "He sits".
 
+**A sheet of names,** if you draft in shorthand.
+
+    short,full
+    M,Mara
+    H,the harbor master
+
+In a description, a *short form* is `@` and all the letters and digits that directly follow it, in any
+case. So `@m's` is `Mara's`, and `@Mo` is another name. Any other `@` is ordinary text. The script prints
+each full form as the sheet gives it, and doesn't search it for more short forms. The findings and the
+pages show what you typed, but **count what you'll say:** `@H nods.` is four words.
+
+A description is refused if the sheet lacks one of its short forms. So is a `short` that's blank, is there
+twice or has anything but letters and digits, and a `full` with no word in it.
+
 **How words are counted.** Spaces, dashes, ellipses, slashes and square brackets separate words, and a
 hyphen doesn't. Each of `. , ; : ! ?` separates them too, unless it has a digit on both sides. So `U.S.`
 is two words, and `10:30`, `1,000` and `3.5` are one each. The count has two limits, and either could
@@ -90,7 +105,8 @@ A purple arrow points to the nearest pause that it could move to. You can take a
 leave the rest.
 
 ## The booth script
-`--script` takes the moves and trims the descriptions for you. It has a block for each pause that's used:
+`--script` takes the moves, trims the descriptions and writes out the names for you. It has a block for
+each pause that's used:
 
     After L11 (MARA): … there hasn't been a boat since last Tuesday.
       Wait for Song to end.
@@ -155,6 +171,14 @@ out are only tested.
 - The descriptions that are placed keep their running order. No move changes which of two is heard first,
   or goes before its earliest cue or past its latest, in any performance.
 
+**Proved of the names**
+- Each row of the names sheet gives its short form that row's full form. None is lost or replaced.
+- A description's verdict and move go by its words once its names are written out.
+- Each text in the script is its own description, whole or shortened, written out with those same names.
+  Its words are counted after that, so the SAY lines have time for the full forms.
+- Without `--names`, writing out changes nothing. With it, finding the short forms and putting the full
+  ones in their place is only tested.
+
 **Proved of the pages:** a file that was found in the folder is only replaced or removed after it has
 passed the check for this program's signature. No page is saved until all the old ones that were found
 have been removed, and the folder synced. A refusal for somebody else's file comes before anything is
@@ -175,15 +199,19 @@ removal failed.
 - The script's text: that each description is printed once, in its own block with its own mark, and loses
   only words in brackets. Which phrases are dropped and that no more are, the spaces that they leave, and
   that wrong brackets are refused.
+- That each short form becomes its own full form and the text around it is untouched, that the findings
+  and the pages show what you typed, and that a wrong or unknown name is refused.
 - The check for the signature, and finding the old pages. That the folder's pages are whole and from one
   run, even with a kill, a power cut, a failing disk or two runs at once, and that a mistake in a sheet or
   an option leaves them alone.
 
 The tests compare the pauses, verdicts, moves and printed script with a slow model, on thousands of
 made-up runs. Those have overlapping lines, partial recordings, and lines that are dropped, ad-libbed or
-out of order, on any night and several at a time.
+out of order, on any night and several at a time. A script that's drafted in shorthand is compared with
+the model's for the same descriptions typed in full.
 
-**Checked as it runs:** numbers against overflow, that every timed line is in the running order, and that
-a description without its phrases has a word left, and no more words than it had with them.
+**Checked as it runs:** numbers against overflow, that every timed line is in the running order, that
+every short form that's written out has a full form, and that a description without its phrases has a word
+left, and no more words than it had with them.
 
 20 performances of 20,000 lines take about a second and 180 MB.
