@@ -134,24 +134,29 @@ keeps its brackets, and there's time to say it.
 
 ## What's proved, and what's tested
 The proofs start from the labels, times and word counts that were read from the sheets, and end at
-the verdicts, the moves, the lines to wait for and the script's places. Reading those in and drawing them
-out are only tested.
+the verdicts, the moves, the lines to wait for and the script's places. Reading the sheets, counting words,
+printing and drawing are only tested.
+
+So no proof covers a row that wasn't read, and **two stray quotes can hide the rows between them.** Most
+are refused, but ditto marks (`"`) in place of a description or a full form aren't. Nor, sometimes, is a
+quotation that has a comma and runs over two rows. A description may then be marked safe over a hidden line.
+
+A *recording* of a pause is the silence between its two lines, in a performance that had them as neighbors.
 
 **Proved of the verdicts**
 - A safe description, together with those ahead of it in its pause, can be said in every performance
   after its cue and all earlier lines have ended, and before any later line starts. One that can is
   always marked safe, if the same line followed its cue every time.
 - If you start as soon as the cue has ended and none of the lines to wait for is under way, a safe
-  description meets no line in any performance. Nor does one that you move as suggested. The lines to
-  wait for are just those, besides the cue, that ended last in some recording, once each and in order.
+  description meets no line in any performance. Nor does one that you move as suggested.
+- The lines to wait for are those that ended last in some recording, other than the cue. Each is listed
+  once, in running order.
 - Cutting the stated number of words makes a description fit every recording of its pause, or removes
-  it altogether. One fewer wouldn't do. A night on which another line came next isn't a recording of
-  that pause, so the description may still be unsure.
-- A pause's recordings are the silences between its own two lines, from every performance that had
-  them as neighbors. None is shorter than its shortest length or longer than its longest, and both of
-  those were recorded.
-- Every row that's read becomes a timed line, or a description with a verdict in the pause after its
-  cue. There are as many performances as you named.
+  it altogether. One fewer wouldn't do. It may still be unsure, if some performance lacked the pause.
+- A pause's shortest and longest lengths are those of its shortest and longest recordings. No recording
+  is left out.
+- Every row that's read from a performance becomes a timed line. Every description that's read gets a
+  verdict, in the pause after its cue. There are as many performances as you named.
 
 **Proved of the moves**
 - A move is only for a description that isn't safe. It goes to another pause, within the reach, that
@@ -160,35 +165,37 @@ out are only tested.
   both of their cues, two of them are also heard in the same order as without the moves.
 - No move goes before its earliest cue or past its latest, in the running order or in any performance
   that had that line.
-- No move is missed, and none could be nearer, with the other suggestions left as they are. That
-  leaves out the pauses and cues that changed sides on some night, as NOTES.md says.
+- No move is missed, and none could be nearer, with the other suggestions left as they are. The exception
+  is where lines were played out of order on some night. NOTES.md says which moves that rules out.
 
-**Proved of the script,** which is worked out first and then printed
+**Proved of the script**
 - Each description gets one place, by the first of the four rules that applies, and one that's left out
-  gets the cut that rule 4 gives.
+  gets the cut that rule 4 gives. Finding the words outside its brackets is only tested.
 - A pause's SAY lines, counted as they stand once phrases are dropped, can all be said in that pause in
   every performance. So if you wait as above, they meet no line.
 - The descriptions that are placed keep their running order. No move changes which of two is heard first,
   or goes before its earliest cue or past its latest, in any performance.
 
 **Proved of the names**
-- Each row of the names sheet gives its short form that row's full form. None is lost or replaced.
-- A description's verdict and move go by its words once its names are written out.
-- Each text in the script is its own description, whole or shortened, written out with those same names.
-  Its words are counted after that, so the SAY lines have time for the full forms.
-- Without `--names`, writing out changes nothing. With it, finding the short forms and putting the full
-  ones in their place is only tested.
+- Each row that's read from the names sheet is kept, with its own full form.
+- The verdicts, the moves and the script all count a description's words after its names are written out,
+  and all use the same names. So the SAY lines have time for the full forms.
+- Each text in the script is made from its own description. That it loses only words in brackets, and that
+  each short form becomes the right name, are only tested.
+- Without `--names`, no name is written out, and `@` stays as you typed it.
 
-**Proved of the pages:** a file that was found in the folder is only replaced or removed after it has
-passed the check for this program's signature. No page is saved until all the old ones that were found
-have been removed, and the folder synced. A refusal for somebody else's file comes before anything is
-saved or removed. Saving only succeeds if there was a save for each page, and no save or
-removal failed.
+**Proved of saving the pages**
+- A file that's found in the folder is only replaced or removed if it passes the check for this program's
+  signature, which is the words "Drawn by Room Between the Lines".
+- No new page is saved until all the old ones that were found are gone from the disk.
+- If saving is refused because of somebody else's file, nothing has been saved or removed.
+- Saving only succeeds if as many pages were saved as were drawn, and no save or removal failed.
 
 **Only tested**
 - Splitting a sheet into rows and cells, reading times, counting words, and which labels are the same.
-- That a valid sheet is accepted, that stray quotes hide no row, that a split description is refused,
-  and that a mistake is reported with its line.
+- That a valid sheet is accepted, and that a mistake is reported with its line.
+- That stray quotes are refused if the rows would be valid without them, and that a split description is
+  refused if a space follows the split.
 - The running order, and that descriptions with the same cue keep the sheet's order.
 - Which next line is charted where performances differ, and the median.
 - Which of two equally near pauses is suggested, and that earlier descriptions choose first.
