@@ -63,3 +63,70 @@ Each was tried, and follows a rule in README.md, NOTES.md or a ticket, or a case
   description can't ask for a plain `@` before a letter.
 - **Should direction marks be kept?** One in pasted Hebrew is printed as U+FFFD.
 - **Should a page that was edited by hand be kept?** The next run replaces it without a word.
+
+## 2027-01-07, a second review, at a6b6191
+**Tried,** on the built program, where the review above didn't look:
+- 724 runs over an earlier chart, with a kill, Ctrl-C, a disk error or a full disk at each file operation in
+  turn. The pages were always whole and from one run, and the next run left nothing stray.
+- The pages of 1,000 made-up shows, measured by a separate program: bars, dots, word cells, shrunk rows,
+  page breaks and 693 arrows. All were drawn right.
+- Pages in Chromium, with long labels, capitals, Russian, Hebrew, markup, an interval and a long overrun.
+- Nights that drop different lines, named in different orders. Mistyped times and column names.
+- 50,000 descriptions on one cue, a word of a million letters, and 100 nights with 50 ad libs each. Each
+  took under a second.
+
+### Bug: descriptions can be put in an order that no performance had
+Each night drops one line, and none plays a line out of order. L1 is at 10–15 s, L2 at 20–25 s, and so on.
+
+    mon.csv   L1 L2    L4 L5 L6
+    tue.csv   L1    L3 L4 L5 L6
+    wed.csv   L1 L2 L3 L4    L6
+
+    cue,text
+    L2,Tom draws a knife.
+    L3,He drops it.
+
+L2's description should come first. Wednesday, the only night with both lines, had L2 before L3, and the
+script has to keep descriptions in order (rule 13 in NOTES.md). But
+`mon.csv tue.csv wed.csv -r 120 -d d.csv --script` exits with 0, and prints this with no warning:
+
+    After L3
+      IF QUIET: He drops it.
+      Clear by L4, in 5 s.
+
+    After L2
+      IF QUIET: Tom draws a knife.
+      Clear by L3, in 5 s.
+
+A valid description is refused too. With the cue L3 and the earliest L2, it exits with 1 and says
+`the cue "L3" comes before the earliest, "L2"`. The cue L2 with the earliest L3, which is wrong, is accepted.
+
+Naming wed.csv before tue.csv gives the right order. The wrong one does follow the rule in NOTES.md for a
+line that the first performance lacks. It counts because the sheets contradict it, and because README.md's
+advice to name first the sheet that's closest to the script was followed.
+
+### Bug: the pages scramble a Hebrew description that has a Latin name or short form
+With wed.csv's times, chart the description below, which is "Tom shoots at Mara and then flees":
+
+    תום יורה על Mara ואז בורח
+
+The pages should show it as typed, reading from the right. In Chromium its two Hebrew halves change places,
+so it reads "and then flees Mara Tom shoots at". With `--names`, the Hebrew for "@M gives a letter to @T"
+reads from the right as "@T gives a letter to @M". The word counts and the script's text are right.
+
+### Gaps, for the owner to decide
+Each was tried, and follows a rule in README.md, NOTES.md or a ticket, or a case that they leave open.
+- **Should a row that's far out of time order get a warning?** With L1 at 10:00–10:04 and L3 at 10:10, typing
+  L2's 10:05–10:09 as `1:05`–`1:09` makes it open the play. With that sheet alone, eight words after L1 are
+  SAFE over L2. Seconds with a thousands comma do the same, since `"1,001"` is read as 1.001 s.
+- **Should a column that's nearly `latest` be refused?** Under `cue,latest cue,text`, the limit is ignored
+  without a word, and the script moves a description past it.
+- **Should one label with different speakers and words get a warning?** If each sheet numbers its own rows,
+  one extra line shifts the rest. Different pauses are then compared, and found dependable. A description of
+  2.5 s was marked SAY between two speeches that were 0.5 s apart on the second night.
+- **Should IF QUIET say when the quiet was broken?** If an ad lib came 2 s into an 8 s pause on one night of
+  three, the block only says `Clear by L2, in 8 s.` The findings do name such a line.
+- **Should the reach be measured to the nearer end of a pause?** A 40 s silence that ends 1 s before an
+  overrun's own pause, and that its earliest cue allows, gets "There's no move to suggest within 30 s."
+- **Should a long label keep its end on the pages?** `Act One, Scene Three, drawing room, line 12` and its
+  neighbor, `… line 13`, are both drawn as `Act One, Scene Three, drawing…`.
