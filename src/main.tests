@@ -120,6 +120,32 @@ test "half a description isn't judged, with the rest taken for a note" with scen
   })
 }
 
+test "stray quotes don't hide a timed line, a description or a name" with scenarios {
+  with_tool(() => {
+    write_file("mon.csv", "line,start,end\nL1,0,1\nL2,5,6\nL3,10,11\nL4,20,21\n")
+    write_file("d.csv", "cue,text\nL1,She unfolds the letter.\n")
+    write_file("names.csv", "short,full\nM,Mara\n")
+    letter = """
+      line,speaker,text,start,end
+      L1,TOM,Read it.,0,1
+      L2,MARA,"Dear Tom, come home.,2,5
+      L3,MARA,I am dying.",6,8
+      L4,TOM,Oh.,9,10
+      """
+    (file, sheet_text) = each(
+      ("mon.csv", letter),
+      ("d.csv", "cue,text\nL1,Tom knocks.\nL2,\"\nL3,\"\n"),
+      ("names.csv", "short,full\nM,Mara\nMa,\"\nMar,\"\n"),
+    )
+    write_file(file, sheet_text)
+    expect run_command("mon.csv -r 60 -d d.csv --names names.csv") == CommandResult {
+      exit_code: 1,
+      stderr: "room: {file}:3: a quote in this row may take in the rows below it. "
+        + "Mend the quote, or put the cell on one line\n",
+    }
+  })
+}
+
 test "words that are joined by commas are each counted and drawn" with scenarios {
   with_tool(() => {
     write_file("mon.csv", "line,start,end\nA,0,2\nB,3,5\n")
