@@ -3,12 +3,14 @@ import random
 import ./draft
 import ./fixtures { nights }
 import ./performance
+import ./shorthand
 import ./show { Show }
 
 // Row n is for the line "Ln", which takes the first of its ten seconds.
 const row_count = 6
 const timing_columns: List<Text> = ["line", "start", "end", "speaker", "text", "notes", "notes"]
 const draft_columns: List<Text> = ["cue", "earliest", "text", "notes", "notes"]
+const name_columns: List<Text> = ["short", "full", "notes", "notes"]
 
 // The first row of `cells` is the header.
 data Sample { separator: csv.Separator, cells: List<List<Text>> }
@@ -24,10 +26,10 @@ fn Sample.of(edit rng: random.Rng, columns: [Text], pieces: [Text]) -> Sample {
       var prose = ""
       for _ in 0..rng.below(8) { prose.add(pieces[rng.below(pieces.size)]) }
       row.push(match column[..] {
-        "line" | "cue" | "earliest" => "L{n}"
+        "line" | "cue" | "earliest" | "short" => "L{n}"
         "start" => "{n * 10}"
         "end" => "{n * 10 + 1}"
-        "text" => if rng.chance(0.5) { "{prose}go" } else { "go{prose}" }
+        "text" | "full" => if rng.chance(0.5) { "{prose}go" } else { "go{prose}" }
         else => prose
       })
     }
@@ -70,6 +72,10 @@ fn check_timings(timings: [performance.Timing]) {
 
 fn check_drafts(drafts: [draft.Draft]) {
   expect drafts.map(each => Int(each.pause)) == List.filled_by(row_count, n => Int(n))
+}
+
+fn check_names(names: shorthand.Names) {
+  for n in 0..row_count { expect names.first_unknown("@L{n}") is none }
 }
 
 // Returns the row and column of each cell that starts with a space, and so makes a description and
@@ -173,4 +179,43 @@ test "a typed sheet with quotes anywhere is refused, or else loses no row" {
   }
 
   expect accepted >= 500
+}
+
+// Opens a quote in some row, even the header, and closes it in the same column further down. Either
+// quote may be a ditto mark, or be on words that have a separator. Returns the line that it opens
+// on.
+fn Sample.run_on(edit self, edit rng: random.Rng) -> Int {
+  from = rng.below(row_count)
+  to = rng.between(from + 1, row_count)
+  column = rng.below(@cells[0].size)
+  for row in [from, to] {
+    if row == 0 { continue }
+    match rng.below(3) {
+      0 => @cells[row][column] = ""
+      1 => @cells[row][column].add("{Char(@separator)} on")
+      else => {}
+    }
+  }
+
+  @cells[from][column].insert(0, "\"")
+  @cells[to][column].add("\"")
+  from + 1
+}
+
+test "a quote that takes in a row is refused where it opens, whatever it's on" {
+  for seed in 0..2000 {
+    var rng = random.new(u64(seed))
+    pieces: List<Text> = ["word", "7"]
+    var timed = Sample.of(edit rng, timing_columns[..rng.between(5, 7)], pieces)
+    var drafted = Sample.of(edit rng, draft_columns[..rng.between(3, 5)], pieces)
+    var named = Sample.of(edit rng, name_columns[..rng.between(2, 4)], pieces)
+    check_names(shorthand.read(named.typed()))
+
+    timed_line = timed.run_on(edit rng)
+    expect performance.read("night", timed.typed()) fails Mistake { line: timed_line, .. }
+    drafted_line = drafted.run_on(edit rng)
+    expect draft.read(drafted.typed(), show()) fails Mistake { line: drafted_line, .. }
+    named_line = named.run_on(edit rng)
+    expect shorthand.read(named.typed()) fails Mistake { line: named_line, .. }
+  }
 }
