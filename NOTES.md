@@ -26,6 +26,7 @@ None.
     them too.
 14. Every short form that reaches the script is written out as its own full form, and the text around it
     is untouched. Without `--names`, `@` is ordinary text.
+15. Stray quotes never hide a timed line, a description or a name.
 
 ## Other rules
 - Labels and column names match whatever their case. A label that's twice in one performance is refused.
@@ -33,8 +34,8 @@ None.
   unknown columns are ignored.
 - Any kind of space, such as a no-break one, can show that a description is split. A tab or a line break
   doesn't. A column with no name is an ignored one.
-- A quoted cell may have line breaks. But if the lines where its row starts and ends would each be a
-  valid row without the quotes, it's refused, since those may be stray quotes that hide rows.
+- In the rule for stray quotes, a carriage return by itself is a line break too, and a row that's
+  otherwise blank is checked like any other.
 - A time's fraction may follow a comma. Below a millisecond, it's rounded to make the pause shorter.
 - Lines are taken in the order that they start, and in a tie, the sheet's. Where they overlap, a pause
   belongs to the one that's taken last, and begins when all have ended.

@@ -38,6 +38,11 @@ A run that's refused, for a sheet, an option or somebody else's file, leaves the
 ## What you supply
 The sheets are CSV files in UTF-8, with a header row.
 
+Two stray quotes, such as ditto marks (`"`), make one cell of all the rows between them. So **a cell that
+has both a line break and the sheet's separator is refused,** even in the header or an ignored column, and
+even if you meant its quotes. Mend the quote, or put the cell on one line. In a performance, it's only
+refused if, cut at those breaks and separators, two or more of its pieces are times. So verse is read.
+
 **A sheet for each performance.** Name first the one that's closest to the script, since it sets the
 order and the times on the chart.
 
@@ -137,10 +142,6 @@ The proofs start from the labels, times and word counts that were read from the 
 the verdicts, the moves, the lines to wait for and the script's places. Reading the sheets, counting words,
 printing and drawing are only tested.
 
-So no proof covers a row that wasn't read, and **two stray quotes can hide the rows between them.** Most
-are refused, but ditto marks (`"`) in place of a description or a full form aren't. Nor, sometimes, is a
-quotation that has a comma and runs over two rows. A description may then be marked safe over a hidden line.
-
 A *recording* of a pause is the silence between its two lines, in a performance that had them as neighbors.
 
 **Proved of the verdicts**
@@ -194,8 +195,7 @@ A *recording* of a pause is the silence between its two lines, in a performance 
 **Only tested**
 - Splitting a sheet into rows and cells, reading times, counting words, and which labels are the same.
 - That a valid sheet is accepted, and that a mistake is reported with its line.
-- That stray quotes are refused if the rows would be valid without them, and that a split description is
-  refused if a space follows the split.
+- That stray quotes hide no row, and that a split description is refused if a space follows the split.
 - The running order, and that descriptions with the same cue keep the sheet's order.
 - Which next line is charted where performances differ, and the median.
 - Which of two equally near pauses is suggested, and that earlier descriptions choose first.

@@ -38,11 +38,6 @@ pub fn read(
   }
 
   rows = sheet.rows(text, columns)
-  for row in rows {
-    // A hidden row is still hidden if its brackets or its short forms are wrong.
-    row.refuse_hidden_rows(each => read_draft(each, show, names: none, is_for_booth: false))
-  }
-
   var drafts = rows.map(row => read_draft(row, show, names, is_for_booth))
   drafts.sort_by(draft => draft.pause)
   drafts

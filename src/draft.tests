@@ -1,4 +1,4 @@
-import ./fixtures { nights }
+import ./fixtures { nights, stray_quote }
 
 fn drafts(rows: Str) -> List<Draft> {
   read("cue,earliest,text\n{rows}", Show.of(nights(["a 1 b 1 c 1 d"])))
@@ -77,8 +77,7 @@ test "a column with no name can't take half a description either" {
 }
 
 test "a stray quote can't hide a description" {
-  expect mistake_in("a,,\"Gone fishing.\nb,,Back soon.\"")
-    == "2: a quote in this row takes in the rows below it. Close it, or leave it out"
+  expect mistake_in("a,,\"Gone fishing.\nb,,Back soon.\"") == "2: {stray_quote}"
 }
 
 test "nor can it in the script, where the hidden rows have half a phrase each" {
@@ -89,9 +88,24 @@ test "nor can it in the script, where the hidden rows have half a phrase each" {
   }
 }
 
-test "a cell with line breaks isn't taken for hidden rows, though a cue falls in the right place" {
+test "a cell with a line break and a separator is refused, even if its quotes were meant" {
   row = each("\",go\",a,\" 1,5\n,\nword\",a", "\"1,5 1,5 go\",a,\",\n1,51,5\",a")
-  expect read("text,earliest,notes,cue\n{row}", Show.of(nights(["a 1 b"]))).size == 1
+  expect read("text,earliest,notes,cue\n{row}", Show.of(nights(["a 1 b"]))) fails sheet.Mistake {
+    line: 2,
+    message: stray_quote,
+  }
+}
+
+test "so is one in a row that's otherwise blank" {
+  expect read("cue\ttext\na\tDusk.\n\t\"\n\t\"", Show.of(nights(["a 1 b"]))) fails sheet.Mistake {
+    line: 3,
+    message: stray_quote,
+  }
+}
+
+test "a description may have line breaks, and punctuation that isn't the sheet's separator" {
+  text = "cue;text\na;\"He nods,\nand sits.\""
+  expect read(text, Show.of(nights(["a 1 b"])))[0].text == "He nods, and sits."
 }
 
 fn named_drafts(text: Str) -> List<Draft> {

@@ -1,6 +1,9 @@
 // Short ways to write the inputs of a test.
 import ./performance { Performance }
 
+pub const stray_quote =
+  "a quote in this row may take in the rows below it. Mend the quote, or put the cell on one line"
+
 // Turns "a 2.5 b 0 c" into a sheet of one-second lines, with those pauses between them.
 pub fn timing_sheet(outline: Str) -> Text {
   var text = "line,start,end\n", now = 0.0

@@ -3,7 +3,7 @@ import server/scenarios {
   CommandResult, check_concurrent, read_file, run_command, set_disk_fault, start_command,
   write_file,
 }
-import ./fixtures { timing_sheet }
+import ./fixtures { stray_quote, timing_sheet }
 
 const descriptions = """
   cue,earliest,text
@@ -138,11 +138,8 @@ test "stray quotes don't hide a timed line, a description or a name" with scenar
       ("names.csv", "short,full\nM,Mara\nMa,\"\nMar,\"\n"),
     )
     write_file(file, sheet_text)
-    expect run_command("mon.csv -r 60 -d d.csv --names names.csv") == CommandResult {
-      exit_code: 1,
-      stderr: "room: {file}:3: a quote in this row may take in the rows below it. "
-        + "Mend the quote, or put the cell on one line\n",
-    }
+    expect run_command("mon.csv -r 60 -d d.csv --names names.csv")
+      == CommandResult { exit_code: 1, stderr: "room: {file}:3: {stray_quote}\n" }
   })
 }
 

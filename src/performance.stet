@@ -27,7 +27,11 @@ pub type Performance { pub readonly name: Text, pub readonly timings: List<Timin
     }
   }
 
-const columns = sheet.Columns { required: ["line", "start", "end"], optional: ["speaker", "text"] }
+const columns = sheet.Columns {
+  required: ["line", "start", "end"],
+  optional: ["speaker", "text"],
+  has_times: true,
+}
 
 // Two labels name the same line if they have the same key.
 pub fn label_key(label: Str) -> Text { unicode.name_key(label) }
@@ -54,7 +58,6 @@ pub fn read(name: Str, text: Str) -> Performance {
       }
     }
 
-    row.refuse_hidden_rows(each => read_timing(each))
     timing = read_timing(row)
     label = timing.line.label
     if seen_at.get(label_key(label)) is some(earlier) {

@@ -1,3 +1,5 @@
+import ./fixtures { stray_quote }
+
 fn lengths(rows: Str) -> List<Int> {
   silences(read("night", "line,start,end\n{rows}").timings).map(silence => Int(silence.length))
 }
@@ -48,8 +50,19 @@ test "only a column that's used needs a name of its own" {
 test "a stray quote can't hide a line, and pass its time off as a pause" {
   letter = "line|start|end|text\na|0|1|\"Dear Tom,\nb|1|5|I'm leaving.\nc|5|9|Mara.\"\nd|9|10|Oh."
   dittos = "line,start,end,speaker\na,0,1,\"\nb,1,9,\"\nc,9,10,TOM"
-  expect mistake_in(each(letter, dittos))
-    == "2: a quote in this row takes in the rows below it. Close it, or leave it out"
+  expect mistake_in(each(letter, dittos)) == "2: {stray_quote}"
+}
+
+test "a cell with a line break and a separator is refused if two of its pieces are times" {
+  cell = each("1\n2,", "Go,\u{a0}1:15.5 \r\n 0:01:16 ,on", "so,1\r2")
+  expect mistake_in("line,start,end,notes\na,0,1,\"up\nstage\"\nb,3,4,\"{cell}\"")
+    == "4: {stray_quote}"
+  expect mistake_in("line,start,end,\"{cell}\"\na,0,1,\nb,3,4,") == "1: {stray_quote}"
+}
+
+test "verse is read, even with a number in it" {
+  cell = each("Come, Tom, come home,\n1912, remember, love?", "1,2,3", "1\n2\n3", "1;2\n3;4")
+  expect mistake_in("line,start,end,text\na,0,1,\"{cell}\"\nb,3,4,") == "no mistake"
 }
 
 test "each mistake is reported with its line" {

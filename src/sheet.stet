@@ -2,19 +2,24 @@
 import csv
 import printf
 import unicode
+import ./clock
 
 // Something that's wrong with a sheet, and the line of its file to look at.
 pub data Mistake { line: Int, message: Text }
 
-// If a quoted cell has line breaks, `unquoted` has the rows that the first and last lines would
-// make without their quotes.
-pub type Row { pub readonly line: Int, cells: Cells, unquoted: List<Cells> = [] }
+pub type Row { pub readonly line: Int, cells: Cells }
 
 type Cells = Map<Text, Text>
 
 // The names of the columns that are read, in lower case. Any others are ignored.
 // `description` is one of them that mustn't lose any of its words to an ignored neighbor.
-pub data Columns { required: List<Text>, optional: List<Text>, description: Text? = none }
+// `has_times` says that each row has a start and an end.
+pub data Columns {
+  required: List<Text>,
+  optional: List<Text>,
+  description: Text? = none,
+  has_times: Bool = false,
+}
 
 const separators: List<csv.Separator> = [',', ';', '\t', '|']
 
@@ -31,13 +36,24 @@ pub fn rows(text: Str, columns: Columns) -> List<Row> {
 
 fn has_header(text: Str, separator: csv.Separator, columns: Columns) -> Bool {
   var reader = csv.reader(text, separator)
-  names = read_header(edit reader) catch _ { return false }
-  columns.required.all(column => names.has(column))
+  while (reader.next() catch _ { return false }) {
+    if not is_blank(reader.row) {
+      names = column_names(reader.row)
+      return columns.required.all(column => names.has(column))
+    }
+  }
+
+  false
 }
 
 fn read_rows(text: Str, separator: csv.Separator, columns: Columns) -> List<Row> {
   var reader = csv.reader(text, separator)
-  names = read_header(edit reader)
+  names = if next_filled_row(edit reader, separator, columns) {
+    column_names(reader.row)
+  } else {
+    []
+  }
+
   for column in columns.required + columns.optional {
     count = names.count(name => name == column)
     if count > 1 {
@@ -50,7 +66,7 @@ fn read_rows(text: Str, separator: csv.Separator, columns: Columns) -> List<Row>
   }
 
   var found = List<Row>()
-  while next_filled_row(edit reader) {
+  while next_filled_row(edit reader, separator, columns) {
     if reader.row.size != names.size {
       fail csv.ParseError { line: reader.line, kind: :wrong_cell_count }
     }
@@ -61,8 +77,7 @@ fn read_rows(text: Str, separator: csv.Separator, columns: Columns) -> List<Row>
       fail Mistake { line: reader.line, message }
     }
 
-    unquoted = unquoted_rows(reader.row, separator).map(row => named(row, names))
-    found.push(Row { line: reader.line, cells: named(reader.row, names), unquoted })
+    found.push(Row { line: reader.line, cells: named(reader.row, names) })
   }
 
   found
@@ -96,25 +111,31 @@ fn named(row: [Text], names: [Text]) -> Cells {
   cells
 }
 
-// Leaves out a line that has too few cells to be a row.
-fn unquoted_rows(row: [Text], separator: csv.Separator) -> List<List<Text>> {
-  if not row.any(cell => cell.has('\n')) { return [] }
-  whole = row.join("{Char(separator)}")
-  [whole.cut('\n').0, whole.cut_last('\n').1 else panic("it has a line break")]
-    .map(line => line.split(separator).map(cell => "{cell}"))
-    .filter(cells => cells.size >= row.size)
-}
+fn column_names(header: [Text]) -> List<Text> { header.map(name => unicode.name_key(name)) }
 
-fn read_header(edit reader: csv.Reader) -> List<Text> {
-  if next_filled_row(edit reader) { reader.row.map(name => unicode.name_key(name)) } else { [] }
-}
+fn is_blank(row: [Text]) -> Bool { not row.any(cell => is_filled(cell)) }
 
-fn next_filled_row(edit reader: csv.Reader) -> Bool {
+fn next_filled_row(edit reader: csv.Reader, separator: csv.Separator, columns: Columns) -> Bool {
   while reader.next() {
-    if reader.row.any(cell => is_filled(cell)) { return true }
+    if reader.row.any(cell => may_hide_rows(cell, separator, columns)) {
+      message = "a quote in this row may take in the rows below it. "
+        + "Mend the quote, or put the cell on one line"
+      fail Mistake { line: reader.line, message }
+    }
+
+    if not is_blank(reader.row) { return true }
   }
 
   false
+}
+
+// Two stray quotes, such as ditto marks, make one cell of all that's between them, which is valid
+// CSV. A speech in verse has line breaks and commas too, but it lacks a hidden row's start and end.
+fn may_hide_rows(cell: Str, separator: csv.Separator, columns: Columns) -> Bool {
+  if not (cell.has(separator) and (cell.has('\n') or cell.has('\r'))) { return false }
+  pieces = unicode.split_where(cell, c => c is '\n' | '\r' or c == Char(separator))
+  not columns.has_times
+    or pieces.count(piece => clock.parse(unicode.trim(piece), :down) is not none) >= 2
 }
 
 // Puts a cell on one line, and makes it safe to print in a terminal.
@@ -127,20 +148,6 @@ pub fn Row.required(self, column: Str) -> Text {
   cell = @optional(column)
   if cell.is_empty() { fail @mistake("the \"{column}\" cell is blank") }
   cell
-}
-
-// Two stray quotes, such as ditto marks, make one cell of all that's between them. That's valid
-// CSV, and only differs from a speech in verse in that `read` accepts its first and last lines as
-// rows.
-pub fn Row.refuse_hidden_rows<T>(self, read: fn(Row) -> T fails Mistake) {
-  readable = @unquoted.count(cells => {
-    _ = read(Row { line: @line, cells }) catch _ { return false }
-    true
-  })
-
-  if readable == 2 {
-    fail @mistake("a quote in this row takes in the rows below it. Close it, or leave it out")
-  }
 }
 
 pub fn Row.mistake(self, message: Str) -> Mistake { Mistake { line: @line, message } }

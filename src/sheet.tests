@@ -1,7 +1,7 @@
 // Made-up sheets, with any of the separators, their columns in any order, and awkward text in them.
 import random
 import ./draft
-import ./fixtures { nights }
+import ./fixtures { nights, stray_quote }
 import ./performance
 import ./shorthand
 import ./show { Show }
@@ -97,17 +97,58 @@ fn Sample.seams(self) -> List<(Int, Int)> {
   found
 }
 
-test "whatever a spreadsheet exports is read, row for row, unless a description looks split" {
+// Returns the row and column of each cell that has a line break, a separator, and at least so many
+// times. The only times that these sheets' prose can make are 1, 5, 51 and the like, and 1,5.
+fn Sample.run_ons(self, least_times: Int) -> List<(Int, Int)> {
+  separator = "{Char(@separator)}"
+  var found = List<(Int, Int)>()
+  for at, row in @cells {
+    for column, cell in row {
+      times = cell.replace(separator, "\n").lines().count(piece => {
+        numbers = piece.trim().split(',').list()
+        numbers.size <= 2 and numbers.all(number => number.to_u64() is not none)
+      })
+
+      if cell.has('\n') and cell.contains(separator) and times >= least_times {
+        found.push((at, column))
+      }
+    }
+  }
+
+  found
+}
+
+fn Sample.put_on_one_line(edit self, row: Int, column: Int) {
+  @cells[row][column] = @cells[row][column].replace("\n", " ")
+}
+
+test "whatever a spreadsheet exports is read, row for row, unless it looks split or run on" {
   pieces: List<Text> = ["word", " ", "1,5", "\"", "\n", ",\n", ";\n", ",", ";", "\t", "|"]
-  var refused = 0
+  var refused = 0, run_on_timings = 0, run_on_drafts = 0
   for seed in 0..2000 {
     var rng = random.new(u64(seed))
-    timed = Sample.of(edit rng, timing_columns[..rng.between(5, 7)], pieces)
+    var timed = Sample.of(edit rng, timing_columns[..rng.between(5, 7)], pieces)
+    for (row, column) in timed.run_ons(least_times: 2) {
+      expect performance.read("night", timed.exported(edit rng)) fails Mistake {
+        message: stray_quote,
+        ..,
+      }
+
+      run_on_timings += 1
+      timed.put_on_one_line(row, column)
+    }
+
     timings = performance.read("night", timed.exported(edit rng)).timings
     check_timings(timings)
     expect timings.map(timing => timing.line.text) == timed.texts()
 
     var drafted = Sample.of(edit rng, draft_columns[..rng.between(3, 5)], pieces)
+    for (row, column) in drafted.run_ons(least_times: 0) {
+      expect draft.read(drafted.exported(edit rng), show()) fails Mistake { .. }
+      run_on_drafts += 1
+      drafted.put_on_one_line(row, column)
+    }
+
     for (row, column) in drafted.seams() {
       expect draft.read(drafted.exported(edit rng), show()) fails Mistake { .. }
       refused += 1
@@ -119,7 +160,7 @@ test "whatever a spreadsheet exports is read, row for row, unless a description 
     expect drafts.map(each => each.text) == drafted.texts()
   }
 
-  expect refused >= 200
+  expect refused >= 200 and run_on_timings >= 100 and run_on_drafts >= 200
 }
 
 test "a typed description with separators in it is refused, and with quotes is read whole" {

@@ -23,7 +23,6 @@ pub fn read(text: Str) -> Names {
     invariant full_forms.size == at and every i in 0..at { is_kept(rows[i], full_forms) }
     invariant every key, _ in full_forms { seen_at.has(key) }
 
-    row.refuse_hidden_rows(each => read_name(each))
     name = read_name(row)
     key = label_key(name.short)
     if seen_at.get(key) is some(earlier) {

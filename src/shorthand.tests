@@ -1,4 +1,5 @@
 import random
+import ./fixtures { stray_quote }
 
 fn names(rows: Str) -> Names { read("short,full\n{rows}") }
 
@@ -38,8 +39,7 @@ test "a name needs a short form, and a word in its full form" {
 }
 
 test "a stray quote can't hide a name" {
-  expect mistake_in("M,\"Mara\nT,Tom\"")
-    == "2: a quote in this row takes in the rows below it. Close it, or leave it out"
+  expect mistake_in("M,\"Mara\nT,Tom\"") == "2: {stray_quote}"
 }
 
 const cast = "M,Mara\nMo,Maureen\nH,the harbor master\nE,Edie\nÉ,Émile\nS,@M\n7,the [old] cook["
