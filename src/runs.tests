@@ -88,7 +88,7 @@ fn Outline.played(self) -> Night {
   Night { lines }
 }
 
-fn running_order(nights: [Night]) -> List<Text> {
+fn first_order(nights: [Night]) -> List<Text> {
   var order = List<Text>()
   for night in nights {
     for at, line in night.lines {
@@ -101,6 +101,38 @@ fn running_order(nights: [Night]) -> List<Text> {
 
       order.insert(place, line.label)
     }
+  }
+
+  order
+}
+
+// Says of each two of the labels whether the first leads to the second.
+fn leads_to(order: [Text], nights: [Night]) -> List<List<Bool>> {
+  var leads = order.map(one => order.map(other => nights.any(night => {
+    night.position(one) is some(i) and night.position(other) is some(j) and i < j
+  })))
+
+  for between in 0..order.size {
+    for one in 0..order.size {
+      for other in 0..order.size {
+        if leads[one][between] and leads[between][other] { leads[one][other] = true }
+      }
+    }
+  }
+
+  leads
+}
+
+pub fn running_order(nights: [Night]) -> List<Text> {
+  first = first_order(nights)
+  leads = leads_to(first, nights)
+  var remaining = List.filled_by(first.size, at => at), order = List<Text>()
+  while not remaining.is_empty() {
+    next = remaining.find_where(line => {
+      not remaining.any(other => leads[other][line] and not leads[line][other])
+    })
+
+    order.push(first[remaining.remove(next else panic("some line can come next"))])
   }
 
   order

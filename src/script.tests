@@ -1,4 +1,6 @@
+import random
 import ./fixtures { nights }
+import ./runs { Night, Played }
 
 fn running_order(outlines: [Str]) -> Text {
   Script.of(nights(outlines)).lines.map(line => line.label).join(" ")
@@ -23,6 +25,44 @@ test "new lines that share a place each stay beside the line that they were play
 
 test "a performance with no line in common comes last" {
   expect running_order(["a 1 b", "c 1 d"]) == "a b c d"
+}
+
+// Makes up the lines of a few nights, which each leave out some of a play's. With `swaps`, a night
+// may also have two lines change places.
+fn patchy_nights(seed: Int, swaps: Bool) -> List<List<Text>> {
+  var rng = random.new(u64(seed)), orders = List<List<Text>>()
+  for _ in 0..rng.between(1, 6) {
+    var order = List.filled_by(9, at => "L{at}")
+    for _ in 0..rng.below(8) { _ = order.remove(rng.below(order.size)) }
+    if swaps and rng.chance(0.3) { order.swap(rng.below(order.size), rng.below(order.size)) }
+    orders.push(order)
+  }
+
+  orders
+}
+
+fn pieced_together(orders: [List<Text>]) -> List<Text> {
+  outlines = orders.map(order => order.join(" 1 "))
+  Script.of(nights(outlines.map(outline => outline[..]))).lines.map(line => line.label)
+}
+
+test "if some order agrees with every performance, the running order does" {
+  for seed in 0..2000 {
+    orders = patchy_nights(seed, swaps: false)
+    whole = pieced_together(orders)
+    for order in orders { expect whole.filter(label => order.has(label)) == order }
+  }
+}
+
+test "even if none does, it's the slow model's, and agrees with the first performance" {
+  for seed in 0..2000 {
+    orders = patchy_nights(seed, swaps: true)
+    played =
+      orders.map(order => Night { lines: order.map(label => Played { label, start: 0, end: 0 }) })
+    whole = pieced_together(orders)
+    expect whole == runs.running_order(played)
+    expect whole.filter(label => orders[0].has(label)) == orders[0]
+  }
 }
 
 test "a line's words come from the first sheet that has them" {
