@@ -27,6 +27,7 @@ None.
 14. Every short form that reaches the script is written out as its own full form, and the text around it
     is untouched. Without `--names`, `@` is ordinary text.
 15. Stray quotes never hide a timed line, a description or a name.
+16. If some order of the lines agrees with every performance, the running order does.
 
 ## Other rules
 - Labels and column names match whatever their case. A label that's twice in one performance is refused.
@@ -42,8 +43,9 @@ None.
 - "Wait for" names one line from each recording of a pause: the last to end among its cue and the lines
   taken before it, and in a tie, the later one that night. The cue itself isn't named, and the others
   are named once, in running order. A night on which another line came next doesn't count.
-- A line that the first performance lacks goes after the one that it followed where it first appears.
-  If that recording opens with it, it goes just before the recording's first known line, or else last.
+- The running order starts from a first guess, which is the first performance's order. There, a line that
+  it lacks goes after the one that it followed where it first appears. If that recording opens with it,
+  it goes just before the recording's first known line, or else last.
 - If different lines followed a cue, its pause is the one before the commonest, and in a tie the
   tightest. The others are noted beside it, and don't count toward its lengths.
 - With an even number of recordings, the typical length is halfway between the middle two.

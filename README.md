@@ -44,7 +44,7 @@ even if you meant its quotes. Mend the quote, or put the cell on one line. In a 
 refused if, cut at those breaks and separators, two or more of its pieces are times. So verse is read.
 
 **A sheet for each performance.** Name first the one that's closest to the script, since it sets the
-order and the times on the chart.
+times on the chart, and the order where performances differ.
 
     line,start,end,speaker,text
     L1,0:09.9,0:12.1,MARA,You're letting the weather in.
@@ -53,6 +53,14 @@ order and the times on the chart.
 75.5, 1:15.5 or 0:01:15.5. `speaker` and `text` are optional, and only one sheet needs them. Time
 anything else that you mustn't talk over, such as a song, as a line. To describe before the first
 line or after the last, add a row for the lights coming up or going down.
+
+The findings, the pages, the script and the checks of `earliest` and `latest` all follow one **running
+order.** One line *leads to* another if some night had it earlier, or through a chain of such steps. It
+*must precede* the other if the other doesn't lead back. The first guess is the first sheet's order, with
+each line that it lacks put beside a neighbor from the first sheet that has it. The running order takes,
+each time, the first remaining line of that guess that no remaining line must precede. So if some order
+agrees with every performance, this one does. **Among lines that lead to each other, the first guess
+stands,** even if most nights had them the other way round.
 
 **A sheet of descriptions.**
 
@@ -196,7 +204,8 @@ A *recording* of a pause is the silence between its two lines, in a performance 
 - Splitting a sheet into rows and cells, reading times, counting words, and which labels are the same.
 - That a valid sheet is accepted, and that a mistake is reported with its line.
 - That stray quotes hide no row, and that a split description is refused if a space follows the split.
-- The running order, and that descriptions with the same cue keep the sheet's order.
+- The running order, and that it agrees with every performance if any order does. That descriptions with
+  the same cue keep the sheet's order.
 - Which next line is charted where performances differ, and the median.
 - Which of two equally near pauses is suggested, and that earlier descriptions choose first.
 - That the command hands on each file that you named, refuses one that's named twice, and prints and

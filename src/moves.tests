@@ -87,9 +87,15 @@ test "nothing moves past a description whose cue first turns up in a partial rec
   expect moved(outlines, [("b", "", 4), ("d", "", 2)]) == "- e"
 }
 
+test "the one night that had two cues says which description may move on" {
+  outlines = ["a 1 b 1 e 9 f", "a 1 d 5 e 9 f", "a 1 b 1 d 5 e 9 f"]
+  expect moved(outlines, [("b", "", 4), ("d", "", 2)]) == "- e"
+  expect moved(outlines, [("b", "", 4)]) == "e"
+}
+
 test "a description stays if its cue changed sides with another's" {
-  // The running order guesses a d b e, but the one night with both had b before d.
-  guessed = ["a 1 b 1 e 9 f", "a 1 d 5 e 9 f", "a 1 b 1 d 5 e 9 f"]
+  // The nights with both b and d differ, so the running order guesses a d b e.
+  guessed = ["a 1 b 1 e 9 f", "a 1 d 5 e 9 f", "a 1 b 1 d 5 e 9 f", "a 1 d 5 b 1 e 9 f"]
   expect moved(guessed, [("b", "", 4), ("d", "", 2)]) == "- -"
   expect moved(guessed, [("b", "", 4)]) == "e"
 

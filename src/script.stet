@@ -1,15 +1,24 @@
 // The running order of the lines, pieced together from the performances.
 import ./performance { Line, Performance, label_key }
+import ./precedence
 
 // Elsewhere, a line is known by its position in `lines`.
 pub type Script { pub readonly lines: List<Line>, positions: Map<Text, Size> }
   claim every line in @lines { label_key(line.label) returns _ }  // So that specs can compare them.
   claim every key, at in @positions { at < @lines.size and label_key(@lines[at].label) == key }
 
+// Keeps to the first guess, except where the performances show that a line must precede another.
+pub fn Script.of(performances: [Performance]) -> Script {
+  guess = Script.first_guess(performances)
+  nights = performances.map(performance => guess.spoken_order(performance))
+  lines = precedence.ordered(guess.lines.size, nights).map(at => guess.lines[at])
+  Script { lines, positions: positions_of(lines) }
+}
+
 // Follows the first performance. A line that it lacks goes after the line that it followed in the
 // first performance that has it. If that one opened with it, it goes in front of the first known
 // line that came after it, since a recording may start in the middle of the play.
-pub fn Script.of(performances: [Performance]) -> Script {
+fn Script.first_guess(performances: [Performance]) -> Script {
   var script = Script { lines: [], positions: Map() }
   for performance in performances { script = script.with_lines_of(performance) }
   script
@@ -48,8 +57,7 @@ fn Script.with_lines_of(self, performance: Performance) -> Script {
 
   lines.extend(additions[@lines.size])
 
-  var positions = Map<Text, Size>()
-  for position, line in lines { positions[label_key(line.label)] = position }
+  positions = positions_of(lines)
 
   // It's enough for one of the sheets to have the words.
   for timing in performance.timings {
@@ -59,6 +67,12 @@ fn Script.with_lines_of(self, performance: Performance) -> Script {
   }
 
   Script { lines, positions }
+}
+
+fn positions_of(lines: [Line]) -> Map<Text, Size> {
+  var positions = Map<Text, Size>()
+  for position, line in lines { positions[label_key(line.label)] = position }
+  positions
 }
 
 // Returns the positions of a performance's lines, in the order that they were spoken.

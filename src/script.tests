@@ -20,7 +20,12 @@ test "a recording that starts midway, on a line that's new, doesn't put it at th
 }
 
 test "new lines that share a place each stay beside the line that they were played with" {
-  expect running_order(["a 1 d", "c 1 d 1 a 1 b"]) == "a b c d"
+  guess = Script.first_guess(nights(["a 1 d", "c 1 d 1 a 1 b"]))
+  expect guess.lines.map(line => line.label) == ["a", "b", "c", "d"]
+}
+
+test "lines that lead to each other keep their order, but all wait for what must precede them" {
+  expect running_order(["a 1 d", "c 1 d 1 a 1 b"]) == "c a d b"
 }
 
 test "a performance with no line in common comes last" {

@@ -56,3 +56,17 @@ awk 'BEGIN { printf "cue,text\na,Enter"; for (i = 0; i < 100000; i++) printf " [
   > crowd.csv
 "$PROGRAM" short.csv --rate 60 --descriptions crowd.csv --names names.csv --script > script
 grep -qxF '  SAY: Enter [the cook].' script
+
+# Two nights have every other line, and a third has them all, so half of the first guess is wrong.
+awk 'BEGIN {
+  print "line,start,end" > "even.csv"; print "line,start,end" > "odd.csv"; print "line,start,end"
+  for (i = 0; i < 100000; i++) {
+    row = sprintf("L%d,%d,%d", i, i * 3, i * 3 + 1)
+    print row
+    if (i % 2 == 0) print row > "even.csv"
+    if (i % 2 == 1 || i == 0) print row > "odd.csv"
+  }
+}' > whole.csv
+printf 'cue,earliest,text\nL99997,L99996,Dusk.\nL99996,L99995,Noon.\nL2,L1,Dawn.\n' > few.csv
+"$PROGRAM" even.csv odd.csv whole.csv --rate 60 --descriptions few.csv > report
+[ "$(grep '^L' report | cut -d: -f1 | tr '\n' ' ')" = 'L2 L99996 L99997 ' ]
