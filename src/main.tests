@@ -73,6 +73,21 @@ test "a performance can't vouch for itself by being named twice" with scenarios 
   })
 }
 
+test "sheets that each numbered their own rows aren't compared" with scenarios {
+  with_tool(() => {
+    header = "line,start,end,speaker\n"
+    write_file("mon.csv", "{header}1,0,2,MARA\n2,3,5,TOM\n3,9,11,MARA\n4,11.5,13,TOM\n")
+    write_file("tue.csv", "{header}1,0,2,MARA\n2,2,3,MARA\n3,7,9,TOM\n4,9.5,11,MARA\n5,12,13,TOM\n")
+    write_file("d.csv", "cue,text\n2,Tom drips in the doorway.\n")
+    expect run_command("fri.csv mon.csv sat.csv tue.csv -r 120 -d d.csv --script")
+      == CommandResult {
+        exit_code: 1,
+        stderr: "room: tue.csv:3: \"2\" is spoken by \"MARA\" here, but by \"TOM\" in mon.csv. "
+          + "Give a line the same label and speaker in every performance\n",
+      }
+  })
+}
+
 test "files with the same name are told apart by their folders" with scenarios {
   with_tool(() => {
     write_file("may/fri.csv", timing_sheet("a 2 b 2 c"))
