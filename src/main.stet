@@ -15,6 +15,7 @@ import ./report
 import ./sheet
 import ./shorthand { Names }
 import ./show { Show }
+import ./speakers
 
 // Shows which of a play's pauses are dependable, and which audio descriptions fit in them.
 // Each PERFORMANCE is a CSV file with the columns line, start and end, and maybe speaker and text.
@@ -96,6 +97,9 @@ fn read_plan(options: Options) -> Plan {
   claim if succeeds {
     result.rate == options.rate and result.reach == options.reach * 1000
   }
+
+  // No pause is compared across sheets that disagree on who speaks its lines.
+  claim if succeeds { speakers.are_agreed(result.show.performances) }
 
   // Each description is judged with the same names that the script writes out.
   claim if succeeds { (result.names is none) == (options.names is none) }
