@@ -28,9 +28,12 @@ None.
     is untouched. Without `--names`, `@` is ordinary text.
 15. Stray quotes never hide a timed line, a description or a name.
 16. If some order of the lines agrees with every performance, the running order does.
+17. No pause is compared across sheets that disagree on who speaks its lines.
 
 ## Other rules
 - Labels and column names match whatever their case. A label that's twice in one performance is refused.
+- Speakers are compared once all the performances have been read, so any other mistake in one is reported
+  first. The earlier sheet that's named is the first that gave the label a speaker.
 - Cells may be separated by commas, semicolons, tabs or bars, whichever the header uses. Blank rows and
   unknown columns are ignored.
 - Any kind of space, such as a no-break one, can show that a description is split. A tab or a line break

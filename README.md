@@ -54,6 +54,10 @@ times on the chart, and the order where performances differ.
 anything else that you mustn't talk over, such as a song, as a line. To describe before the first
 line or after the last, add a row for the lights coming up or going down.
 
+A performance is refused if it gives a label another speaker than an earlier-named one does, as happens
+when each sheet numbers its own rows. Case doesn't matter, and a blank matches any speaker. Texts aren't
+compared, since actors paraphrase. So **shifted labels are only caught where the speakers differ.**
+
 The findings, the pages, the script and the checks of `earliest` and `latest` all follow one **running
 order.** One line *leads to* another if some night had it earlier, or through a chain of such steps. It
 *must precede* the other if the other doesn't lead back. The first guess is the first sheet's order, with
@@ -166,6 +170,8 @@ A *recording* of a pause is the silence between its two lines, in a performance 
   is left out.
 - Every row that's read from a performance becomes a timed line. Every description that's read gets a
   verdict, in the pause after its cue. There are as many performances as you named.
+- No verdict is given if two performances give one label different speakers. The check for that only
+  objects where two do.
 
 **Proved of the moves**
 - A move is only for a description that isn't safe. It goes to another pause, within the reach, that
@@ -201,8 +207,10 @@ A *recording* of a pause is the silence between its two lines, in a performance 
 - Saving only succeeds if as many pages were saved as were drawn, and no save or removal failed.
 
 **Only tested**
-- Splitting a sheet into rows and cells, reading times, counting words, and which labels are the same.
-- That a valid sheet is accepted, and that a mistake is reported with its line.
+- Splitting a sheet into rows and cells, reading times, counting words, and which labels or speakers are the
+  same.
+- That a valid sheet is accepted, and that a mistake is reported with its line. Which row and which
+  earlier sheet are named where speakers differ.
 - That stray quotes hide no row, and that a split description is refused if a space follows the split.
 - The running order, and that it agrees with every performance if any order does. That descriptions with
   the same cue keep the sheet's order.

@@ -85,6 +85,14 @@ fn refuse_repeat(file: cli.File, earlier: [cli.File]) {
   }
 }
 
+fn refuse_other_speakers(performances: [Performance], files: [cli.File]) {
+  clash = speakers.first_clash(performances) else return
+  message = "\"{clash.label}\" is spoken by \"{clash.here.speaker}\" here, but by "
+    + "\"{clash.earlier.speaker}\" in {files[clash.earlier.night].text()}. "
+    + "Give a line the same label and speaker in every performance"
+  fail mistake_in(files[clash.here.night], sheet.Mistake { line: clash.row, message })
+}
+
 fn read_names(named: cli.File?) -> Names? {
   file = try named
   text = read_sheet(file)
@@ -115,6 +123,7 @@ fn read_plan(options: Options) -> Plan {
     performances.push(performance.read(name, text) catch e { fail mistake_in(file, e) })
   }
 
+  refuse_other_speakers(performances, options.performances)
   matched = Show.of(performances)
   names = read_names(options.names)
   var drafts = List<draft.Draft>()

@@ -79,12 +79,12 @@ test "sheets that each numbered their own rows aren't compared" with scenarios {
     write_file("mon.csv", "{header}1,0,2,MARA\n2,3,5,TOM\n3,9,11,MARA\n4,11.5,13,TOM\n")
     write_file("tue.csv", "{header}1,0,2,MARA\n2,2,3,MARA\n3,7,9,TOM\n4,9.5,11,MARA\n5,12,13,TOM\n")
     write_file("d.csv", "cue,text\n2,Tom drips in the doorway.\n")
-    expect run_command("fri.csv mon.csv sat.csv tue.csv -r 120 -d d.csv --script")
-      == CommandResult {
-        exit_code: 1,
-        stderr: "room: tue.csv:3: \"2\" is spoken by \"MARA\" here, but by \"TOM\" in mon.csv. "
-          + "Give a line the same label and speaker in every performance\n",
-      }
+    week = each("mon.csv tue.csv", "fri.csv mon.csv sat.csv tue.csv sun.csv")
+    expect run_command("{week} -r 120 -d d.csv --script") == CommandResult {
+      exit_code: 1,
+      stderr: "room: tue.csv:3: \"2\" is spoken by \"MARA\" here, but by \"TOM\" in mon.csv. "
+        + "Give a line the same label and speaker in every performance\n",
+    }
   })
 }
 

@@ -6,7 +6,8 @@ import ./sheet
 // A line of the script. Its label is what identifies it from one performance to the next.
 pub data Line { label: Text, speaker: Text = "", text: Text = "" }
 
-pub data Timing { line: Line, start: Millis, end: Millis }
+// `row` is the line of its file that it was read from.
+pub data Timing { line: Line, start: Millis, end: Millis, row: Int }
 
 // `last` is the position of the timing whose end starts the silence.
 pub data Silence { last: Size, start: Millis, length: Millis }
@@ -85,7 +86,7 @@ fn read_timing(row: sheet.Row) -> Timing {
   if end < start { fail row.mistake("\"{label}\" ends before it starts") }
 
   line = Line { label, speaker: row.optional("speaker"), text: row.optional("text") }
-  Timing { line, start, end }
+  Timing { line, start, end, row: row.line }
 }
 
 fn read_time(row: sheet.Row, column: Str, rounding: clock.Rounding) -> Millis {
