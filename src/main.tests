@@ -770,6 +770,44 @@ test "a wrong name is refused with or without --script, and leaves the chart who
   })
 }
 
+test "half a name isn't scripted, with the rest taken for a note" with scenarios {
+  with_tool(() => {
+    write_file("drafts.csv", "cue,text\na,@H nods.\n")
+    write_file("names.csv", "short,full,notes\nM,Mara,\nH,the old, retired harbor master\n")
+    expect run_command("{command} --names names.csv --script") == CommandResult {
+      exit_code: 1,
+      stderr: "room: names.csv:3: the full form may be split across two cells. "
+        + "Put quotes around the text, or take out the space before \"retired harbor master\"\n",
+    }
+  })
+}
+
+test "verse, a paraphrase, a blank speaker and a quoted full form are all read" with scenarios {
+  with_tool(() => {
+    header = "line,speaker,text,start,end\n"
+    verse = "\"Come, Tom, come home,\n1912, remember, love?\""
+    write_file("mon.csv", "{header}A,MARA,{verse},0,4\nB,TOM,I do.,10,12\nC,,,16,17\n")
+    write_file("tue.csv", "{header}A,Mara,Come home.,0,4\nB,,Yes.,9,12\nC,EDIE,,16,17\n")
+    write_file("d.csv", "cue,text\nA,\"@H nods\nand sits.\"\nB,She turns.\n")
+    write_file("names.csv", "short,full,notes\nH,\"the old, retired harbor master\",from act two\n")
+    expected = """
+      After A (MARA): Come, Tom, come home, 1912, remember, love?
+        SAY: the old, retired harbor master nods and sits.
+        Clear by B (TOM), in 5 s.
+
+      After B (TOM): I do.
+        SAY: She turns.
+        Clear by C (EDIE), in 4 s.
+
+      2 of 2 pauses came in all 2 performances.
+      2 descriptions: 2 to say, 0 if quiet, 0 left out.
+
+      """
+    expect run_command("mon.csv tue.csv -r 120 -d d.csv --names names.csv --script")
+      == CommandResult { stdout: expected }
+  })
+}
+
 test "the names sheet is read even if there are no descriptions" with scenarios {
   with_tool(() => {
     named = "fri.csv -r 120 --names names.csv"
