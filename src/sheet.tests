@@ -163,27 +163,49 @@ test "whatever a spreadsheet exports is read, row for row, unless it looks split
   expect refused >= 200 and run_on_timings >= 100 and run_on_drafts >= 200
 }
 
+// Makes a sheet whose `column` has separators in one row. Quoted, `read` has to give all of that
+// column whole, and as it's typed, has to refuse the row.
+fn check_split(seed: Int, columns: [Text], column: Str, read: fn(Str) -> List<Text> fails Mistake) {
+  var rng = random.new(u64(seed))
+  var sample = Sample.of(edit rng, columns, ["word"])
+  header = copy sample.cells[0]
+  at = rng.between(1, row_count)
+  text = header.find(column) else panic("the sheet has one")
+
+  // She leaves out a note for each separator, so the row has as many cells as the header.
+  notes = [header.find("notes"), header.find_last_where(name => name == "notes")]
+  left_out = [notes[..1], notes[1..], notes[..]][rng.below(3)].filter_map(note => note)
+  space = if rng.chance(0.8) { " " } else { "\u{a0}" }
+  for _ in left_out {
+    sample.cells[at][text].add("{Char(sample.separator)}{space}on")
+  }
+
+  whole = sample.cells[1..].map(row => row[text].replace(space, " ").words().list().join(" "))
+  expect read(sample.exported(edit rng)) == whole
+
+  for note in left_out.reversed() { _ = sample.cells[at].remove(note) }
+  expect read(sample.typed()) fails Mistake { line: at + 1, .. }
+}
+
 test "a typed description with separators in it is refused, and with quotes is read whole" {
   for seed in 0..2000 {
-    var rng = random.new(u64(seed))
-    var drafted = Sample.of(edit rng, draft_columns, ["word"])
-    header = copy drafted.cells[0]
-    at = rng.between(1, row_count)
-    text = header.find("text") else panic("the sheet has one")
+    check_split(
+      seed,
+      draft_columns,
+      "text",
+      text => draft.read(text, show()).map(each => each.text),
+    )
+  }
+}
 
-    // She leaves out a note for each separator, so the row has as many cells as the header.
-    notes = [header.find("notes"), header.find_last_where(name => name == "notes")]
-    left_out = [notes[..1], notes[1..], notes[..]][rng.below(3)].filter_map(column => column)
-    space = if rng.chance(0.8) { " " } else { "\u{a0}" }
-    for _ in left_out {
-      drafted.cells[at][text].add("{Char(drafted.separator)}{space}on")
-    }
-
-    whole = drafted.texts().map(each => each.replace(space, " ").words().list().join(" "))
-    expect draft.read(drafted.exported(edit rng), show()).map(each => each.text) == whole
-
-    for column in left_out.reversed() { _ = drafted.cells[at].remove(column) }
-    expect draft.read(drafted.typed(), show()) fails Mistake { line: at + 1, .. }
+test "so is a full form, before any of it is scripted" {
+  // If the split displaces the short form, it's the description on that line that's refused.
+  drafts = "cue,text\n" + List.filled_by(row_count, n => "L{n},@L{n}\n").join("")
+  for seed in 0..2000 {
+    check_split(seed, name_columns, "full", text => {
+      names = shorthand.read(text)
+      draft.read(drafts, show(), names).map(each => shorthand.written_out(each.text, names))
+    })
   }
 }
 
