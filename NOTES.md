@@ -36,8 +36,8 @@ None.
   first. The earlier sheet that's named is the first that gave the label a speaker.
 - Cells may be separated by commas, semicolons, tabs or bars, whichever the header uses. Blank rows and
   unknown columns are ignored.
-- Any kind of space, such as a no-break one, can show that a description is split. A tab or a line break
-  doesn't. A column with no name is an ignored one.
+- Any kind of space, such as a no-break one, can show that a description or a full form is split. A tab
+  or a line break doesn't. A column with no name is an ignored one.
 - In the rule for stray quotes, a carriage return by itself is a line break too, and a row that's
   otherwise blank is checked like any other.
 - A time's fraction may follow a comma. Below a millisecond, it's rounded to make the pause shorter.
@@ -87,7 +87,6 @@ None.
   letter that it's on. So in Chinese or Japanese, a short form needs a space or punctuation after it.
 - A short form that the names sheet lacks is refused even in a phrase that would be dropped.
 - The names sheet is checked even without `--descriptions`. One with no rows lacks every short form.
-- Only a description is checked for being split across an ignored column. A full form isn't.
 - All pages have one scale, of up to 20 seconds. A longer row is shrunk by itself, and says so.
 - A page that was edited by hand is still replaced, if it keeps this program's signature.
 - Pages are removed and made anew, so a link or a permission that was put on one isn't kept.

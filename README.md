@@ -95,7 +95,9 @@ each full form as the sheet gives it, and doesn't search it for more short forms
 pages show what you typed, but **count what you'll say:** `@H nods.` is four words.
 
 A description is refused if the sheet lacks one of its short forms. So is a `short` that's blank, is there
-twice or has anything but letters and digits, and a `full` with no word in it.
+twice or has anything but letters and digits, and a `full` with no word in it. A `full` that's next to an
+ignored column is refused if it looks split, by the same rule as a description. Here too, **a split with
+no space after it isn't caught:** `H,the old,retired master` is read as "the old".
 
 **How words are counted.** Spaces, dashes, ellipses, slashes and square brackets separate words, and a
 hyphen doesn't. Each of `. , ; : ! ?` separates them too, unless it has a digit on both sides. So `U.S.`
@@ -211,7 +213,8 @@ A *recording* of a pause is the silence between its two lines, in a performance 
   same.
 - That a valid sheet is accepted, and that a mistake is reported with its line. Which row and which
   earlier sheet are named where speakers differ.
-- That stray quotes hide no row, and that a split description is refused if a space follows the split.
+- That stray quotes hide no row, and that a split description or full form is refused if a space follows
+  the split.
 - The running order, and that it agrees with every performance if any order does. That descriptions with
   the same cue keep the sheet's order.
 - Which next line is charted where performances differ, and the median.

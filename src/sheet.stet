@@ -12,14 +12,17 @@ pub type Row { pub readonly line: Int, cells: Cells }
 type Cells = Map<Text, Text>
 
 // The names of the columns that are read, in lower case. Any others are ignored.
-// `description` is one of them that mustn't lose any of its words to an ignored neighbor.
 // `has_times` says that each row has a start and an end.
 pub data Columns {
   required: List<Text>,
   optional: List<Text>,
-  description: Text? = none,
+  prose: Prose? = none,
   has_times: Bool = false,
 }
+
+// The column that she reads out, which mustn't lose any of its words to an ignored neighbor. A
+// message calls its cell a `noun`.
+pub data Prose { column: Text, noun: Text }
 
 const separators: List<csv.Separator> = [',', ';', '\t', '|']
 
@@ -71,8 +74,8 @@ fn read_rows(text: Str, separator: csv.Separator, columns: Columns) -> List<Row>
       fail csv.ParseError { line: reader.line, kind: :wrong_cell_count }
     }
 
-    if split_off(reader.row, names, columns) is some(rest) {
-      message = "the description may be split across two cells. "
+    if columns.prose is some(prose) and split_off(reader.row, names, columns) is some(rest) {
+      message = "the {prose.noun} may be split across two cells. "
         + "Put quotes around the text, or take out the space before \"{tidy(rest)}\""
       fail Mistake { line: reader.line, message }
     }
@@ -83,10 +86,10 @@ fn read_rows(text: Str, separator: csv.Separator, columns: Columns) -> List<Row>
   found
 }
 
-// An unquoted separator cuts a description in two. If one half lands in an ignored column, only the
+// An unquoted separator cuts prose in two. If one half lands in an ignored column, only the
 // space that starts the second half shows it. Returns that half.
 fn split_off(row: [Text], names: [Text], columns: Columns) -> Text? {
-  own = try names.find(try columns.description)
+  own = try names.find(try columns.prose?.column)
   for beside in [own - 1, own + 1] {
     name = names.get(beside) else continue
     if columns.required.has(name) or columns.optional.has(name) { continue }

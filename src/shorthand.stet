@@ -9,7 +9,11 @@ pub type Names { full_forms: Map<Text, Text> }
 
 data Name { short: Text, full: Text }
 
-const columns = sheet.Columns { required: ["short", "full"], optional: [] }
+const columns = sheet.Columns {
+  required: ["short", "full"],
+  optional: [],
+  prose: sheet.Prose { column: "full", noun: "full form" },
+}
 
 pub fn read(text: Str) -> Names {
   // Each row's short form has that row's full form, so none is lost or replaced by another.

@@ -9,7 +9,7 @@ fn mistake_in(rows: Str) -> Text {
 }
 
 test "the names sheet is read like the others" {
-  known = read("notes; Full ;SHORT\n\nlead;  Mara,  the elder ; M \n;the harbor master;h2\n")
+  known = read("notes; Full ;SHORT\n\nlead;Mara,  the elder ; M \n;  the harbor master;h2\n")
   expect known.full_form("m") == "Mara, the elder" and known.full_form("H2") == "the harbor master"
   expect known.full_form("H") is none
   expect read("short,name\nM,Mara") fails sheet.Mistake { line: 1, .. }
