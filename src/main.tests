@@ -106,6 +106,33 @@ test "a sheet or its name can't send codes to the terminal" with scenarios {
   })
 }
 
+test "a description keeps its direction marks, which aren't words or breaks" with scenarios {
+  with_tool(() => {
+    first = "תום יורה על Mara\u{200f} ואז בורח"
+    second = "תום \u{200e} יו\u{200f}שב."
+    write_file("mon.csv", "line,start,end\nL1,0,1\nL2,5,6\nL3,10,11\nL4,20,21\n")
+    write_file("d.csv", "cue,text\nL1,{first}\nL2,{second}\n")
+    expected = """
+      L1: SAFE: {first}
+        Pause before L2: shortest 4 s, typical 4 s, longest 4 s.
+        6 words in 3 s. The shortest pause holds 8.
+
+      L2: SAFE: {second}
+        Pause before L3: shortest 4 s, typical 4 s, longest 4 s.
+        2 words in 1 s. The shortest pause holds 8.
+
+      Only one performance was timed, so nothing shows how its pauses vary.
+      2 descriptions at 120 words a minute: 2 safe, 0 too long, 0 unsure.
+
+      """
+    expect run_command("mon.csv -r 120 -d d.csv -o out") == CommandResult { stdout: expected }
+    script = run_command("mon.csv -r 120 -d d.csv --script").stdout
+    for text in [first, second] {
+      expect page(1).contains(">{text}<") and script.contains("  SAY: {text}\n")
+    }
+  })
+}
+
 test "a mistake names its file and line" with scenarios {
   with_tool(() => {
     write_file("drafts.csv", "cue,text\nz,Dusk.")
