@@ -1,4 +1,6 @@
 import random
+import unicode
+import ./chart
 import ./draft
 import ./fixtures { nights }
 import ./performance { Performance }
@@ -53,6 +55,46 @@ test "the speakers and the cue's words may come from any sheet" {
 test "a long cue is cut to its last eight words, split at spaces only" {
   expect ending("1 2 3 4 5 6 7 and/or—so") == "1 2 3 4 5 6 7 and/or—so"
   expect ending("1 2 3 4 — 6 7 8 9") == "… 2 3 4 — 6 7 8 9"
+}
+
+const marks = ['\u{200e}', '\u{200f}', '\u{61c}']
+
+fn unmarked(text: Str) -> Text { unicode.split_where(text, c => marks.has(c)).join("") }
+
+// Returns the findings, the script and the page for one description, which has room for `room`
+// words.
+fn outputs(typed: Str, room: Int) -> List<Text> {
+  matched = Show.of(nights(["a {room} b"]))
+  names = shorthand.read("short,full\nM,Mara\nMo,the harbor master")
+  drafts = draft.read("cue|text\na|{typed}", matched, names, is_for_booth: true)
+  plan = Plan.of(matched, drafts, 60, 0, names)
+  [report.text(plan), text(plan)] + chart.pages(plan, chart.Options { title: "", shows_all: true })
+}
+
+test "direction marks are printed and drawn wherever they're typed, and change nothing else" {
+  pieces: List<Text> = ["she", "תום", "窗", "10:30", "@M ", "@Mo,", "@ ", "--", "-", ".", " "]
+  for seed in 0..1000 {
+    var rng = random.new(u64(seed)), plain = "Go"
+    for _ in 0..rng.below(7) { plain.add(pieces[rng.below(pieces.size)]) }
+    plain = "{plain.words().list().join(" ")} he sits[ down]."
+
+    var marked = ""
+    for c in plain.chars {
+      if rng.chance(0.3) { marked.push_char(marks[rng.below(3)]) }
+      marked.push_char(c)
+    }
+
+    room = rng.between(1, 20)
+    shown = outputs(marked, room)
+    expect shown.map(output => unmarked(output)) == outputs(plain, room)
+    expect shown[0].contains(": {marked}\n") and shown[2].contains(">{marked}<")
+
+    // A mark that's in a phrase goes with it.
+    (before, after) = (marked.cut('[').0, marked.cut(']').1 else "")
+    said = if shown[1].has('[') { marked } else { before + after }
+    expect shown[1].char_list().filter(c => marks.has(c))
+      == said.char_list().filter(c => marks.has(c))
+  }
 }
 
 // The rest go from made-up sheets to the printed script. Each word is different, and starts with

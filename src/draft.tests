@@ -108,6 +108,15 @@ test "a description may have line breaks, and punctuation that isn't the sheet's
   expect read(text, Show.of(nights(["a 1 b"])))[0].text == "He nods, and sits."
 }
 
+test "any other control code in a description is replaced" {
+  code = each("\u{1b}", "\u{9b}", "\u{202a}", "\u{202e}", "\u{2066}", "\u{2069}")
+  expect drafts("a,,He{code} sits.\u{200f}")[0].text == "He\u{fffd} sits.\u{200f}"
+}
+
+test "direction marks alone aren't a description" {
+  expect mistake_in("a,,\u{200e} \u{200f} \u{61c}") == "2: the description has no words"
+}
+
 fn named_drafts(text: Str) -> List<Draft> {
   read(text, Show.of(nights(["a 1 b 1 c"])), shorthand.read("short,full\nH,the harbor master"))
 }
