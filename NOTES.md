@@ -1,7 +1,8 @@
 # Notes
 
 ## Open questions about the spec
-None.
+- Should a full form, or a line's text, keep its direction marks as a description does? The ticket only
+  names descriptions, so those marks are still shown as U+FFFD, even in a name that the script writes out.
 
 ## What must always hold
 1. If a description is marked safe, I can finish it before the next line in every performance that I
@@ -37,7 +38,7 @@ None.
 - Cells may be separated by commas, semicolons, tabs or bars, whichever the header uses. Blank rows and
   unknown columns are ignored.
 - Any kind of space, such as a no-break one, can show that a description or a full form is split. A tab
-  or a line break doesn't. A column with no name is an ignored one.
+  or a line break doesn't, nor a space after a direction mark. A column with no name is an ignored one.
 - In the rule for stray quotes, a carriage return by itself is a line break too, and a row that's
   otherwise blank is checked like any other.
 - A time's fraction may follow a comma. Below a millisecond, it's rounded to make the pause shorter.
@@ -57,7 +58,8 @@ None.
 - A copy of a sheet is another performance. Only the same file is refused.
 - One performance is enough, with a warning that nothing shows how its pauses vary.
 - Each Chinese or Japanese character is a word. A digit may be of any script, so `٣.٥` is one word.
-- A direction mark, which pasted Hebrew or Arabic may hold, is shown as U+FFFD, like a control code.
+- A direction mark inside a short form doesn't end it, and is printed after the full form. One inside a
+  dropped phrase goes with it. One beside it stays, and so does a space on the far side of the mark.
 - No time is allowed for a breath. To leave some, give a lower rate.
 - Descriptions go in the order of their cues, and with the same cue, in the sheet's order. They share
   its pause, and the cuts fall on the later ones.

@@ -106,6 +106,9 @@ make a description safe that isn't:
 - A number is one word, however long it takes to say, so **spell out long numbers.**
 - A sentence with no spaces is one word, so **put spaces between words in Thai, Lao, Khmer or Burmese.**
 
+A description keeps the direction marks U+200E, U+200F and U+061C wherever it's printed or drawn. They
+aren't words, and don't separate words. Other control codes, and marks in other cells, are shown as U+FFFD.
+
 ## Reading the chart
 Each row is a pause between two lines. Its bar is dark as far as its shortest length, lighter to its
 typical one (the median), and palest to its longest, with a dot for each performance. A pause is
@@ -228,6 +231,7 @@ A *recording* of a pause is the silence between its two lines, in a performance 
   that wrong brackets are refused.
 - That each short form becomes its own full form and the text around it is untouched, that the findings
   and the pages show what you typed, and that a wrong or unknown name is refused.
+- That a description keeps its direction marks, and that they change no word count or name.
 - The check for the signature, and finding the old pages. That the folder's pages are whole and from one
   run, even with a kill, a power cut, a failing disk or two runs at once, and that a mistake in a sheet or
   an option leaves them alone.

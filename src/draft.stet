@@ -13,7 +13,7 @@ pub data Draft { text: Text, words: Size, pause: Size, earliest: Size, latest: S
 const columns = sheet.Columns {
   required: ["cue", "text"],
   optional: ["earliest", "latest"],
-  prose: sheet.Prose { column: "text", noun: "description" },
+  prose: sheet.Prose { column: "text", noun: "description", keeps_marks: true },
 }
 
 // Returns the drafts in running order. Those with the same cue keep the sheet's order.

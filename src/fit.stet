@@ -1,6 +1,7 @@
 // How long words take to say, and whether they fit in a pause.
 import unicode
 import ./clock { Millis }
+import ./direction
 import ./pause { Pause }
 
 // Words a minute. The limit only keeps a rate times a length inside an Int.
@@ -12,9 +13,9 @@ pub type Verdict =
   | unsure  // It fits whenever the pause came, but the pause didn't always come.
 
 // Counts what would be spoken: a dash, a stop or a square bracket separates words, and punctuation
-// alone isn't one.
+// alone isn't one. A direction mark makes no difference.
 pub fn count_words(text: Str) -> Size {
-  spaced = without_stops(text).replace("--", " ")
+  spaced = without_stops(direction.without_marks(text)).replace("--", " ")
   pieces = unicode.split_where(spaced, c => separates(c) or is_unspaced(c))
   pieces.count(piece => piece.char_list().any(c => is_spoken(c)))
     + text.char_list().count(c => is_unspaced(c))

@@ -1,5 +1,6 @@
 // A description's optional phrases, which are in square brackets. They're found in the text as she
 // typed it, so a bracket in a name's full form never makes one.
+import ./direction
 import ./fit
 import ./shorthand { Names, spoken_words }
 
@@ -44,7 +45,8 @@ fn keep_first(text: Str, kept: Int) -> Text {
 fn close_up(edit before: Text, after: Str) {
   before.truncate(before.trim_end().size)
   rest = after.trim_start()
-  if not before.is_empty() and rest.decode_char(0) is some((first, _)) and not fit.is_stop(first) {
+  seen = direction.without_marks(rest)
+  if not before.is_empty() and seen.decode_char(0) is some((first, _)) and not fit.is_stop(first) {
     before.add(" ")
   }
 

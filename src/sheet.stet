@@ -3,6 +3,7 @@ import csv
 import printf
 import unicode
 import ./clock
+import ./direction
 
 // Something that's wrong with a sheet, and the line of its file to look at.
 pub data Mistake { line: Int, message: Text }
@@ -21,8 +22,8 @@ pub data Columns {
 }
 
 // The column that she reads out, which mustn't lose any of its words to an ignored neighbor. A
-// message calls its cell a `noun`.
-pub data Prose { column: Text, noun: Text }
+// message calls its cell a `noun`. `keeps_marks` leaves its direction marks in.
+pub data Prose { column: Text, noun: Text, keeps_marks: Bool = false }
 
 const separators: List<csv.Separator> = [',', ';', '\t', '|']
 
@@ -80,7 +81,7 @@ fn read_rows(text: Str, separator: csv.Separator, columns: Columns) -> List<Row>
       fail Mistake { line: reader.line, message }
     }
 
-    found.push(Row { line: reader.line, cells: named(reader.row, names) })
+    found.push(Row { line: reader.line, cells: named(reader.row, names, columns) })
   }
 
   found
@@ -108,9 +109,13 @@ fn starts_with_space(cell: Str) -> Bool {
 
 fn is_filled(cell: Str) -> Bool { not unicode.trim(cell).is_empty() }
 
-fn named(row: [Text], names: [Text]) -> Cells {
+fn named(row: [Text], names: [Text], columns: Columns) -> Cells {
   var cells = Cells()
-  for index, name in names { cells[name] = tidy(row[index]) }
+  for index, name in names {
+    keeps_marks = columns.prose is some(prose) and prose.keeps_marks and prose.column == name
+    cells[name] = if keeps_marks { tidy_with_marks(row[index]) } else { tidy(row[index]) }
+  }
+
   cells
 }
 
@@ -143,6 +148,17 @@ fn may_hide_rows(cell: Str, separator: csv.Separator, columns: Columns) -> Bool 
 
 // Puts a cell on one line, and makes it safe to print in a terminal.
 fn tidy(cell: Str) -> Text { printf.replace_control_chars(unicode.words(cell).join(" ")) }
+
+fn tidy_with_marks(cell: Str) -> Text {
+  var tidied = ""
+  for c in unicode.words(cell).join(" ").chars {
+    tidied.push_char(
+      if c.is_unsafe_to_print() and not direction.is_mark(c) { '\u{fffd}' } else { c }
+    )
+  }
+
+  tidied
+}
 
 // Returns "" if the sheet has no such column.
 pub fn Row.optional(self, column: Str) -> Text { @cells.get(column) else "" }

@@ -1,5 +1,6 @@
 // The describer's short forms for names, such as @M, and the full forms that she says for them.
 import unicode
+import ./direction
 import ./fit
 import ./performance { label_key }
 import ./sheet
@@ -69,7 +70,7 @@ fn Names.full_form(self, short: Str) -> Text? { try @full_forms.get(label_key(sh
 // Returns the first of a description's short forms that has no full form, without its @.
 pub fn Names.first_unknown(self, text: Str) -> Text? {
   for piece in text.split('@').list()[1..] {
-    short = leading_short(piece)
+    short = leading_short(direction.without_marks(piece))
     if not short.is_empty() and @full_form(short) is none { return short }
   }
 
@@ -84,14 +85,14 @@ pub fn written_out(text: Str, names: Names?) -> Text {
   pieces = text.split('@').list()
   var result = "{pieces[0]}"
   for piece in pieces[1..] {
-    short = leading_short(piece)
+    short = leading_short(direction.without_marks(piece))
     if short.is_empty() {
       result.add("@")
     } else {
       result.add(known.full_form(short) else panic("an unknown short form was refused"))
     }
 
-    result.add(piece[short.size..])
+    result.add(after_short(piece, short))
   }
 
   result
@@ -104,6 +105,21 @@ pub fn spoken_words(text: Str, names: Names?) -> Size { fit.count_words(written_
 fn leading_short(text: Str) -> Str {
   if text.decode_char(0) is some((first, _)) and is_mark(first) { return "" }
   unicode.split_prefix_where(text, c => unicode.is_letter(c) or unicode.is_digit(c) or is_mark(c)).0
+}
+
+// Returns what follows the short form that a text starts with, after any direction marks that were
+// inside it. She can't see those, so they don't make it another name.
+fn after_short(text: Str, short: Str) -> Text {
+  var rest = "", skipped = 0
+  for c in text.chars {
+    if skipped < short.size and not direction.is_mark(c) {
+      skipped += c.utf8_size()
+    } else {
+      rest.push_char(c)
+    }
+  }
+
+  rest
 }
 
 // An accent may be a character of its own, after its letter. If it ended a short form, @É could be
