@@ -878,6 +878,18 @@ test "the chart is saved beside the report" with scenarios {
   })
 }
 
+test "a Hebrew description reads from the right, though it has a Latin name" with scenarios {
+  with_tool(() => {
+    text = each("תום יורה על Mara ואז בורח", "@M נותנת מכתב אל @T")
+    write_file("drafts.csv", "cue,text\nc,{text}\n")
+    write_file("names.csv", "short,full\nM,Mara the lighthouse keeper\nT,Tom\n")
+    expect run_command("{command} --names names.csv -o out").exit_code == 0
+    [drawn] =
+      page(1).lines().filter(line => line.contains(">{text}<")) else panic("it's drawn once")
+    expect drawn.contains(" direction='rtl'")
+  })
+}
+
 test "--all also charts the breaths" with scenarios {
   with_tool(() => {
     write_file("quick.csv", timing_sheet("a 0.5 b 2 c"))
