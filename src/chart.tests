@@ -1,3 +1,4 @@
+import random
 import ./draft
 import ./fixtures { nights }
 import ./performance
@@ -147,6 +148,84 @@ fn rows_of(page: Str) -> List<DrawnRow> {
 
 fn cue_at(rows: [DrawnRow], y: Int) -> Text {
   (rows.first_where(each => each.top <= y < each.bottom) else panic("no row is there")).cue
+}
+
+// A row of text as it's read back from a page. It starts at `x`, whichever way it reads.
+data DrawnText { words: Text, x: Int, is_from_right: Bool }
+
+fn drawn_texts(page: Str) -> List<DrawnText> {
+  between(page, "<text ", "</text>").map(element => DrawnText {
+    words: between(element, ">", "<")[0],
+    x: numbers(between(element, " x='", "'")[0])[0],
+    is_from_right: element.contains(" direction='rtl'"),
+  })
+}
+
+// Makes up a text of words in several scripts, each of which ends in `tag`. Returns it along with
+// whether most of its letters are in right-to-left ones. Each word is listed with how many more
+// of those letters it has than others.
+fn mixed_text(tag: Str, edit rng: random.Rng) -> (Text, Bool) {
+  words: List<(Text, Int)> = [
+    ("תום", 3),
+    ("שָׁב", 2),
+    ("يجلس", 4),
+    ("ދިވެހި", 3),
+    ("𞤀𞤣", 2),
+    ("Mara", -4),
+    ("harbormaster", -12),
+    ("@M", -1),
+    ("Она", -3),
+    ("窗", -1),
+    ("١٩١٢", 0),
+    ("1912", 0),
+  ]
+  var typed = List<Text>(), lead = 0
+  for _ in 0..rng.between(1, 40) {
+    (word, more) = words[rng.below(if rng.chance(0.3) { 5 } else { words.size })]
+    typed.push("{word}{tag}")
+    lead += more
+  }
+
+  (typed.join(" "), lead > 0)
+}
+
+test "every row of a description or a line reads as most of its letters do, in its own column" {
+  var from_right = 0
+  for seed in 0..500 {
+    var rng = random.new(u64(seed))
+    (cue, next, said) =
+      (mixed_text("#", edit rng), mixed_text("*", edit rng), mixed_text("~", edit rng))
+    night = performance.read("fri", "line,start,end,text\na,0,1,{cue.0}\nb,1,2,{next.0}\nc,99,100,")
+    matched = Show.of([night])
+    plan = Plan.of(matched, draft.read("cue,text\na,{said.0}", matched), 60, 30_000)
+    drawn = drawn_texts(pages(plan, Options { title: "", shows_all: false })[0])
+
+    // The description is drawn in its own row, and again where it could move to.
+    expect drawn.sum(each => each.words.count("~")) == 2 * said.0.count("~")
+    for (tag, (_, is_from_right), from, to) in [
+      ("#", cue, row.lines_left, plot_left),
+      ("*", next, row.lines_left, plot_left),
+      ("~", said, plot_left + 92, row.plot_right),
+    ] {
+      rows = drawn.filter(each => each.words.contains(tag))
+      expect not rows.is_empty()
+      for each in rows {
+        expect each.is_from_right == is_from_right
+        width = typeset.width(each.words, 10)
+        start = if is_from_right { F64(each.x) - width } else { F64(each.x) }
+        expect F64(from) <= start and start + width <= F64(to) + 0.01
+      }
+    }
+
+    // The program's own words always read from the left.
+    for each in drawn.filter(each => each.is_from_right) {
+      expect each.words.split(' ').all(word => word.find_in(ascii_set("#*~")) is not none)
+    }
+
+    if said.1 { from_right += 1 }
+  }
+
+  expect 150 <= from_right <= 350
 }
 
 fn check_row(drawn: DrawnRow, stage: runs.Stage, plan: Plan) {
