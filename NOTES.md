@@ -60,6 +60,8 @@
 - Each Chinese or Japanese character is a word. A digit may be of any script, so `٣.٥` is one word.
 - A direction mark inside a short form doesn't end it, and is printed after the full form. One inside a
   dropped phrase goes with it. One beside it stays, and so does a space on the far side of the mark.
+- A line's text that's shortened on the pages reads the way that the whole of it does. Labels, speakers and
+  the title read from the left. Under ROOM FOR, a description that reads from the right starts a new row.
 - No time is allowed for a breath. To leave some, give a lower rate.
 - Descriptions go in the order of their cues, and with the same cue, in the sheet's order. They share
   its pause, and the cuts fall on the later ones.

@@ -126,6 +126,10 @@ there. It's in the pause's row, in the text whatever the verdict, and in any adv
 A purple arrow points to the nearest pause that it could move to. You can take any of these moves and
 leave the rest.
 
+A description or a line's text **reads from the right** if more than half of its letters, as you typed
+them, belong to right-to-left scripts such as Hebrew or Arabic. That holds on every row that it wraps onto,
+and each starts at the right edge of its own column. A short form counts by its own letters.
+
 ## The booth script
 `--script` takes the moves, trims the descriptions and writes out the names for you. It has a block for
 each pause that's used:
@@ -231,7 +235,8 @@ A *recording* of a pause is the silence between its two lines, in a performance 
   that wrong brackets are refused.
 - That each short form becomes its own full form and the text around it is untouched, that the findings
   and the pages show what you typed, and that a wrong or unknown name is refused.
-- That a description keeps its direction marks, and that they change no word count or name.
+- That a description keeps its direction marks, and that they change no word count or name. Which way
+  each text on the pages reads.
 - The check for the signature, and finding the old pages. That the folder's pages are whole and from one
   run, even with a kill, a power cut, a failing disk or two runs at once, and that a mistake in a sheet or
   an option leaves them alone.

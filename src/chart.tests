@@ -181,7 +181,7 @@ fn mixed_text(tag: Str, edit rng: random.Rng) -> (Text, Bool) {
   ]
   var typed = List<Text>(), lead = 0
   for _ in 0..rng.between(1, 40) {
-    (word, more) = words[rng.below(if rng.chance(0.3) { 5 } else { words.size })]
+    (word, more) = words[rng.below(if rng.chance(0.15) { 5 } else { words.size })]
     typed.push("{word}{tag}")
     lead += more
   }

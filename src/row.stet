@@ -2,6 +2,7 @@
 // its descriptions laid over them.
 import markup
 import ./clock
+import ./direction
 import ./fit
 import ./pause { Pause }
 import ./performance { Line }
@@ -75,11 +76,24 @@ pub fn draw(plan: Plan, at: Size, occupants: Occupants, page_scale: Scale) -> Ro
 }
 
 // Writes text from `left` to the plot's right edge, below `y`, and moves `y` down past it.
-fn paragraph(class: Str, text: Str, size: Int, left: Int, edit y: Int) -> Html {
+fn paragraph(
+  class: Str,
+  text: Str,
+  size: Int,
+  left: Int,
+  edit y: Int,
+  is_from_right: Bool = false,
+) -> Html {
   var drawing: Html = ""
   for words in typeset.wrap(text, size, plot_right - left) {
     y += size + 3
-    drawing.add(svg.text(class, left, y, words))
+    drawing.add(
+      if is_from_right {
+        svg.text_from_right(class, plot_right, y, words)
+      } else {
+        svg.text(class, left, y, words)
+      }
+    )
   }
 
   drawing
@@ -93,10 +107,19 @@ fn lines(plan: Plan, pause: Pause) -> Html {
   Html.join([
     svg.text("small", margin, 16, time),
     svg.text("strong", lines_left, 16, name(cue)),
-    svg.text("", lines_left, 29, typeset.keep_end(cue.text, 11, lines_width)),
+    excerpt("", cue, 29, typeset.keep_end(cue.text, 11, lines_width)),
     svg.text("small strong", lines_left, 44, name(next)),
-    svg.text("small", lines_left, 56, typeset.keep_start(next.text, 10, lines_width)),
+    excerpt("small", next, 56, typeset.keep_start(next.text, 10, lines_width)),
   ])
+}
+
+// Writes some of a line's words, which read the same way as its whole text.
+fn excerpt(class: Str, line: Line, y: Int, words: Str) -> Html {
+  if direction.reads_from_right(line.text) {
+    svg.text_from_right(class, lines_left + lines_width, y, words)
+  } else {
+    svg.text(class, lines_left, y, words)
+  }
 }
 
 fn name(line: Line) -> Text {
@@ -182,7 +205,8 @@ fn word_cells(class: Str, from: Int, to: Int, rate: fit.Rate, scale: Scale) -> H
 fn description(plan: Plan, found: Finding, edit y: Int) -> Html {
   y += 4
   var drawing = badge(verdict_class(found.verdict), wording.verdict(found.verdict), y)
-  drawing.add(paragraph("spoken", found.draft.text, 12, text_left, edit y))
+  is_from_right = direction.reads_from_right(found.draft.text)
+  drawing.add(paragraph("spoken", found.draft.text, 12, text_left, edit y, is_from_right))
   drawing.add(paragraph("small", wording.reason(plan, found), 10, text_left, edit y))
   if wording.advice(plan, found) is some(advice) {
     class = if found.move is none { "small" } else { "small advice" }
@@ -196,9 +220,17 @@ fn arrival(plan: Plan, found: Finding, edit y: Int) -> Html {
   y += 4
   cue = plan.show.line(plan.show.pauses[found.draft.pause].cue)
   var drawing = badge("offer", "ROOM FOR", y)
-  offer = "{wording.words(found.draft.words)} from after {cue.label}: {found.draft.text}"
+  offer = "{wording.words(found.draft.words)} from after {cue.label}:"
+  text = found.draft.text
   y += 1
-  drawing.add(paragraph("small advice", offer, 10, text_left, edit y))
+  if direction.reads_from_right(text) {
+    // A row only reads one way, so the description starts on its own.
+    drawing.add(paragraph("small advice", offer, 10, text_left, edit y))
+    drawing.add(paragraph("small advice", text, 10, text_left, edit y, is_from_right: true))
+  } else {
+    drawing.add(paragraph("small advice", "{offer} {text}", 10, text_left, edit y))
+  }
+
   y += 2
   drawing
 }

@@ -19,6 +19,11 @@ pub fn text(class: Str, x: Int, y: Int, words: Str) -> Html {
   "<text class='{class}' x='{x}' y='{y}'>{words}</text>\n"
 }
 
+// The words start at `x`, and run to the left.
+pub fn text_from_right(class: Str, x: Int, y: Int, words: Str) -> Html {
+  "<text class='{class}' x='{x}' y='{y}' direction='rtl' unicode-bidi='embed'>{words}</text>\n"
+}
+
 pub fn group(class: Str, parts: Html) -> Html { "<g class='{class}'>\n{parts}</g>\n" }
 
 pub fn shifted(x: Int, y: Int, parts: Html) -> Html {
