@@ -12,6 +12,10 @@ proof fn neighbors_are_the_pause(show: Show, pause: Pause, night: Int, at: Int) 
     show.script.lines[pause.cue].label,
     show.script.lines[pause.next].label,
   ) == (show.spoken[night][at] == pause.cue and show.spoken[night][at + 1] == pause.next)
+
+  // Some night had each of the pause's lines, so its label finds that line and no other.
+  prove show.script.find(show.script.lines[pause.cue].label) == pause.cue
+  prove show.script.find(show.script.lines[pause.next].label) == pause.next
 }
 
 proof fn gap_is_the_time(words: Int, show: Show, pause: Pause, rate: Int, night: Int, at: Int) {
