@@ -70,3 +70,16 @@ awk 'BEGIN {
 printf 'cue,earliest,text\nL99997,L99996,Dusk.\nL99996,L99995,Noon.\nL2,L1,Dawn.\n' > few.csv
 "$PROGRAM" even.csv odd.csv whole.csv --rate 60 --descriptions few.csv > report
 [ "$(grep '^L' report | cut -d: -f1 | tr '\n' ' ')" = 'L2 L99996 L99997 ' ]
+
+# One description may have any number of Hebrew words and direction marks, and a verse any number of lines.
+mark=$(printf '\342\200\217')
+awk -v word="תום$mark " 'BEGIN { printf "cue,text\na,"; for (i = 0; i < 100000; i++) printf "%s", word }' \
+  > hebrew.csv
+awk 'BEGIN {
+  printf "line,start,end,text\na,0,1,\""
+  for (i = 0; i < 100000; i++) print "Come, Tom, come home,"
+  print "1912\"\nb,4,5,"
+}' > verse.csv
+"$PROGRAM" verse.csv --rate 60 --descriptions hebrew.csv --out chart > report
+grep -q '^a: CUT 99,997 WORDS' report
+[ "$(grep "direction='rtl'" chart/page-001.svg | grep -oF "$mark" | wc -l)" -eq 100000 ]
