@@ -130,3 +130,8 @@ Each was tried, and follows a rule in README.md, NOTES.md or a ticket, or a case
   overrun's own pause, and that its earliest cue allows, gets "There's no move to suggest within 30 s."
 - **Should a long label keep its end on the pages?** `Act One, Scene Three, drawing room, line 12` and its
   neighbor, `… line 13`, are both drawn as `Act One, Scene Three, drawing…`.
+
+## 2027-01-07, since those reviews
+The ticket "Five ways that my sheets are misread without warning" fixed all three bugs above. It also
+settled three of the gaps: a split full form, a label with different speakers, and direction marks in a
+description. The other gaps are still open.
