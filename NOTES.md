@@ -1,35 +1,25 @@
 # Notes
 
-## Open questions about the spec
-- Should a full form, or a line's text, keep its direction marks as a description does? The ticket only
-  names descriptions, so those marks are still shown as U+FFFD, even in a name that the script writes out.
-
 ## What must always hold
-1. If a description is marked safe, I can finish it before the next line in every performance that I
-   timed, even after the descriptions that come ahead of it in the same pause.
+1. If I wait out the cue and any named line that's under way, I speak in silence in every performance that
+   I timed. That goes for a safe description, even after those that come ahead of it in its pause, and for
+   a block's SAY lines as the booth script prints them.
 2. If I cut the number of words that I'm told to, the description fits. One fewer wouldn't do.
-3. A pause is only compared with pauses between the same two lines, and nobody speaks during it.
-4. Whichever of the suggested moves I take, my descriptions stay in order: the chart's, and the one
-   that they'd have had in each performance.
-5. A move never goes before its earliest cue or past its latest, in any performance.
-6. A move goes to a dependable pause with room for it, and crowds out nothing that's there.
-7. Every description that I wrote is on the chart, and no page is left from an earlier draft.
+3. A pause is only compared with pauses between the same two lines, and never across sheets that disagree
+   on who speaks them. Nobody speaks during it.
+4. My descriptions stay in order in the booth script, and whichever of the suggested moves I take. That's
+   both the running order and the order that they'd have had in each performance.
+5. A move goes to a dependable pause with room for it, and crowds out nothing that's there. It never goes
+   before its earliest cue or past its latest, in any performance. The booth script only takes suggested moves.
+6. Every description that I wrote is on the chart. The booth script places or lists it exactly once, and it
+   loses only words that I put in brackets.
+7. My folder never mixes pages from two runs, so a new chart has no page left from an earlier draft. However
+   a run ends, its pages are whole, though some may be missing. A refused run leaves the earlier chart whole.
 8. A file that isn't one of the chart's pages is never replaced or removed.
-9. If I wait out the cue, and any named line that's under way, a safe description is spoken in silence
-   in every timed performance.
-10. My folder never mixes pages from two runs. However a run ends, its pages are whole, though some may
-    be missing. A run that's refused leaves the earlier chart whole.
-11. If I wait as the booth script tells me, and read a block's SAY lines as printed, I speak in silence
-    in every timed performance.
-12. The script places or lists every description exactly once, and it loses only words that I put in
-    brackets.
-13. The script keeps my descriptions in order. Its moves are among the suggested ones, so 4 to 6 hold of
-    them too.
-14. Every short form that reaches the script is written out as its own full form, and the text around it
-    is untouched. Without `--names`, `@` is ordinary text.
-15. Stray quotes never hide a timed line, a description or a name.
-16. If some order of the lines agrees with every performance, the running order does.
-17. No pause is compared across sheets that disagree on who speaks its lines.
+9. Every short form that reaches the booth script is written out as its own full form, and the text around
+   it is untouched.
+10. Stray quotes never hide a timed line, a description or a name.
+11. If some order of the lines agrees with every performance, the running order does.
 
 ## Other rules
 - Labels and column names match whatever their case. A label that's twice in one performance is refused.
@@ -69,9 +59,6 @@
   its cue comes before its earliest or after its latest, or if it has no words.
 - Only `[` and `]` are brackets. They separate words even between digits, and whether or not they pair.
 - Unsure descriptions get moves too. A move is for the whole description, uncut.
-- The reach is 30 seconds either way, unless `--reach` gives another. With no latest cue, only the
-  reach and the next description limit how late one may go.
-- With no earliest cue, a description never moves earlier.
 - Two descriptions whose cues changed sides on some night get no move.
 - Two pauses are as far apart as their starts were in any performance. In a tie the earlier one is
   suggested, and earlier descriptions choose first.
@@ -83,10 +70,8 @@
 - A description that's left out is told what to cut to fit behind those that were placed before it.
   Later ones may have used the room since.
 - A script that's refused for its brackets saves no pages, though the same run without `--script` would.
-- I say a name's full form, so that's what is counted everywhere, even where the findings and the pages
-  show its short form. Otherwise 1 and 2 wouldn't hold. The words to cut are written-out words too.
-- A full form is printed whole. Square brackets in it aren't an optional phrase, and needn't pair.
-- Phrases are dropped from a description as I typed it, and then its names are written out.
+- Phrases are dropped from a description as I typed it, and then its names are written out. So square
+  brackets in a full form aren't an optional phrase, and needn't pair.
 - A short form's letters and digits may be of any script, and an accent or a vowel sign is part of the
   letter that it's on. So in Chinese or Japanese, a short form needs a space or punctuation after it.
 - A short form that the names sheet lacks is refused even in a phrase that would be dropped.
