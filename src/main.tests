@@ -1039,3 +1039,166 @@ test "a reader that goes away ends the tool with 141" with scenarios {
     expect process.wait_for_exit(1m) == 141
   })
 }
+
+test "a description may move earlier, but only within the reach" with scenarios {
+  with_tool(() => {
+    write_file("mon.csv", timing_sheet("A 5 B 1 C 1 D 1 E 1 F 1 G 9 H"))
+    write_file("tue.csv", timing_sheet("A 6 B 1.5 C 1 D 1 E 1 F 1 G 9 H"))
+    write_file(
+      "drafts.csv",
+      "cue,earliest,text\nA,,Dusk falls.\nB,A,Tom lights the lamp.\nC,,She bolts the door.\n",
+    )
+    expected = """
+      A: SAFE: Dusk falls.
+        Pause before B: shortest 5 s, typical 5.5 s, longest 6 s.
+        2 words in 1 s. The shortest pause holds 10.
+
+      B: CUT 2 WORDS: Tom lights the lamp.
+        Pause before C: shortest 1 s, typical 1.25 s, longest 1.5 s.
+        4 words in 2 s. The shortest pause holds 2.
+        Move it earlier, to the pause after A, which holds 10 words. Say it after what's there.
+
+      C: CUT 2 WORDS: She bolts the door.
+        Pause before D: shortest 1 s, typical 1 s, longest 1 s.
+        4 words in 2 s. The shortest pause holds 2.
+        There's no move to suggest within 7 s.
+
+      7 of 7 pauses came in all 2 performances.
+      3 descriptions at 120 words a minute: 1 safe, 2 too long, 0 unsure.
+
+      """
+    expect run_command("mon.csv tue.csv -r 120 -d drafts.csv --reach 7")
+      == CommandResult { stdout: expected }
+  })
+}
+
+test "sheets are read as spreadsheets export them, with times in any form" with scenarios {
+  with_tool(() => {
+    write_file(
+      "mon.csv",
+      "\u{feff}End;Notes;LINE;Start\r\n1:00:06;;C;1:00:05\r\n;;;\r\n"
+        + "1:00:00,2501;up, left;A;59:58\r\n3604;;B;1:00:02.9999\r\n",
+    )
+    write_file(
+      "drafts.csv",
+      "Text\tCue\nHe sits, then stands.\ta\nShe half-turns—smiles/waves.\ta\n她笑了。\tb\n",
+    )
+    expected = """
+      A: SAFE: He sits, then stands.
+        Pause before B: shortest 2.748 s, typical 2.748 s, longest 2.748 s.
+        4 words in 2 s. The shortest pause holds 5.
+
+      A: CUT 3 WORDS: She half-turns—smiles/waves.
+        Pause before B: shortest 2.748 s, typical 2.748 s, longest 2.748 s.
+        4 words in 2 s, with 4 ahead of it. The shortest pause holds 5.
+        There's no move to suggest within 30 s.
+
+      B: CUT 1 WORD: 她笑了。
+        Pause before C: shortest 1 s, typical 1 s, longest 1 s.
+        3 words in 1.5 s. The shortest pause holds 2.
+        There's no move to suggest within 30 s.
+
+      Only one performance was timed, so nothing shows how its pauses vary.
+      3 descriptions at 120 words a minute: 1 safe, 2 too long, 0 unsure.
+
+      """
+    expect run_command("mon.csv -r 120 -d drafts.csv") == CommandResult { stdout: expected }
+  })
+}
+
+test "two descriptions whose cues changed sides get no move" with scenarios {
+  with_tool(() => {
+    write_file("mon.csv", timing_sheet("A 9 B 1 C 1 D 1 E 9 F"))
+    write_file("tue.csv", timing_sheet("A 9 B 1 D 1 C 1 E 9 F"))
+    write_file("wed.csv", timing_sheet("A 9 B 1 D 1 E 9 F"))
+    write_file(
+      "drafts.csv",
+      "cue,earliest,text\nC,A,Tom draws a knife.\nD,A,He drops it quickly.\n",
+    )
+    expected = """
+      C: CUT 2 WORDS: Tom draws a knife.
+        Pause before D: shortest 1 s, typical 1 s, longest 1 s.
+        In tue, E came next, after 1 s.
+        In wed, no pause was timed after C.
+        4 words in 2 s. The shortest pause holds 2.
+        There's no move to suggest within 30 s.
+
+      D: CUT 2 WORDS: He drops it quickly.
+        Pause before E: shortest 1 s, typical 1 s, longest 1 s.
+        In tue, C came next, after 1 s.
+        4 words in 2 s. The shortest pause holds 2.
+        There's no move to suggest within 30 s.
+
+      2 of 5 pauses came in all 3 performances.
+      2 descriptions at 120 words a minute: 0 safe, 2 too long, 0 unsure.
+
+      """
+    expect run_command("mon.csv tue.csv wed.csv -r 120 -d drafts.csv")
+      == CommandResult { stdout: expected }
+  })
+}
+
+test "without descriptions, the findings only count the pauses" with scenarios {
+  with_tool(() => {
+    write_file("mon.csv", timing_sheet("A 2 B 3 C 1 D"))
+    write_file("tue.csv", timing_sheet("A 3 B 1 x 1 C 2 D"))
+    expected = """
+      2 of 4 pauses came in all 2 performances.
+      0 descriptions at 160 words a minute: 0 safe, 0 too long, 0 unsure.
+
+      """
+    expect run_command("mon.csv tue.csv -r 160") == CommandResult { stdout: expected }
+  })
+}
+
+test "a direction mark doesn't end a short form, and only a description keeps one" with scenarios {
+  with_tool(() => {
+    write_file("mon.csv", "line,start,end,speaker,text\nA,0,1,MARA,Go\u{200f} on.\nB,9,10,,\n")
+    write_file("drafts.csv", "cue,text\nA,@M\u{200e}o waves to @E\u{301} and @T.\n")
+    write_file("names.csv", "short,full\nM,Mara\nMo,Maureen\nE,Edie\nÉ,Émile\nT,Tom\u{200f}\n")
+    expected = """
+      After A (MARA): Go\u{fffd} on.
+        SAY: Maureen\u{200e} waves to Émile and Tom\u{fffd}.
+        Clear by B, in 8 s.
+
+      Only one performance was timed, so nothing shows how its pauses vary.
+      1 description: 1 to say, 0 if quiet, 0 left out.
+
+      """
+    expect run_command("mon.csv -r 120 -d drafts.csv --names names.csv --script")
+      == CommandResult { stdout: expected }
+  })
+}
+
+test "a stray quote in the header is refused at the header's own line" with scenarios {
+  with_tool(() => {
+    write_file("mon.csv", timing_sheet("A 4 B 3 C"))
+    write_file("drafts.csv", "\ncue,text,\"notes\nA,Tom knocks.,loud\"\nB,Mara turns.,\n")
+    expect run_command("mon.csv -r 120 -d drafts.csv")
+      == CommandResult { exit_code: 1, stderr: "room: drafts.csv:2: {stray_quote}\n" }
+  })
+}
+
+test "a performance can't be named twice by two spellings of its path" with scenarios {
+  with_tool(() => {
+    write_file("mon.csv", timing_sheet("A 4 B 3 C"))
+    expect run_command("mon.csv ./mon.csv -r 120") == CommandResult {
+      exit_code: 2,
+      stderr: "room: ./mon.csv is named twice. Name each performance once\n",
+    }
+  })
+}
+
+test "somebody else's picture isn't saved over in the working folder" with scenarios {
+  with_tool(() => {
+    write_file("mon.csv", timing_sheet("A 4 B 3 C"))
+    write_file("page-001.svg", "the set design\n")
+    expect run_command("mon.csv -r 120 -o .") == CommandResult {
+      exit_code: 3,
+      stderr: "room: no page was saved, since page-001.svg is somebody else's file. "
+        + "Move it, or choose another folder\n",
+    }
+
+    expect read_file("page-001.svg") == "the set design\n"
+  })
+}
