@@ -1,4 +1,4 @@
-// The script that she reads in the booth.
+// The booth script, which she reads from during the show.
 import ./clock
 import ./performance { Line }
 import ./placing { Entry }

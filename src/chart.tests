@@ -161,7 +161,7 @@ fn drawn_texts(page: Str) -> List<DrawnText> {
   })
 }
 
-// Makes up a text of words in several scripts, each of which ends in `tag`. Returns it along with
+// Makes up a text of words in several alphabets, each of which ends in `tag`. Returns it along with
 // whether most of its letters are in right-to-left ones. Each word is listed with how many more
 // of those letters it has than others.
 fn mixed_text(tag: Str, edit rng: random.Rng) -> (Text, Bool) {

@@ -8,6 +8,6 @@ test "digits, vowel points and direction marks aren't letters" {
   expect not reads_from_right("שָׁב to")
 }
 
-test "any right-to-left script counts" {
+test "any right-to-left alphabet counts" {
   expect reads_from_right(each("يجلس", "ﻻ", "\u{fb2a}", "ܫܠܡܐ", "ދިވެހި", "ߒߞߏ", "𐤀𐤁", "𞤀𞤣"))
 }

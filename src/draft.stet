@@ -123,7 +123,8 @@ fn refuse_wrong_brackets(row: sheet.Row, names: Names?) {
 
 fn read_cue(row: sheet.Row, column: Str, show: Show) -> Size {
   label = row.required(column)
-  line = show.script.find(label) else fail row.mistake("no performance has a line \"{label}\"")
+  line =
+    show.running_order.find(label) else fail row.mistake("no performance has a line \"{label}\"")
   show.pause_after(line)
     else fail row.mistake("no pause follows \"{label}\". Time what ends it, such as a blackout")
 }
@@ -131,5 +132,5 @@ fn read_cue(row: sheet.Row, column: Str, show: Show) -> Size {
 // Whether a pause is the one after the line with this label.
 spec fn follows(pause: Int, label: Str, show: Show) -> Bool {
   show.pauses.get(pause) is some(found)
-    and label_key(show.script.lines[found.cue].label) == label_key(label)
+    and label_key(show.running_order.lines[found.cue].label) == label_key(label)
 }

@@ -5,9 +5,9 @@ import ./clock { Millis }
 // `last` ends, which is the cue unless an earlier line outlasted it.
 pub data Gap { last: Size, next: Size, start: Millis, length: Millis }
 
-// `cue` and `next` are positions in the script. There's an entry in `gaps` for each performance,
-// which is none if it lacked the cue or ended on it. Only a gap that `next` broke is a recording of
-// this pause.
+// `cue` and `next` are positions in the running order. There's an entry in `gaps` for each
+// performance, which is none if it lacked the cue or ended on it. Only a gap that `next` broke is a
+// recording of this pause.
 pub type Pause {
   pub readonly cue: Size,
   pub readonly next: Size,

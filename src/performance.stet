@@ -3,7 +3,7 @@ import unicode
 import ./clock { Millis }
 import ./sheet
 
-// A line of the script. Its label is what identifies it from one performance to the next.
+// A line of the play. Its label is what identifies it from one performance to the next.
 pub data Line { label: Text, speaker: Text = "", text: Text = "" }
 
 // `row` is the line of its file that it was read from.

@@ -31,7 +31,7 @@ pub type Wait = Int where -4 <= it <= 6
 pub data Outline { beats: [Beat; 11], slips: [Slip?; 3] }
 pub data Wish { cue: Spot, earliest: Spot, latest: Spot? = none, words: Few }
 
-// Any of the performances may depart from the script, even the first.
+// Any of the performances may depart from the play as it was written, even the first.
 pub data Run {
   first: Outline,
   others: [Outline?; 3],

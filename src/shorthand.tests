@@ -15,7 +15,7 @@ test "the names sheet is read like the others" {
   expect read("short,name\nM,Mara") fails sheet.Mistake { line: 1, .. }
 }
 
-test "a short form's letters and digits may be of any script" {
+test "a short form's letters and digits may be of any language" {
   short = each("7", "Zoë", "Zoe\u{308}", "Ж٣", "美", "मीरा")
   expect names("{short},Mara").full_form(short) == "Mara"
 }

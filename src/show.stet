@@ -1,19 +1,19 @@
 // A show's pauses, matched across its performances by the lines on either side.
 import ./pause { Gap, Pause }
 import ./performance { Line, Performance, Timing }
-import ./script { Script }
+import ./running_order { RunningOrder }
 
 // `spoken` has each performance's lines, in the order that it had them. The performances themselves
 // are only kept for the claims.
 pub type Show {
   pub readonly performances: ProofOnly<List<Performance>>,
   pub readonly performance_names: List<Text>,
-  pub readonly script: Script,
+  pub readonly running_order: RunningOrder,
   pub readonly spoken: List<List<Size>>,
   pub readonly pauses: List<Pause>,
 }
   claim @spoken.size == @performances.size
-  claim every night, order in @spoken { @script.is_order_of(order, @performances[night]) }
+  claim every night, order in @spoken { @running_order.is_order_of(order, @performances[night]) }
 
   // The pauses are in running order, and there's one after each line that another ever followed.
   claim every j in 0..@pauses.size {
@@ -27,7 +27,7 @@ pub type Show {
 
   // A pause has what really followed its cue in each performance.
   claim every pause in @pauses {
-    pause.cue < @script.lines.size and pause.gaps.size == @spoken.size
+    pause.cue < @running_order.lines.size and pause.gaps.size == @spoken.size
   }
   claim every pause in @pauses {
     every night, gap in pause.gaps {
@@ -50,12 +50,13 @@ pub spec fn is_gap_after(cue: Int, gap: Gap?, order: [Size], timings: [Timing]) 
 pub fn Show.of(performances: [Performance]) -> Show {
   claim result.performances == performances
 
-  lines = Script.of(performances)
-  spoken = performances.map(played => lines.spoken_order(played))
+  running_order = RunningOrder.of(performances)
+  spoken = performances.map(played => running_order.spoken_order(played))
   no_gaps = List<Gap?>.filled(performances.size, none)
-  var gaps = List.filled(lines.lines.size, no_gaps)
+  var gaps = List.filled(running_order.lines.size, no_gaps)
   for night, played in performances {
-    invariant gaps.size == lines.lines.size and every row in gaps { row.size == performances.size }
+    invariant gaps.size == running_order.lines.size
+      and every row in gaps { row.size == performances.size }
     invariant every cue, row in gaps {
       every n in 0..night {
         is_gap_after(cue, row[n], spoken[n], performances[n].timings)
@@ -109,13 +110,13 @@ pub fn Show.of(performances: [Performance]) -> Show {
   Show {
     performances: proof_only(performances),
     performance_names: performances.map(played => played.name),
-    script: lines,
+    running_order,
     spoken,
     pauses,
   }
 }
 
-pub fn Show.line(self, position: Size) -> read Line { @script.lines[position] }
+pub fn Show.line(self, position: Size) -> read Line { @running_order.lines[position] }
 
 // Returns the position in `pauses` of the one that follows a line.
 pub fn Show.pause_after(self, line: Size) -> Size? {
@@ -174,7 +175,7 @@ fn Show.kept_places(self, matters: [Bool]) -> List<Bool> {
       })
   }
 
-  var cue_matters = List.filled(@script.lines.size, false)
+  var cue_matters = List.filled(@running_order.lines.size, false)
   for at, pause in @pauses {
     invariant every i in 0..at { cue_matters[@pauses[i].cue] == matters[i] }
     invariant every line, does_matter in cue_matters {
@@ -189,10 +190,11 @@ fn Show.kept_places(self, matters: [Bool]) -> List<Bool> {
   var wandered = Set<Size>()
   for night, order in @spoken {
     invariant every line: Size {
-      wandered.has(line) == any n in 0..night { script.strays(@spoken[n], line, cue_matters) }
+      wandered.has(line)
+        == any n in 0..night { running_order.strays(@spoken[n], line, cue_matters) }
     }
 
-    wandered.extend(script.wanderers(order, cue_matters))
+    wandered.extend(running_order.wanderers(order, cue_matters))
   }
 
   List.filled_by(@pauses.size, at => matters[at] and not wandered.has(@pauses[at].cue))
@@ -202,7 +204,7 @@ fn Show.kept_places(self, matters: [Bool]) -> List<Bool> {
 pub spec fn Show.ever_before(self, first: Int, second: Int) -> Bool {
   one = @pauses.get(first) else return false
   other = @pauses.get(second) else return false
-  any order in @spoken { script.comes_before(order, one.cue, other.cue) }
+  any order in @spoken { running_order.comes_before(order, one.cue, other.cue) }
 }
 
 pub spec fn Show.changed_sides(self, one: Int, other: Int) -> Bool {

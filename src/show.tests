@@ -47,6 +47,6 @@ test "a line that wanders only unsettles the pauses around it if a description n
 
 test "no pause follows a line that always came last" {
   show = Show.of(nights(["a 1 b 1 c", "a 1 oops"]))
-  expect show.script.lines.map(line => line.label) == ["a", "oops", "b", "c"]
+  expect show.running_order.lines.map(line => line.label) == ["a", "oops", "b", "c"]
   expect [0, 1, 2, 3].map(line => show.pause_after(line)) == [some(0), none, some(1), none]
 }

@@ -36,14 +36,14 @@ pub spec fn leaves_time(played: Performance, cue: Line, next: Line, words: Int, 
 }
 
 pub spec fn fits_as_recorded(words: Int, show: Show, pause: Pause, rate: Int) -> Bool {
-  cue = show.script.lines.get(pause.cue) else return false
-  next = show.script.lines.get(pause.next) else return false
+  cue = show.running_order.lines.get(pause.cue) else return false
+  next = show.running_order.lines.get(pause.next) else return false
   every played in show.performances { leaves_time(played, cue, next, words, rate) }
 }
 
 pub spec fn fits_every_night(words: Int, show: Show, pause: Pause, rate: Int) -> Bool {
-  cue = show.script.lines.get(pause.cue) else return false
-  next = show.script.lines.get(pause.next) else return false
+  cue = show.running_order.lines.get(pause.cue) else return false
+  next = show.running_order.lines.get(pause.next) else return false
   every played in show.performances {
     came(played, cue, next) and leaves_time(played, cue, next, words, rate)
   }

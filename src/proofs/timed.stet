@@ -5,17 +5,17 @@ proof fn neighbors_are_the_pause(show: Show, pause: Pause, night: Int, at: Int) 
   require show.pauses.has(pause),
     0 <= night < show.spoken.size,
     0 <= at < show.spoken[night].size - 1
-  claim pause.next < show.script.lines.size
+  claim pause.next < show.running_order.lines.size
   claim are_neighbors(
     show.performances[night].timings,
     at,
-    show.script.lines[pause.cue].label,
-    show.script.lines[pause.next].label,
+    show.running_order.lines[pause.cue].label,
+    show.running_order.lines[pause.next].label,
   ) == (show.spoken[night][at] == pause.cue and show.spoken[night][at + 1] == pause.next)
 
   // Some night had each of the pause's lines, so its label finds that line and no other.
-  prove show.script.find(show.script.lines[pause.cue].label) == pause.cue
-  prove show.script.find(show.script.lines[pause.next].label) == pause.next
+  prove show.running_order.find(show.running_order.lines[pause.cue].label) == pause.cue
+  prove show.running_order.find(show.running_order.lines[pause.next].label) == pause.next
 }
 
 proof fn gap_is_the_time(words: Int, show: Show, pause: Pause, rate: Int, night: Int, at: Int) {
@@ -30,8 +30,8 @@ proof fn gap_is_the_time(words: Int, show: Show, pause: Pause, rate: Int, night:
 
 spec fn night_agrees(words: Int, show: Show, pause: Pause, rate: Int, night: Int) -> Bool {
   played = show.performances.get(night) else return false
-  cue = show.script.lines.get(pause.cue) else return false
-  next = show.script.lines.get(pause.next) else return false
+  cue = show.running_order.lines.get(pause.cue) else return false
+  next = show.running_order.lines.get(pause.next) else return false
   if pause.gaps.get(night) is some(some(heard)) and heard.next == pause.next {
     came(played, cue, next)
       and leaves_time(played, cue, next, words, rate) == can_say(words, heard.length, rate)
@@ -45,13 +45,13 @@ proof fn each_night_agrees(words: Int, show: Show, pause: Pause, rate: Int, nigh
   claim night_agrees(words, show, pause, rate, night)
 
   order = show.spoken[night]
-  prove pause.next < show.script.lines.size
+  prove pause.next < show.running_order.lines.size
   prove every at in 0..order.size - 1 {
     are_neighbors(
       show.performances[night].timings,
       at,
-      show.script.lines[pause.cue].label,
-      show.script.lines[pause.next].label,
+      show.running_order.lines[pause.cue].label,
+      show.running_order.lines[pause.next].label,
     ) == (order[at] == pause.cue and order[at + 1] == pause.next)
   } by {
     neighbors_are_the_pause(show, pause, night, at)

@@ -3,28 +3,28 @@ import ./performance { Line, Performance, label_key }
 import ./precedence
 
 // Elsewhere, a line is known by its position in `lines`.
-pub type Script { pub readonly lines: List<Line>, positions: Map<Text, Size> }
+pub type RunningOrder { pub readonly lines: List<Line>, positions: Map<Text, Size> }
   claim every line in @lines { label_key(line.label) returns _ }  // So that specs can compare them.
   claim every key, at in @positions { at < @lines.size and label_key(@lines[at].label) == key }
 
 // Keeps to the first guess, except where the performances show that a line must precede another.
-pub fn Script.of(performances: [Performance]) -> Script {
-  guess = Script.first_guess(performances)
+pub fn RunningOrder.of(performances: [Performance]) -> RunningOrder {
+  guess = RunningOrder.first_guess(performances)
   nights = performances.map(performance => guess.spoken_order(performance))
   lines = precedence.ordered(guess.lines.size, nights).map(at => guess.lines[at])
-  Script { lines, positions: positions_of(lines) }
+  RunningOrder { lines, positions: positions_of(lines) }
 }
 
 // Follows the first performance. A line that it lacks goes after the line that it followed in the
 // first performance that has it. If that one opened with it, it goes in front of the first known
 // line that came after it, since a recording may start in the middle of the play.
-fn Script.first_guess(performances: [Performance]) -> Script {
-  var script = Script { lines: [], positions: Map() }
-  for performance in performances { script = script.with_lines_of(performance) }
-  script
+fn RunningOrder.first_guess(performances: [Performance]) -> RunningOrder {
+  var guess = RunningOrder { lines: [], positions: Map() }
+  for performance in performances { guess = guess.with_lines_of(performance) }
+  guess
 }
 
-pub fn Script.find(self, label: Str) -> Size? {
+pub fn RunningOrder.find(self, label: Str) -> Size? {
   claim if result is some(at) {
     at < @lines.size and label_key(@lines[at].label) == label_key(label)
   }
@@ -32,7 +32,7 @@ pub fn Script.find(self, label: Str) -> Size? {
   try @positions.get(label_key(label))
 }
 
-fn Script.with_lines_of(self, performance: Performance) -> Script {
+fn RunningOrder.with_lines_of(self, performance: Performance) -> RunningOrder {
   // New lines are collected under the known line that they go in front of, or else at the end.
   var additions = List.filled(@lines.size + 1, List<Line>())
   var opening = List<Line>(), first_known: Size? = none, last_known: Size? = none
@@ -66,7 +66,7 @@ fn Script.with_lines_of(self, performance: Performance) -> Script {
     if line.text.is_empty() { line.text = timing.line.text }
   }
 
-  Script { lines, positions }
+  RunningOrder { lines, positions }
 }
 
 fn positions_of(lines: [Line]) -> Map<Text, Size> {
@@ -76,17 +76,16 @@ fn positions_of(lines: [Line]) -> Map<Text, Size> {
 }
 
 // Returns the positions of a performance's lines, in the order that they were spoken.
-pub fn Script.spoken_order(self, performance: Performance) -> List<Size> {
+pub fn RunningOrder.spoken_order(self, performance: Performance) -> List<Size> {
   claim @is_order_of(result, performance)
 
   performance.timings.map(
-    timing => @find(timing.line.label) else panic("the script has every line")
+    timing => @find(timing.line.label) else panic("the running order has every line")
   )
 }
 
-// Whether `order` has the script's line for each of a performance's timings, and none of them
-// twice.
-pub spec fn Script.is_order_of(self, order: [Size], performance: Performance) -> Bool {
+// Whether `order` has the position of each of a performance's lines, and none of them twice.
+pub spec fn RunningOrder.is_order_of(self, order: [Size], performance: Performance) -> Bool {
   order.size == performance.timings.size
     and every at, line in order {
       line < @lines.size and @find(performance.timings[at].line.label) == line

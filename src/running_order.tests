@@ -2,34 +2,34 @@ import random
 import ./fixtures { nights }
 import ./runs { Night, Played }
 
-fn running_order(outlines: [Str]) -> Text {
-  Script.of(nights(outlines)).lines.map(line => line.label).join(" ")
+fn labels_in_order(outlines: [Str]) -> Text {
+  RunningOrder.of(nights(outlines)).lines.map(line => line.label).join(" ")
 }
 
 test "the first performance sets the order" {
-  expect running_order(["a 1 b 1 c", "A 1 C 1 B"]) == "a b c"
+  expect labels_in_order(["a 1 b 1 c", "A 1 C 1 B"]) == "a b c"
 }
 
 test "a line that it lacks goes after the one that it followed" {
-  expect running_order(["a 1 d", "x 1 a 1 b 1 c 1 d 1 e"]) == "x a b c d e"
+  expect labels_in_order(["a 1 d", "x 1 a 1 b 1 c 1 d 1 e"]) == "x a b c d e"
 }
 
 test "a recording that starts midway, on a line that's new, doesn't put it at the top of the play" {
-  expect running_order(["a 1 b 1 c 1 e 1 f", "d 1 e 1 f"]) == "a b c d e f"
-  expect running_order(["a 1 b 1 e", "c 1 d 1 e"]) == "a b c d e"
+  expect labels_in_order(["a 1 b 1 c 1 e 1 f", "d 1 e 1 f"]) == "a b c d e f"
+  expect labels_in_order(["a 1 b 1 e", "c 1 d 1 e"]) == "a b c d e"
 }
 
 test "new lines that share a place each stay beside the line that they were played with" {
-  guess = Script.first_guess(nights(["a 1 d", "c 1 d 1 a 1 b"]))
+  guess = RunningOrder.first_guess(nights(["a 1 d", "c 1 d 1 a 1 b"]))
   expect guess.lines.map(line => line.label) == ["a", "b", "c", "d"]
 }
 
 test "lines that lead to each other keep their order, but all wait for what must precede them" {
-  expect running_order(["a 1 d", "c 1 d 1 a 1 b"]) == "c a d b"
+  expect labels_in_order(["a 1 d", "c 1 d 1 a 1 b"]) == "c a d b"
 }
 
 test "a performance with no line in common comes last" {
-  expect running_order(["a 1 b", "c 1 d"]) == "a b c d"
+  expect labels_in_order(["a 1 b", "c 1 d"]) == "a b c d"
 }
 
 // Makes up the lines of a few nights, which each leave out some of a play's. With `swaps`, a night
@@ -48,7 +48,7 @@ fn patchy_nights(seed: Int, swaps: Bool) -> List<List<Text>> {
 
 fn pieced_together(orders: [List<Text>]) -> List<Text> {
   outlines = orders.map(order => order.join(" 1 "))
-  Script.of(nights(outlines.map(outline => outline[..]))).lines.map(line => line.label)
+  RunningOrder.of(nights(outlines.map(outline => outline[..]))).lines.map(line => line.label)
 }
 
 test "if some order agrees with every performance, the running order does" {
@@ -73,7 +73,7 @@ test "even if none does, it's the slow model's, and agrees with the first perfor
 test "a line's words come from the first sheet that has them" {
   worded = performance.read("worded", "line,start,end,speaker,text\na,0,1,Ann,Hello\nb,2,3,,")
   reworded = performance.read("reworded", "line,start,end,text\na,0,1,Hi\nb,2,3,Bye")
-  expect Script.of(nights(["a 1 b"]) + [worded, reworded]).lines
+  expect RunningOrder.of(nights(["a 1 b"]) + [worded, reworded]).lines
     == [Line { label: "a", speaker: "Ann", text: "Hello" }, Line { label: "b", text: "Bye" }]
 }
 
