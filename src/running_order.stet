@@ -94,84 +94,3 @@ pub spec fn RunningOrder.is_order_of(self, order: [Size], performance: Performan
       every i in 0..j { order[i] != order[j] }
     }
 }
-
-// Returns the lines that matter and that changed sides with another that does.
-pub fn wanderers(order: [Size], matters: [Bool]) -> List<Size> {
-  proved require every line in order { line < matters.size }
-  proved require every j in 0..order.size {
-    every i in 0..j { order[i] != order[j] }
-  }
-
-  claim every line: Size { result.has(line) == strays(order, line, matters) }
-
-  cues = order.filter(line => matters[line])
-  var found = List<Size>()
-  for at, kept_place in kept_places(cues) {
-    invariant every line: Size {
-      found.has(line) == any i in 0..at {
-        cues[i] == line and not (follows_earlier(cues, i) and precedes_later(cues, i))
-      }
-    }
-
-    if not kept_place { found.push(cues[at]) }
-  }
-
-  // Leaving out the lines that don't matter keeps the others in their order.
-  prove every a: Size {
-    every b: Size {
-      comes_before(cues, a, b) == (comes_before(order, a, b) and matters[a] and matters[b])
-    }
-  }
-
-  found
-}
-
-// Whether that's true of one line.
-pub spec fn strays(order: [Size], line: Int, matters: [Bool]) -> Bool {
-  matters.get(line) == true and any other, does_matter in matters {
-    does_matter and comes_before(order, max(line, other), min(line, other))
-  }
-}
-
-// Whether a night had both of two lines, and in that order.
-pub spec fn comes_before(order: [Size], first: Int, second: Int) -> Bool {
-  any j in 0..order.size {
-    order[j] == second and any i in 0..j { order[i] == first }
-  }
-}
-
-// Says of each line that was spoken whether it kept its place among all the others.
-fn kept_places(spoken: [Size]) -> List<Bool> {
-  claim result.size == spoken.size
-  claim every i in 0..spoken.size {
-    result[i] == (follows_earlier(spoken, i) and precedes_later(spoken, i))
-  }
-
-  var kept = List.filled(spoken.size, true), highest = -1, lowest = Int.max_value()
-  for at, line in spoken {
-    invariant every i in 0..at { spoken[i] <= highest }
-    invariant highest == -1 or any i in 0..at { spoken[i] == highest }
-    invariant every i, is_kept in kept { is_kept == (i >= at or follows_earlier(spoken, i)) }
-
-    if line <= highest { kept[at] = false }
-    highest = max(highest, line)
-  }
-
-  for at, line in reverse spoken {
-    invariant every i in at..spoken.size { lowest <= spoken[i] }
-    invariant lowest == Int.max_value() or any i in at..spoken.size { spoken[i] == lowest }
-
-    if line >= lowest { kept[at] = false }
-    lowest = min(lowest, line)
-  }
-
-  kept
-}
-
-spec fn follows_earlier(spoken: [Size], i: Int) -> Bool {
-  0 <= i < spoken.size and every j in 0..i { spoken[j] < spoken[i] }
-}
-
-spec fn precedes_later(spoken: [Size], i: Int) -> Bool {
-  0 <= i < spoken.size and every j in i + 1..spoken.size { spoken[i] < spoken[j] }
-}

@@ -76,8 +76,3 @@ test "a line's words come from the first sheet that has them" {
   expect RunningOrder.of(nights(["a 1 b"]) + [worded, reworded]).lines
     == [Line { label: "a", speaker: "Ann", text: "Hello" }, Line { label: "b", text: "Bye" }]
 }
-
-test "a line loses its place only if it changed sides with another" {
-  expect kept_places([0, 2, 5]) == [true, true, true]
-  expect kept_places([0, 3, 1, 2, 4]) == [true, false, false, false, true]
-}

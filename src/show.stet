@@ -1,4 +1,6 @@
 // A show's pauses, matched across its performances by the lines on either side.
+part sides
+
 import ./pause { Gap, Pause }
 import ./performance { Line, Performance, Timing }
 import ./running_order { RunningOrder }
@@ -125,98 +127,4 @@ pub fn Show.pause_after(self, line: Size) -> Size? {
 
   at = @pauses.partition_point(pause => pause.cue < line)
   if @pauses.get(at)?.cue == line { at } else { none }
-}
-
-// Says of each pause whether a description could be moved there and stay in order on every night.
-// It has to be dependable, and to have kept its place among the other dependable pauses and the
-// `named` ones. Any other line that wandered, such as an ad lib, makes no difference.
-pub fn Show.steady_pauses(self, named: [Size]) -> List<Bool> {
-  claim result.size == @pauses.size
-  claim every at, is_steady in result { is_steady == @is_steady(at, named) }
-
-  var matters = @pauses.map(pause => pause.is_dependable())
-  for done, at in named {
-    invariant every i, pause in @pauses {
-      matters[i] == (pause.is_dependable() or named[..done].has(i))
-    }
-
-    matters[at] = true
-  }
-
-  kept = @kept_places(matters)
-  List.filled_by(@pauses.size, at => @pauses[at].is_dependable() and kept[at])
-}
-
-// Says of each pause whether it's one of the `drafted` ones, and kept its place among them. If two
-// of them changed sides on some night, then moving a description out of either would reverse the
-// two that night, and the running order may only be a guess at which way is right.
-pub fn Show.settled_pauses(self, drafted: [Size]) -> List<Bool> {
-  claim result.size == @pauses.size
-  claim every at, is_settled in result { is_settled == @is_settled(at, drafted) }
-
-  var matters = List.filled(@pauses.size, false)
-  for done, at in drafted {
-    invariant every i, does_matter in matters { does_matter == drafted[..done].has(i) }
-
-    matters[at] = true
-  }
-
-  @kept_places(matters)
-}
-
-// Says of each pause whether it's among those that matter, and never changed sides with another.
-fn Show.kept_places(self, matters: [Bool]) -> List<Bool> {
-  require matters.size == @pauses.size
-  claim result.size == @pauses.size
-  claim every at, is_kept in result {
-    is_kept
-      == (matters[at] and every other, does_matter in matters {
-        not does_matter or not @changed_sides(at, other)
-      })
-  }
-
-  var cue_matters = List.filled(@running_order.lines.size, false)
-  for at, pause in @pauses {
-    invariant every i in 0..at { cue_matters[@pauses[i].cue] == matters[i] }
-    invariant every line, does_matter in cue_matters {
-      if does_matter {
-        any i in 0..at { @pauses[i].cue == line }
-      }
-    }
-
-    cue_matters[pause.cue] = matters[at]
-  }
-
-  var wandered = Set<Size>()
-  for night, order in @spoken {
-    invariant every line: Size {
-      wandered.has(line)
-        == any n in 0..night { running_order.strays(@spoken[n], line, cue_matters) }
-    }
-
-    wandered.extend(running_order.wanderers(order, cue_matters))
-  }
-
-  List.filled_by(@pauses.size, at => matters[at] and not wandered.has(@pauses[at].cue))
-}
-
-// Whether the pause at `first` came before the one at `second` in some performance.
-pub spec fn Show.ever_before(self, first: Int, second: Int) -> Bool {
-  one = @pauses.get(first) else return false
-  other = @pauses.get(second) else return false
-  any order in @spoken { running_order.comes_before(order, one.cue, other.cue) }
-}
-
-pub spec fn Show.changed_sides(self, one: Int, other: Int) -> Bool {
-  @ever_before(max(one, other), min(one, other))
-}
-
-pub spec fn Show.is_steady(self, at: Int, named: [Size]) -> Bool {
-  @pauses.get(at) is some(own) and own.is_dependable() and every other, pause in @pauses {
-    if pause.is_dependable() or named.has(other) { not @changed_sides(at, other) }
-  }
-}
-
-pub spec fn Show.is_settled(self, at: Int, drafted: [Size]) -> Bool {
-  any own in drafted { own == at } and every other in drafted { not @changed_sides(at, other) }
 }

@@ -33,13 +33,18 @@ test "a recording that stops early can't vouch for the rest" {
   expect matched(["a 1 b 2 c", "a 1 b"]) == ["a-b 1000 1000 1000", "b-c 2000 2000 2000 ?"]
 }
 
+test "every line that changed sides with another is found, and no other is" {
+  expect changed_sides_with_any([0, 2, 5]) == [false, false, false]
+  expect changed_sides_with_any([0, 3, 1, 2, 4]) == [false, true, true, true, false]
+}
+
 test "a passage that was played out of order keeps its pauses, but not its order" {
   show = Show.of(nights(["a 1 b 1 c 1 d 1 e 1 f 1 g", "a 1 d 1 e 1 b 1 c 1 f 1 g"]))
   expect show.pauses.map(pause => pause.is_dependable()) == [false, true, false, true, false, true]
   expect show.steady_pauses([]) == [false, false, false, false, false, true]
 }
 
-test "a line that wanders only unsettles the pauses around it if a description names it" {
+test "changing sides with an ad lib only rules out a pause if a description names the ad lib" {
   show = Show.of(nights(["a 1 oh 1 b 1 c 1 d 1 e 1 f", "a 1 b 1 c 1 d 1 oh 1 e 1 f"]))
   expect show.steady_pauses([]) == [false, false, true, true, false, true]
   expect show.steady_pauses([1]) == [false, false, false, false, false, true]
