@@ -10,10 +10,11 @@ import ./show { Show }
 pub data Draft { text: Text, words: Size, pause: Size, earliest: Size, latest: Size? = none }
   where words > 0 and earliest <= pause <= (latest else pause)
 
-const columns = sheet.Columns {
-  required: ["cue", "text"],
-  optional: ["earliest", "latest"],
-  prose: sheet.Prose { column: "text", noun: "description", keeps_marks: true },
+const format = sheet.Format {
+  columns: sheet.Columns { required: ["cue", "text"], optional: ["earliest", "latest"] },
+  quote_rule: :refuse_all,
+  split_check: sheet.SplitCheck { column: "text", noun: "description" },
+  marks_kept_in: "text",
 }
 
 // Returns the drafts in running order. Those with the same cue keep the sheet's order.
@@ -29,7 +30,7 @@ pub fn read(
   }
 
   // No row is lost.
-  claim if succeeds and sheet.rows(text, columns) returns rows {
+  claim if succeeds and sheet.rows(text, format) returns rows {
     result.size == rows.size and every row in rows {
       any draft in result {
         read_draft(row, show, names, is_for_booth) returns read and read == draft
@@ -37,7 +38,7 @@ pub fn read(
     }
   }
 
-  rows = sheet.rows(text, columns)
+  rows = sheet.rows(text, format)
   var drafts = rows.map(row => read_draft(row, show, names, is_for_booth))
   drafts.sort_by(draft => draft.pause)
   drafts

@@ -28,10 +28,9 @@ pub type Performance { pub readonly name: Text, pub readonly timings: List<Timin
     }
   }
 
-const columns = sheet.Columns {
-  required: ["line", "start", "end"],
-  optional: ["speaker", "text"],
-  has_times: true,
+const format = sheet.Format {
+  columns: sheet.Columns { required: ["line", "start", "end"], optional: ["speaker", "text"] },
+  quote_rule: :refuse_if_two_times,
 }
 
 // Two labels name the same line if they have the same key.
@@ -39,14 +38,14 @@ pub fn label_key(label: Str) -> Text { unicode.name_key(label) }
 
 pub fn read(name: Str, text: Str) -> Performance {
   // No row is lost.
-  claim if succeeds and sheet.rows(text, columns) returns rows {
+  claim if succeeds and sheet.rows(text, format) returns rows {
     result.timings.size == rows.size and every row in rows {
       read_timing(row) returns timing and result.timings.has(timing)
     }
   }
 
   var timings = List<Timing>(), seen_at = Map<Text, Int>()
-  rows = sheet.rows(text, columns)
+  rows = sheet.rows(text, format)
   for at, row in rows {
     invariant timings.size == at
       and every i in 0..at { read_timing(rows[i]) returns timing and timing == timings[i] }

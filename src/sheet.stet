@@ -1,6 +1,5 @@
 // The spreadsheets that a describer supplies, as CSV with a header row.
 import csv
-import printf
 import unicode
 import ./clock
 import ./direction
@@ -12,95 +11,125 @@ pub type Row { pub readonly line: Int, cells: Cells }
 
 type Cells = Map<Text, Text>
 
-// The names of the columns that are read, in lower case. Any others are ignored.
-// `has_times` says that each row has a start and an end.
-pub data Columns {
-  required: List<Text>,
-  optional: List<Text>,
-  prose: Prose? = none,
-  has_times: Bool = false,
+// How one kind of sheet is read. `marks_kept_in` is the column that keeps its direction marks.
+pub data Format {
+  columns: Columns,
+  quote_rule: QuoteRule,
+  split_check: SplitCheck? = none,
+  marks_kept_in: Text? = none,
 }
 
-// The column that she reads out, which mustn't lose any of its words to an ignored neighbor. A
-// message calls its cell a `noun`. `keeps_marks` leaves its direction marks in.
-pub data Prose { column: Text, noun: Text, keeps_marks: Bool = false }
+// The names of the columns that are read, in lower case. Any others are ignored.
+pub data Columns { required: List<Text>, optional: List<Text> = [] }
+
+// Two stray quotes, such as ditto marks, make one cell of all the rows between them, which is valid
+// CSV. Such a cell has a line break and a separator. This says which of those cells are refused.
+pub type QuoteRule =
+  | refuse_all
+  | refuse_if_two_times  // Verse is read, since it lacks a hidden row's start and end.
+
+// A column that mustn't lose any of its words to an ignored neighbor. A message calls its cell a
+// `noun`.
+pub data SplitCheck { column: Text, noun: Text }
 
 const separators: List<csv.Separator> = [',', ';', '\t', '|']
 
 // Returns the rows that aren't blank. Column names may be in any case, and in any order.
-pub fn rows(text: Str, columns: Columns) -> List<Row> {
+pub fn rows(text: Str, format: Format) -> List<Row> {
   // The header decides, since the rows may have more punctuation than separators. If nothing makes
   // a header, a guess is only needed to say what's wrong with it.
-  separator =
-    separators.first_where(each => has_header(text, each, columns)) else csv.guess_separator(text)
-  read_rows(text, separator, columns) catch csv.ParseError(error) {
+  separator = separators.first_where(each => makes_header(each, text, format.columns))
+    else csv.guess_separator(text)
+  read_rows(text, separator, format) catch csv.ParseError(error) {
     fail Mistake { line: error.line, message: "{error.kind.message()}" }
   }
 }
 
-fn has_header(text: Str, separator: csv.Separator, columns: Columns) -> Bool {
+// This refuses nothing, since what looks like a mistake may only come of the wrong separator.
+fn makes_header(separator: csv.Separator, text: Str, columns: Columns) -> Bool {
   var reader = csv.reader(text, separator)
-  while (reader.next() catch _ { return false }) {
-    if not is_blank(reader.row) {
-      names = column_names(reader.row)
-      return columns.required.all(column => names.has(column))
-    }
-  }
-
-  false
+  header = read_header(edit reader, _ => {}) catch _ { return false }
+  columns.required.all(column => header.has(column))
 }
 
-fn read_rows(text: Str, separator: csv.Separator, columns: Columns) -> List<Row> {
+fn read_rows(text: Str, separator: csv.Separator, format: Format) -> List<Row> {
   var reader = csv.reader(text, separator)
-  names = if next_filled_row(edit reader, separator, columns) {
-    column_names(reader.row)
-  } else {
-    []
-  }
-
-  for column in columns.required + columns.optional {
-    count = names.count(name => name == column)
-    if count > 1 {
-      fail csv.ParseError { line: reader.line, kind: :duplicate_column }
-    }
-
-    if count == 0 and columns.required.has(column) {
-      fail Mistake { line: reader.line, message: "the header has no column named \"{column}\"" }
-    }
-  }
+  header = read_header(edit reader, at => refuse_stray_quotes(at, separator, format.quote_rule))
+  refuse_wrong_columns(header, reader.line, format.columns)
 
   var found = List<Row>()
-  while next_filled_row(edit reader, separator, columns) {
-    if reader.row.size != names.size {
-      fail csv.ParseError { line: reader.line, kind: :wrong_cell_count }
-    }
-
-    if columns.prose is some(prose) and split_off(reader.row, names, columns) is some(rest) {
-      message = "the {prose.noun} may be split across two cells. "
-        + "Put quotes around the text, or take out the space before \"{tidy(rest)}\""
-      fail Mistake { line: reader.line, message }
-    }
-
-    found.push(Row { line: reader.line, cells: named(reader.row, names, columns) })
+  while reader.next() {
+    refuse_stray_quotes(reader, separator, format.quote_rule)
+    if is_blank(reader.row) { continue }
+    refuse_wrong_cell_count(reader, header)
+    if format.split_check is some(check) { refuse_split(reader, header, format.columns, check) }
+    found.push(Row { line: reader.line, cells: named(reader.row, header, format.marks_kept_in) })
   }
 
   found
 }
 
-// An unquoted separator cuts prose in two. If one half lands in an ignored column, only the
-// space that starts the second half shows it. Returns that half.
-fn split_off(row: [Text], names: [Text], columns: Columns) -> Text? {
-  own = try names.find(try columns.prose?.column)
+// Returns the column names in the first row that isn't blank, if there is one. `check` is called on
+// that row, and on each one before it.
+fn read_header<E>(edit reader: csv.Reader, check: fn(csv.Reader) fails E) -> List<Text> {
+  while reader.next() {
+    check(reader)
+    if not is_blank(reader.row) { return reader.row.map(name => unicode.name_key(name)) }
+  }
+
+  []
+}
+
+fn refuse_wrong_columns(header: [Text], line: Size, columns: Columns) {
+  for column in columns.required + columns.optional {
+    count = header.count(name => name == column)
+    if count > 1 { fail csv.ParseError { line, kind: :duplicate_column } }
+    if count == 0 and columns.required.has(column) {
+      fail Mistake { line, message: "the header has no column named \"{column}\"" }
+    }
+  }
+}
+
+fn refuse_wrong_cell_count(reader: csv.Reader, header: [Text]) {
+  if reader.row.size != header.size {
+    fail csv.ParseError { line: reader.line, kind: :wrong_cell_count }
+  }
+}
+
+fn refuse_stray_quotes(reader: csv.Reader, separator: csv.Separator, rule: QuoteRule) {
+  if reader.row.any(cell => may_hide_rows(cell, separator, rule)) {
+    message = "a quote in this row may take in the rows below it. "
+      + "Mend the quote, or put the cell on one line"
+    fail Mistake { line: reader.line, message }
+  }
+}
+
+fn may_hide_rows(cell: Str, separator: csv.Separator, rule: QuoteRule) -> Bool {
+  if not (cell.has(separator) and (cell.has('\n') or cell.has('\r'))) { return false }
+  match rule {
+    :refuse_all => true
+    :refuse_if_two_times => {
+      pieces = unicode.split_where(cell, c => c is '\n' | '\r' or c == Char(separator))
+      pieces.count(piece => clock.parse(unicode.trim(piece), :down) is not none) >= 2
+    }
+  }
+}
+
+// An unquoted separator cuts a cell in two. If one half lands in an ignored column, only the space
+// that starts the second half shows it.
+fn refuse_split(reader: csv.Reader, header: [Text], columns: Columns, check: SplitCheck) {
+  row = reader.row
+  own = header.find(check.column) else return
   for beside in [own - 1, own + 1] {
-    name = names.get(beside) else continue
+    name = header.get(beside) else continue
     if columns.required.has(name) or columns.optional.has(name) { continue }
     second = row[max(own, beside)]
     if is_filled(row[own]) and is_filled(row[beside]) and starts_with_space(second) {
-      return second
+      message = "the {check.noun} may be split across two cells. "
+        + "Put quotes around the text, or take out the space before \"{tidy(second)}\""
+      fail Mistake { line: reader.line, message }
     }
   }
-
-  none
 }
 
 fn starts_with_space(cell: Str) -> Bool {
@@ -109,52 +138,29 @@ fn starts_with_space(cell: Str) -> Bool {
 
 fn is_filled(cell: Str) -> Bool { not unicode.trim(cell).is_empty() }
 
-fn named(row: [Text], names: [Text], columns: Columns) -> Cells {
+fn is_blank(row: [Text]) -> Bool { not row.any(cell => is_filled(cell)) }
+
+fn named(row: [Text], header: [Text], marks_kept_in: Text?) -> Cells {
   var cells = Cells()
-  for index, name in names {
-    keeps_marks = columns.prose is some(prose) and prose.keeps_marks and prose.column == name
-    cells[name] = if keeps_marks { tidy_with_marks(row[index]) } else { tidy(row[index]) }
+  for index, name in header {
+    cells[name] = tidy(row[index], keeps_marks: marks_kept_in == name)
   }
 
   cells
 }
 
-fn column_names(header: [Text]) -> List<Text> { header.map(name => unicode.name_key(name)) }
-
-fn is_blank(row: [Text]) -> Bool { not row.any(cell => is_filled(cell)) }
-
-fn next_filled_row(edit reader: csv.Reader, separator: csv.Separator, columns: Columns) -> Bool {
-  while reader.next() {
-    if reader.row.any(cell => may_hide_rows(cell, separator, columns)) {
-      message = "a quote in this row may take in the rows below it. "
-        + "Mend the quote, or put the cell on one line"
-      fail Mistake { line: reader.line, message }
-    }
-
-    if not is_blank(reader.row) { return true }
-  }
-
-  false
-}
-
-// Two stray quotes, such as ditto marks, make one cell of all that's between them, which is valid
-// CSV. A speech in verse has line breaks and commas too, but it lacks a hidden row's start and end.
-fn may_hide_rows(cell: Str, separator: csv.Separator, columns: Columns) -> Bool {
-  if not (cell.has(separator) and (cell.has('\n') or cell.has('\r'))) { return false }
-  pieces = unicode.split_where(cell, c => c is '\n' | '\r' or c == Char(separator))
-  not columns.has_times
-    or pieces.count(piece => clock.parse(unicode.trim(piece), :down) is not none) >= 2
-}
-
 // Puts a cell on one line, and makes it safe to print in a terminal.
-fn tidy(cell: Str) -> Text { printf.replace_control_chars(unicode.words(cell).join(" ")) }
+fn tidy(cell: Str, keeps_marks: Bool = false) -> Text {
+  one_line = unicode.words(cell).join(" ")
 
-fn tidy_with_marks(cell: Str) -> Text {
+  // Most cells are printable ASCII, and copying those again would slow a large show.
+  if one_line.bytes.all(byte => byte is ' '..='~') { return one_line }
+
   var tidied = ""
-  for c in unicode.words(cell).join(" ").chars {
-    tidied.push_char(
-      if c.is_unsafe_to_print() and not direction.is_mark(c) { '\u{fffd}' } else { c }
-    )
+  tidied.reserve(one_line.size)
+  for c in one_line.chars {
+    is_replaced = c.is_unsafe_to_print() and not (keeps_marks and direction.is_mark(c))
+    tidied.push_char(if is_replaced { '\u{fffd}' } else { c })
   }
 
   tidied

@@ -10,20 +10,20 @@ pub type Names { full_forms: Map<Text, Text> }
 
 data Name { short: Text, full: Text }
 
-const columns = sheet.Columns {
-  required: ["short", "full"],
-  optional: [],
-  prose: sheet.Prose { column: "full", noun: "full form" },
+const format = sheet.Format {
+  columns: sheet.Columns { required: ["short", "full"] },
+  quote_rule: :refuse_all,
+  split_check: sheet.SplitCheck { column: "full", noun: "full form" },
 }
 
 pub fn read(text: Str) -> Names {
   // Each row's short form has that row's full form, so none is lost or replaced by another.
-  claim if succeeds and sheet.rows(text, columns) returns rows {
+  claim if succeeds and sheet.rows(text, format) returns rows {
     result.full_forms.size == rows.size and every row in rows { is_kept(row, result.full_forms) }
   }
 
   var full_forms = Map<Text, Text>(), seen_at = Map<Text, Int>()
-  rows = sheet.rows(text, columns)
+  rows = sheet.rows(text, format)
   for at, row in rows {
     invariant full_forms.size == at and every i in 0..at { is_kept(rows[i], full_forms) }
     invariant every key, _ in full_forms { seen_at.has(key) }
