@@ -5,23 +5,35 @@ import server/scenarios {
 }
 import ./fixtures { stray_quote, timing_sheet }
 
-const descriptions = """
+// The machine's disk starts out empty.
+fn with_tool(scene: fn()) { scenarios.run(main, autostart: false, scene) }
+
+// The sample is for tests that need some show, and don't mind which. It has a description with each
+// verdict.
+const sample_command = "fri.csv sat.csv sun.csv --rate 120 -d drafts.csv"
+const sample_friday = "a 2 b 2 c 4 d 3 e"
+const sample_drafts = """
   cue,earliest,text
   a,,She sits.
   b,a,He hides the letter behind the clock.
   d,,Dusk falls.
   """
 
-const command = "fri.csv sat.csv sun.csv --rate 120 -d drafts.csv"
+fn write_sample(drafts: Str = sample_drafts) {
+  write_file("fri.csv", timing_sheet(sample_friday))
+  write_file("sat.csv", timing_sheet("a 1.5 b 2.5 c 5 d 0.2 oh 1 e"))
+  write_file("sun.csv", timing_sheet("a 3 b 4 c 4.5 d 4 e"))
+  write_file("drafts.csv", drafts)
+}
 
-fn with_tool(scene: fn()) {
-  scenarios.run(main, autostart: false, () => {
-    write_file("fri.csv", timing_sheet("a 2 b 2 c 4 d 3 e"))
-    write_file("sat.csv", timing_sheet("a 1.5 b 2.5 c 5 d 0.2 oh 1 e"))
-    write_file("sun.csv", timing_sheet("a 3 b 4 c 4.5 d 4 e"))
-    write_file("drafts.csv", descriptions)
-    scene()
-  })
+// Returns a page that was saved with `-o out`.
+fn page(number: Int) -> Text {
+  read_file("out/page-00{number}.svg") else panic("no such page")
+}
+
+// Returns the first three of those pages, with none for any that's missing.
+fn saved_pages() -> List<Text?> {
+  [1, 2, 3].map(number => read_file("out/page-00{number}.svg"))
 }
 
 test "the report gives each description's verdict" with scenarios {
@@ -46,26 +58,31 @@ test "the report gives each description's verdict" with scenarios {
 
     """
   with_tool(() => {
-    expect run_command(command) == CommandResult { stdout: expected }
+    write_sample()
+    expect run_command(sample_command) == CommandResult { stdout: expected }
   })
 }
 
 test "--reach limits how far a description is moved" with scenarios {
   with_tool(() => {
-    expect run_command("{command} --reach 5").stdout.contains("Move it later")
-    expect run_command("{command} --reach 4").stdout
+    write_sample()
+    expect run_command("{sample_command} --reach 5").stdout.contains("Move it later")
+    expect run_command("{sample_command} --reach 4").stdout
       .contains("holds 4.\n  There's no move to suggest within 4 s")
   })
 }
 
 test "a single performance comes with a warning" with scenarios {
   with_tool(() => {
+    write_file("fri.csv", timing_sheet(sample_friday))
     expect run_command("fri.csv -r 120").stdout.starts_with("Only one performance")
   })
 }
 
 test "a performance can't vouch for itself by being named twice" with scenarios {
   with_tool(() => {
+    write_file("fri.csv", timing_sheet(sample_friday))
+    write_file("sat.csv", timing_sheet("a 1 b"))
     expect run_command("fri.csv sat.csv fri.csv -r 120") == CommandResult {
       exit_code: 2,
       stderr: "room: fri.csv is named twice. Name each performance once\n",
@@ -78,9 +95,9 @@ test "sheets that each numbered their own rows aren't compared" with scenarios {
     header = "line,start,end,speaker\n"
     write_file("mon.csv", "{header}1,0,2,MARA\n2,3,5,TOM\n3,9,11,MARA\n4,11.5,13,TOM\n")
     write_file("tue.csv", "{header}1,0,2,MARA\n2,2,3,MARA\n3,7,9,TOM\n4,9.5,11,MARA\n5,12,13,TOM\n")
-    write_file("d.csv", "cue,text\n2,Tom drips in the doorway.\n")
+    write_sample(drafts: "cue,text\n2,Tom drips in the doorway.\n")
     week = each("mon.csv tue.csv", "fri.csv mon.csv sat.csv tue.csv sun.csv")
-    expect run_command("{week} -r 120 -d d.csv --script") == CommandResult {
+    expect run_command("{week} -r 120 -d drafts.csv --script") == CommandResult {
       exit_code: 1,
       stderr: "room: tue.csv:3: \"2\" is spoken by \"MARA\" here, but by \"TOM\" in mon.csv. "
         + "Give a line the same label and speaker in every performance\n",
@@ -90,6 +107,8 @@ test "sheets that each numbered their own rows aren't compared" with scenarios {
 
 test "files with the same name are told apart by their folders" with scenarios {
   with_tool(() => {
+    write_file("fri.csv", timing_sheet(sample_friday))
+    write_file("drafts.csv", sample_drafts)
     write_file("may/fri.csv", timing_sheet("a 2 b 2 c"))
     expect run_command("fri.csv may/fri.csv -r 120 -d drafts.csv").stdout
       .contains("In may/fri, no pause was timed after d.")
@@ -98,6 +117,7 @@ test "files with the same name are told apart by their folders" with scenarios {
 
 test "a sheet or its name can't send codes to the terminal" with scenarios {
   with_tool(() => {
+    write_file("fri.csv", timing_sheet(sample_friday))
     write_file("mon\u{1b}.csv", timing_sheet("a 2 b\u{1b}[2J"))
     write_file("drafts.csv", "cue,text\na,She \u{1b}[8msits.")
     printed = run_command("fri.csv mon\u{1b}.csv -r 120 -d drafts.csv").stdout
@@ -111,7 +131,7 @@ test "a description keeps its direction marks, which aren't words or breaks" wit
     first = "תום יורה על Mara\u{200f} ואז בורח"
     second = "תום \u{200e} יו\u{200f}שב."
     write_file("mon.csv", "line,start,end\nL1,0,1\nL2,5,6\nL3,10,11\nL4,20,21\n")
-    write_file("d.csv", "cue,text\nL1,{first}\nL2,{second}\n")
+    write_file("drafts.csv", "cue,text\nL1,{first}\nL2,{second}\n")
     expected = """
       L1: SAFE: {first}
         Pause before L2: shortest 4 s, typical 4 s, longest 4 s.
@@ -125,8 +145,8 @@ test "a description keeps its direction marks, which aren't words or breaks" wit
       2 descriptions at 120 words a minute: 2 safe, 0 too long, 0 unsure.
 
       """
-    expect run_command("mon.csv -r 120 -d d.csv -o out") == CommandResult { stdout: expected }
-    script = run_command("mon.csv -r 120 -d d.csv --script").stdout
+    expect run_command("mon.csv -r 120 -d drafts.csv -o out") == CommandResult { stdout: expected }
+    script = run_command("mon.csv -r 120 -d drafts.csv --script").stdout
     for text in [first, second] {
       expect page(1).contains(">{text}<") and script.contains("  SAY: {text}\n")
     }
@@ -135,14 +155,14 @@ test "a description keeps its direction marks, which aren't words or breaks" wit
 
 test "a mistake names its file and line" with scenarios {
   with_tool(() => {
-    write_file("drafts.csv", "cue,text\nz,Dusk.")
-    expect run_command(command) == CommandResult {
+    write_sample(drafts: "cue,text\nz,Dusk.")
+    expect run_command(sample_command) == CommandResult {
       exit_code: 1,
       stderr: "room: drafts.csv:2: no performance has a line \"z\"\n",
     }
 
     write_file("sat.csv", "line,start,end\na,2,1")
-    expect run_command(command)
+    expect run_command(sample_command)
       == CommandResult { exit_code: 1, stderr: "room: sat.csv:2: \"a\" ends before it starts\n" }
   })
 }
@@ -153,8 +173,8 @@ test "half a description isn't judged, with the rest taken for a note" with scen
       ("cue,text,notes\na,He sits, then draws a knife.\n", 2, "then draws a knife."),
       ("cue;notes;text\na;;She nods.\nb;He sits; she draws a knife.\n", 3, "she draws a knife."),
     )
-    write_file("drafts.csv", sheet_text)
-    expect run_command(command) == CommandResult {
+    write_sample(drafts: sheet_text)
+    expect run_command(sample_command) == CommandResult {
       exit_code: 1,
       stderr: "room: drafts.csv:{line}: the description may be split across two cells. "
         + "Put quotes around the text, or take out the space before \"{rest}\"\n",
@@ -165,7 +185,7 @@ test "half a description isn't judged, with the rest taken for a note" with scen
 test "stray quotes don't hide a timed line, a description or a name" with scenarios {
   with_tool(() => {
     write_file("mon.csv", "line,start,end\nL1,0,1\nL2,5,6\nL3,10,11\nL4,20,21\n")
-    write_file("d.csv", "cue,text\nL1,She unfolds the letter.\n")
+    write_file("drafts.csv", "cue,text\nL1,She unfolds the letter.\n")
     write_file("names.csv", "short,full\nM,Mara\n")
     letter = """
       line,speaker,text,start,end
@@ -176,11 +196,11 @@ test "stray quotes don't hide a timed line, a description or a name" with scenar
       """
     (file, sheet_text) = each(
       ("mon.csv", letter),
-      ("d.csv", "cue,text\nL1,Tom knocks.\nL2,\"\nL3,\"\n"),
+      ("drafts.csv", "cue,text\nL1,Tom knocks.\nL2,\"\nL3,\"\n"),
       ("names.csv", "short,full\nM,Mara\nMa,\"\nMar,\"\n"),
     )
     write_file(file, sheet_text)
-    expect run_command("mon.csv -r 60 -d d.csv --names names.csv")
+    expect run_command("mon.csv -r 60 -d drafts.csv --names names.csv")
       == CommandResult { exit_code: 1, stderr: "room: {file}:3: {stray_quote}\n" }
   })
 }
@@ -330,7 +350,7 @@ test "the script gives each cue's last words, and drops the phrases that don't f
         """,
     )
     write_file(
-      "d.csv",
+      "drafts.csv",
       """
         cue,text
         up,"A [cold] kitchen[, lit by one lamp]."
@@ -360,7 +380,8 @@ test "the script gives each cue's last words, and drops the phrases that don't f
       4 descriptions: 4 to say, 0 if quiet, 0 left out.
 
       """
-    expect run_command("mon.csv -r 120 -d d.csv --script") == CommandResult { stdout: expected }
+    expect run_command("mon.csv -r 120 -d drafts.csv --script")
+      == CommandResult { stdout: expected }
   })
 }
 
@@ -370,7 +391,7 @@ test "the script makes room for the next description, and lists those that it le
     write_file("mon.csv", "line,start,end\nA,0,2\nB,6,8\nC,11,12\nD,13,14\nE,14,15\n")
     write_file("tue.csv", "line,start,end\nA,0,2\nB,7,9\nC,12.5,14\nD,15,16\nE,16,17\n")
     write_file(
-      "d.csv",
+      "drafts.csv",
       """
         cue,text
         A,"He sits[, slowly and heavily]."
@@ -402,7 +423,7 @@ test "the script makes room for the next description, and lists those that it le
       6 descriptions: 4 to say, 0 if quiet, 2 left out.
 
       """
-    expect run_command("mon.csv tue.csv -r 120 -d d.csv --script")
+    expect run_command("mon.csv tue.csv -r 120 -d drafts.csv --script")
       == CommandResult { stdout: expected }
   })
 }
@@ -423,7 +444,7 @@ test "the script takes moves from either side, and says what to wait for" with s
         """,
     )
     write_file(
-      "d.csv",
+      "drafts.csv",
       """
         cue,earliest,text
         A,,"Tom pockets an envelope[, unseen]."
@@ -448,7 +469,8 @@ test "the script takes moves from either side, and says what to wait for" with s
       4 descriptions: 4 to say, 0 if quiet, 0 left out.
 
       """
-    expect run_command("mon.csv -r 120 -d d.csv --script") == CommandResult { stdout: expected }
+    expect run_command("mon.csv -r 120 -d drafts.csv --script")
+      == CommandResult { stdout: expected }
   })
 }
 
@@ -457,7 +479,7 @@ test "the script moves an unsure description, or else has it said if quiet" with
     write_file("mon.csv", "line,start,end\nA,0,2\nB,5,7\nC,8,10\nD,14,16\nE,19,20\nF,21,22\n")
     write_file("tue.csv", "line,start,end\nA,0,2\nx,4,4.5\nB,5,7\nC,8,10\nD,15,17\nF,21,22\n")
     write_file(
-      "d.csv",
+      "drafts.csv",
       """
         cue,text
         A,Edie bustles in.
@@ -480,7 +502,7 @@ test "the script moves an unsure description, or else has it said if quiet" with
       3 descriptions: 1 to say, 1 if quiet, 1 left out.
 
       """
-    expect run_command("mon.csv tue.csv -r 120 -d d.csv --script")
+    expect run_command("mon.csv tue.csv -r 120 -d drafts.csv --script")
       == CommandResult { stdout: expected }
   })
 }
@@ -489,7 +511,7 @@ test "the script moves nothing past a latest cue on any night" with scenarios {
   with_tool(() => {
     write_file("mon.csv", "line,start,end\nA,0,2\nB,3,4\nC,4,5\nD,10,11\nKnock,11,12\nE,12,13\n")
     write_file("tue.csv", "line,start,end\nA,0,2\nB,3,4\nKnock,4,5\nC,5,6\nD,11,12\nE,12,13\n")
-    write_file("d.csv", "cue,latest,text\nA,Knock,Edie creeps to the door.\n")
+    write_file("drafts.csv", "cue,latest,text\nA,Knock,Edie creeps to the door.\n")
     expected = """
       LEFT OUT A, CUT 3 WORDS: Edie creeps to the door.
 
@@ -497,7 +519,7 @@ test "the script moves nothing past a latest cue on any night" with scenarios {
       1 description: 0 to say, 0 if quiet, 1 left out.
 
       """
-    expect run_command("mon.csv tue.csv -r 120 -d d.csv --script")
+    expect run_command("mon.csv tue.csv -r 120 -d drafts.csv --script")
       == CommandResult { stdout: expected }
   })
 }
@@ -507,7 +529,7 @@ test "descriptions keep the order of the one night that had both of their cues" 
     write_file("mon.csv", timing_sheet("L1 5 L2 15 L4 5 L5 5 L6"))
     write_file("tue.csv", timing_sheet("L1 15 L3 5 L4 5 L5 5 L6"))
     write_file("wed.csv", timing_sheet("L1 5 L2 5 L3 5 L4 15 L6"))
-    write_file("d.csv", "cue,earliest,text\nL2,,Tom draws a knife.\nL3,L2,He drops it.\n")
+    write_file("drafts.csv", "cue,earliest,text\nL2,,Tom draws a knife.\nL3,L2,He drops it.\n")
     expected = """
       After L2
         IF QUIET: Tom draws a knife.
@@ -521,13 +543,13 @@ test "descriptions keep the order of the one night that had both of their cues" 
       2 descriptions: 0 to say, 2 if quiet, 0 left out.
 
       """
-    week = "mon.csv tue.csv wed.csv -r 120 -d d.csv"
+    week = "mon.csv tue.csv wed.csv -r 120 -d drafts.csv"
     expect run_command("{week} --script") == CommandResult { stdout: expected }
 
-    write_file("d.csv", "cue,earliest,text\nL2,L3,Tom draws a knife.\n")
+    write_file("drafts.csv", "cue,earliest,text\nL2,L3,Tom draws a knife.\n")
     expect run_command(week) == CommandResult {
       exit_code: 1,
-      stderr: "room: d.csv:2: the cue \"L2\" comes before the earliest, \"L3\"\n",
+      stderr: "room: drafts.csv:2: the cue \"L2\" comes before the earliest, \"L3\"\n",
     }
   })
 }
@@ -539,7 +561,7 @@ test "a chain of nights orders two cues, and where nights differ, the first does
     write_file("wed.csv", timing_sheet("A 6 B 6 C"))
     write_file("thu.csv", timing_sheet("C 6 D 6 E"))
     write_file(
-      "d.csv",
+      "drafts.csv",
       "cue,text\nG,She bolts it.\nF,She shuts the door.\nD,He drops it.\nB,Tom draws a knife.\n",
     )
     expected = """
@@ -563,13 +585,14 @@ test "a chain of nights orders two cues, and where nights differ, the first does
       4 descriptions: 0 to say, 4 if quiet, 0 left out.
 
       """
-    expect run_command("mon.csv tue.csv wed.csv thu.csv -r 120 -d d.csv --script")
+    expect run_command("mon.csv tue.csv wed.csv thu.csv -r 120 -d drafts.csv --script")
       == CommandResult { stdout: expected }
   })
 }
 
 test "--script needs descriptions" with scenarios {
   with_tool(() => {
+    write_file("fri.csv", timing_sheet(sample_friday))
     outcome = run_command("fri.csv -r 120 --script -o out")
     expect outcome.exit_code == 2 and outcome.stderr.contains("--script needs --descriptions")
     expect outcome.stdout == "" and read_file("out/page-001.svg") is none
@@ -578,16 +601,14 @@ test "--script needs descriptions" with scenarios {
 
 test "--script doesn't change the pages" with scenarios {
   with_tool(() => {
-    write_file(
-      "drafts.csv",
-      "cue,text\na,She [very slowly] sits.\nb,He hides the [torn] letter again.",
-    )
-    expect run_command("{command} -o out").exit_code == 0
+    write_sample(drafts: "cue,text\na,She [very slowly] sits.\nb,He hides the [torn] letter again.")
+    expect run_command("{sample_command} -o out").exit_code == 0
     charted = saved_pages()
     expect page(1).contains("She [very slowly] sits.") and page(1).contains(">CUT 1 WORD<")
 
     expect run_command("fri.csv -r 90 -o out").exit_code == 0
-    expect run_command("{command} --script -o out") == run_command("{command} --script")
+    expect run_command("{sample_command} --script -o out")
+      == run_command("{sample_command} --script")
     expect saved_pages() == charted
   })
 }
@@ -601,8 +622,8 @@ test "only the script refuses wrong brackets, and it leaves the chart whole" wit
       ("She [very [slowly]] stands.", unpaired),
       ("[She stands] [slowly].", "the description has no word outside its square brackets"),
     )
-    write_file("drafts.csv", "cue,text\na,He [slowly] sits.\nb,{text}\n")
-    expect run_command("{command} -o out").stdout.contains("b: SAFE: {text}\n")
+    write_sample(drafts: "cue,text\na,He [slowly] sits.\nb,{text}\n")
+    expect run_command("{sample_command} -o out").stdout.contains("b: SAFE: {text}\n")
     earlier = saved_pages()
 
     expect run_command("fri.csv -r 90 -d drafts.csv --script -o out")
@@ -617,7 +638,10 @@ test "the script writes out each short form" with scenarios {
       "mon.csv",
       "line,start,end,speaker,text\nA,0,2,MARA,It's open.\nB,12,14,TOM,Good evening.\nC,24,25,,\n",
     )
-    write_file("d.csv", "cue,text\nA,@M lets @H in.\nB,\"@h takes @m's hand[, watched by @T].\"\n")
+    write_file(
+      "drafts.csv",
+      "cue,text\nA,@M lets @H in.\nB,\"@h takes @m's hand[, watched by @T].\"\n",
+    )
     write_file("names.csv", "short,full\nM,Mara\nH,the harbor master\nT,Tom\nE,Edie\n")
     expected = """
       After A (MARA): It's open.
@@ -632,7 +656,7 @@ test "the script writes out each short form" with scenarios {
       2 descriptions: 2 to say, 0 if quiet, 0 left out.
 
       """
-    expect run_command("mon.csv -r 120 -d d.csv --names names.csv --script")
+    expect run_command("mon.csv -r 120 -d drafts.csv --names names.csv --script")
       == CommandResult { stdout: expected }
   })
 }
@@ -653,7 +677,7 @@ test "names are written out in every kind of line" with scenarios {
   with_tool(() => {
     write_named_run()
     write_file(
-      "d.csv",
+      "drafts.csv",
       "cue,text\nA,@T hands @M the sealed envelope.\nC,@M [slowly] nods[ at @T].\nD,@E comes in.\nF,@E stares at @T[ and @M].\n",
     )
     expected = """
@@ -675,7 +699,7 @@ test "names are written out in every kind of line" with scenarios {
       4 descriptions: 2 to say, 1 if quiet, 1 left out.
 
       """
-    expect run_command("mon.csv tue.csv -r 120 -d d.csv --names names.csv --script")
+    expect run_command("mon.csv tue.csv -r 120 -d drafts.csv --names names.csv --script")
       == CommandResult { stdout: expected }
   })
 }
@@ -683,7 +707,7 @@ test "names are written out in every kind of line" with scenarios {
 test "the findings show the short forms" with scenarios {
   with_tool(() => {
     write_named_run()
-    write_file("d.csv", "cue,text\nA,@T hands @M the sealed envelope.\nC,@M nods at @T.\n")
+    write_file("drafts.csv", "cue,text\nA,@T hands @M the sealed envelope.\nC,@M nods at @T.\n")
     expected = """
       A: CUT 2 WORDS: @T hands @M the sealed envelope.
         Pause before B: shortest 2 s, typical 2.25 s, longest 2.5 s.
@@ -698,7 +722,7 @@ test "the findings show the short forms" with scenarios {
       2 descriptions at 120 words a minute: 1 safe, 1 too long, 0 unsure.
 
       """
-    expect run_command("mon.csv tue.csv -r 120 -d d.csv --names names.csv")
+    expect run_command("mon.csv tue.csv -r 120 -d drafts.csv --names names.csv")
       == CommandResult { stdout: expected }
   })
 }
@@ -709,7 +733,10 @@ test "only a description's own short forms are written out" with scenarios {
       "mon.csv",
       "line,start,end,speaker,text\nA,0,2,@M,Write to @Mo or @nobody.\nB,12,14,,\nC,24,25,,\n",
     )
-    write_file("d.csv", "cue,text\nA,\"@Mo, @M and @G2 meet @ noon.\"\nB,@é reads the sign: @S.\n")
+    write_file(
+      "drafts.csv",
+      "cue,text\nA,\"@Mo, @M and @G2 meet @ noon.\"\nB,@é reads the sign: @S.\n",
+    )
     write_file("names.csv", "short,full\nM,Mara\nMo,Maureen\nG2,Gus\nÉ,Émile\nS,@M\n")
     expected = """
       After A (@M): Write to @Mo or @nobody.
@@ -724,7 +751,7 @@ test "only a description's own short forms are written out" with scenarios {
       2 descriptions: 2 to say, 0 if quiet, 0 left out.
 
       """
-    expect run_command("mon.csv -r 120 -d d.csv --names names.csv --script")
+    expect run_command("mon.csv -r 120 -d drafts.csv --names names.csv --script")
       == CommandResult { stdout: expected }
   })
 }
@@ -732,7 +759,7 @@ test "only a description's own short forms are written out" with scenarios {
 test "without --names, an @ is ordinary text" with scenarios {
   with_tool(() => {
     write_file("mon.csv", "line,start,end\nA,0,2\nB,12,14\nC,24,25\n")
-    write_file("d.csv", "cue,text\nA,@M lets @H in.\n")
+    write_file("drafts.csv", "cue,text\nA,@M lets @H in.\n")
     expected = """
       After A
         SAY: @M lets @H in.
@@ -742,14 +769,15 @@ test "without --names, an @ is ordinary text" with scenarios {
       1 description: 1 to say, 0 if quiet, 0 left out.
 
       """
-    expect run_command("mon.csv -r 120 -d d.csv --script") == CommandResult { stdout: expected }
+    expect run_command("mon.csv -r 120 -d drafts.csv --script")
+      == CommandResult { stdout: expected }
   })
 }
 
 test "a description is only safe if there's time for its full forms" with scenarios {
   with_tool(() => {
     write_file("mon.csv", timing_sheet("A 2 B 2 C 4 D"))
-    write_file("d.csv", "cue,text\nA,@M lets @H in.\n")
+    write_file("drafts.csv", "cue,text\nA,@M lets @H in.\n")
     write_file("names.csv", "short,full\nM,Mara\nH,the harbor master\n")
     expected = """
       A: CUT 2 WORDS: @M lets @H in.
@@ -761,7 +789,7 @@ test "a description is only safe if there's time for its full forms" with scenar
       1 description at 120 words a minute: 0 safe, 1 too long, 0 unsure.
 
       """
-    named = "mon.csv -r 120 -d d.csv --names names.csv"
+    named = "mon.csv -r 120 -d drafts.csv --names names.csv"
     expect run_command("{named} -o out") == CommandResult { stdout: expected }
     expect page(1).contains(">@M lets @H in.<") and not page(1).contains("harbor")
     expect page(1).contains(">6 words from after A: @M lets @H in.<")
@@ -776,12 +804,12 @@ test "a description is only safe if there's time for its full forms" with scenar
 test "a wrong name is refused with or without --script, and leaves the chart whole" with scenarios {
   with_tool(() => {
     write_file("mon.csv", "line,start,end\nA,0,2\nB,12,14\nC,24,25\n")
-    write_file("d.csv", "cue,text\nA,@M sits.\nB,@Mo stands.\n")
-    expect run_command("mon.csv -r 90 -d d.csv -o out").exit_code == 0
+    write_file("drafts.csv", "cue,text\nA,@M sits.\nB,@Mo stands.\n")
+    expect run_command("mon.csv -r 90 -d drafts.csv -o out").exit_code == 0
     earlier = saved_pages()
 
     (rows, message) = each(
-      ("", `d.csv:3: the names sheet has no short form "Mo"`),
+      ("", `drafts.csv:3: the names sheet has no short form "Mo"`),
       (
         "T,Tom\nm,Maureen\n",
         `names.csv:4: "m" is on line 2 too. Give each name its own short form`,
@@ -791,17 +819,18 @@ test "a wrong name is refused with or without --script, and leaves the chart who
       ("T,...\n", "names.csv:3: the full form has no words"),
     )
     write_file("names.csv", "short,full\nM,Mara\n{rows}")
-    expect run_command("mon.csv -r 120 -d d.csv --names names.csv -o out{each("", " --script")}")
-      == CommandResult { exit_code: 1, stderr: "room: {message}\n" }
+    expect run_command(
+      "mon.csv -r 120 -d drafts.csv --names names.csv -o out{each("", " --script")}"
+    ) == CommandResult { exit_code: 1, stderr: "room: {message}\n" }
     expect saved_pages() == earlier
   })
 }
 
 test "half a name isn't scripted, with the rest taken for a note" with scenarios {
   with_tool(() => {
-    write_file("drafts.csv", "cue,text\na,@H nods.\n")
+    write_sample(drafts: "cue,text\na,@H nods.\n")
     write_file("names.csv", "short,full,notes\nM,Mara,\nH,the old, retired harbor master\n")
-    expect run_command("{command} --names names.csv --script") == CommandResult {
+    expect run_command("{sample_command} --names names.csv --script") == CommandResult {
       exit_code: 1,
       stderr: "room: names.csv:3: the full form may be split across two cells. "
         + "Put quotes around the text, or take out the space before \"retired harbor master\"\n",
@@ -815,7 +844,7 @@ test "verse, a paraphrase, a blank speaker and a quoted full form are all read" 
     verse = "\"Come, Tom, come home,\n1912, remember, love?\""
     write_file("mon.csv", "{header}A,MARA,{verse},0,4\nB,TOM,I do.,10,12\nC,,,16,17\n")
     write_file("tue.csv", "{header}A,Mara,Come home.,0,4\nB,,Yes.,9,12\nC,EDIE,,16,17\n")
-    write_file("d.csv", "cue,text\nA,\"@H nods\nand sits.\"\nB,She turns.\n")
+    write_file("drafts.csv", "cue,text\nA,\"@H nods\nand sits.\"\nB,She turns.\n")
     write_file("names.csv", "short,full,notes\nH,\"the old, retired harbor master\",from act two\n")
     expected = """
       After A (MARA): Come, Tom, come home, 1912, remember, love?
@@ -830,13 +859,14 @@ test "verse, a paraphrase, a blank speaker and a quoted full form are all read" 
       2 descriptions: 2 to say, 0 if quiet, 0 left out.
 
       """
-    expect run_command("mon.csv tue.csv -r 120 -d d.csv --names names.csv --script")
+    expect run_command("mon.csv tue.csv -r 120 -d drafts.csv --names names.csv --script")
       == CommandResult { stdout: expected }
   })
 }
 
 test "the names sheet is read even if there are no descriptions" with scenarios {
   with_tool(() => {
+    write_file("fri.csv", timing_sheet(sample_friday))
     named = "fri.csv -r 120 --names names.csv"
     expect run_command(named)
       == CommandResult { exit_code: 2, stderr: "room: \"names.csv\": no such file or folder\n" }
@@ -849,6 +879,7 @@ test "the names sheet is read even if there are no descriptions" with scenarios 
 
 test "a wrong command line or a missing file exits with 2" with scenarios {
   with_tool(() => {
+    write_file("fri.csv", timing_sheet(sample_friday))
     expect run_command("mon.csv -r 120")
       == CommandResult { exit_code: 2, stderr: "room: \"mon.csv\": no such file or folder\n" }
     for arguments in ["fri.csv", "-r 120", "fri.csv -r 0", "fri.csv -r fast"] {
@@ -859,18 +890,10 @@ test "a wrong command line or a missing file exits with 2" with scenarios {
   })
 }
 
-// A performance with enough pauses for three pages.
-fn long_sheet() -> Text {
-  timing_sheet(List.filled_by(35, at => "line{at}").join(" 2 "))
-}
-
-fn page(number: Int) -> Text {
-  read_file("out/page-00{number}.svg") else panic("no such page")
-}
-
 test "the chart is saved beside the report" with scenarios {
   with_tool(() => {
-    expect run_command("{command} -o out --title Hamlet") == run_command(command)
+    write_sample()
+    expect run_command("{sample_command} -o out --title Hamlet") == run_command(sample_command)
     expect page(1).contains("<title>Hamlet. Page 1 of 1</title>")
     expect page(1).contains(">shortest 1.5 s, typical 2 s, longest 3 s<")
     expect page(1).contains(">Dependable for 3 words, 1 to spare<")
@@ -881,9 +904,9 @@ test "the chart is saved beside the report" with scenarios {
 test "a Hebrew description reads from the right, though it has a Latin name" with scenarios {
   with_tool(() => {
     text = each("תום יורה על Mara ואז בורח", "@M נותנת מכתב אל @T")
-    write_file("drafts.csv", "cue,text\nc,{text}\n")
+    write_sample(drafts: "cue,text\nc,{text}\n")
     write_file("names.csv", "short,full\nM,Mara the lighthouse keeper\nT,Tom\n")
-    expect run_command("{command} --names names.csv -o out").exit_code == 0
+    expect run_command("{sample_command} --names names.csv -o out").exit_code == 0
     [drawn] =
       page(1).lines().filter(line => line.contains(">{text}<")) else panic("it's drawn once")
     expect drawn.contains(" direction='rtl'")
@@ -900,8 +923,14 @@ test "--all also charts the breaths" with scenarios {
   })
 }
 
+// A performance with enough pauses for three pages.
+fn long_sheet() -> Text {
+  timing_sheet(List.filled_by(35, at => "line{at}").join(" 2 "))
+}
+
 test "pages from an earlier draft are removed, and nothing else is" with scenarios {
   with_tool(() => {
+    write_sample()
     write_file("long.csv", long_sheet())
     expect run_command("long.csv -r 120 -o out").exit_code == 0
     expect page(3).contains("Page 3 of 3")
@@ -909,7 +938,7 @@ test "pages from an earlier draft are removed, and nothing else is" with scenari
     write_file("out/page-3.svg", page(3))
     write_file("out/page-000.svg", page(3))
 
-    expect run_command("{command} -o out").exit_code == 0
+    expect run_command("{sample_command} -o out").exit_code == 0
     expect page(1).contains("Page 1 of 1")
     expect read_file("out/page-002.svg") is none and read_file("out/page-003.svg") is none
     expect page(4) == "the set design" and read_file("out/page-3.svg") is not none
@@ -931,10 +960,6 @@ test "somebody else's picture isn't saved over, and then no page is" with scenar
   })
 }
 
-fn saved_pages() -> List<Text?> {
-  [1, 2, 3].map(number => read_file("out/page-00{number}.svg"))
-}
-
 // Whether the folder has no page but this chart's, each of them whole. Any may be missing.
 fn has_only(chart_pages: [Text?]) -> Bool {
   for at, saved in saved_pages() {
@@ -947,9 +972,11 @@ fn has_only(chart_pages: [Text?]) -> Bool {
 test "whatever fails, the pages are whole and from one run, and success means all" with scenarios {
   set_time_limit(120s)
   with_tool(() => {
+    write_sample()
     write_file("long.csv", long_sheet())
     long = "long.csv -r 120"
-    (earlier, later) = each((long, command), (long, "long.csv -r 90"), (command, long))
+    (earlier, later) =
+      each((long, sample_command), (long, "long.csv -r 90"), (sample_command, long))
     expect run_command("{later} -o out").exit_code == 0
     wanted = saved_pages()
     expect run_command("{earlier} -o out").exit_code == 0
@@ -966,6 +993,7 @@ test "whatever fails, the pages are whole and from one run, and success means al
 
 test "a run that's refused leaves the earlier chart whole" with scenarios {
   with_tool(() => {
+    write_file("drafts.csv", sample_drafts)
     write_file("long.csv", long_sheet())
     write_file("longer.csv", timing_sheet(List.filled_by(50, at => "line{at}").join(" 2 ")))
     expect run_command("long.csv -r 120 -o out").exit_code == 0
@@ -996,15 +1024,17 @@ test "a disk that fails partway leaves no old page among the new" with scenarios
 
 test "two runs at once don't mix their pages" with scenarios {
   with_tool(() => {
+    write_sample()
     write_file("long.csv", long_sheet())
-    check_concurrent("long.csv -r 120 -o out", "{command} -o out")
+    check_concurrent("long.csv -r 120 -o out", "{sample_command} -o out")
   })
 }
 
 test "a chart that can't be saved exits with 3" with scenarios {
   with_tool(() => {
+    write_sample()
     write_file("out", "a file, and not a folder")
-    outcome = run_command("{command} -o out")
+    outcome = run_command("{sample_command} -o out")
     expect outcome.exit_code == 3 and outcome.stderr.starts_with("room: the chart is incomplete")
   })
 }
@@ -1018,10 +1048,10 @@ fn damaged(text: Str, position: u16, new_byte: u8?) -> Text {
 }
 
 test "a damaged sheet is read or refused, with no panic" (position: u16, new_byte: u8?) {
-  timings = timing_sheet("a 2 b 2 c 4 d 3 e")
+  timings = timing_sheet(sample_friday)
   (timing_text, draft_text) = each(
-    (damaged(timings, position, new_byte), descriptions),
-    (timings, damaged(descriptions, position, new_byte)),
+    (damaged(timings, position, new_byte), sample_drafts),
+    (timings, damaged(sample_drafts, position, new_byte)),
   )
   second = performance.read("sat", timing_text) catch _ { return }
   matched = Show.of([performance.read("fri", timings), second])
@@ -1034,7 +1064,8 @@ test "a damaged sheet is read or refused, with no panic" (position: u16, new_byt
 
 test "a reader that goes away ends the tool with 141" with scenarios {
   with_tool(() => {
-    process = start_command(command)
+    write_sample()
+    process = start_command(sample_command)
     process.close_output()
     expect process.wait_for_exit(1m) == 141
   })
