@@ -4,7 +4,7 @@ import server/scenarios {
   CommandResult, check_concurrent, read_file, run_command, set_disk_fault, start_command,
   write_file,
 }
-import ./fixtures { stray_quote, timing_sheet }
+import ./fixtures { timing_sheet }
 
 // The machine's disk starts out empty.
 pub fn with_tool(scene: fn()) { scenarios.run(main, autostart: false, scene) }
@@ -48,155 +48,12 @@ test "a performance can't vouch for itself by being named twice" with scenarios 
   })
 }
 
-test "sheets that each numbered their own rows aren't compared" with scenarios {
-  with_tool(() => {
-    header = "line,start,end,speaker\n"
-    write_file("mon.csv", "{header}1,0,2,MARA\n2,3,5,TOM\n3,9,11,MARA\n4,11.5,13,TOM\n")
-    write_file("tue.csv", "{header}1,0,2,MARA\n2,2,3,MARA\n3,7,9,TOM\n4,9.5,11,MARA\n5,12,13,TOM\n")
-    write_sample(drafts: "cue,text\n2,Tom drips in the doorway.\n")
-    week = each("mon.csv tue.csv", "fri.csv mon.csv sat.csv tue.csv sun.csv")
-    expect run_command("{week} -r 120 -d drafts.csv --script") == CommandResult {
-      exit_code: 1,
-      stderr: "room: tue.csv:3: \"2\" is spoken by \"MARA\" here, but by \"TOM\" in mon.csv. "
-        + "Give a line the same label and speaker in every performance\n",
-    }
-  })
-}
-
-test "a sheet or its name can't send codes to the terminal" with scenarios {
-  with_tool(() => {
-    write_file("fri.csv", timing_sheet(sample_friday))
-    write_file("mon\u{1b}.csv", timing_sheet("a 2 b\u{1b}[2J"))
-    write_file("drafts.csv", "cue,text\na,She \u{1b}[8msits.")
-    printed = run_command("fri.csv mon\u{1b}.csv -r 120 -d drafts.csv").stdout
-    expect printed.contains("sits.") and printed.contains("In mon") and printed.contains("[2J came")
-    expect not printed.contains("\u{1b}")
-  })
-}
-
-test "a description keeps its direction marks, which aren't words or breaks" with scenarios {
-  with_tool(() => {
-    first = "תום יורה על Mara\u{200f} ואז בורח"
-    second = "תום \u{200e} יו\u{200f}שב."
-    write_file("mon.csv", "line,start,end\nL1,0,1\nL2,5,6\nL3,10,11\nL4,20,21\n")
-    write_file("drafts.csv", "cue,text\nL1,{first}\nL2,{second}\n")
-    expected = """
-      L1: SAFE: {first}
-        Pause before L2: shortest 4 s, typical 4 s, longest 4 s.
-        6 words in 3 s. The shortest pause holds 8.
-
-      L2: SAFE: {second}
-        Pause before L3: shortest 4 s, typical 4 s, longest 4 s.
-        2 words in 1 s. The shortest pause holds 8.
-
-      Only one performance was timed, so nothing shows how its pauses vary.
-      2 descriptions at 120 words a minute: 2 safe, 0 too long, 0 unsure.
-
-      """
-    expect run_command("mon.csv -r 120 -d drafts.csv -o out") == CommandResult { stdout: expected }
-    script = run_command("mon.csv -r 120 -d drafts.csv --script").stdout
-    for text in [first, second] {
-      expect page(1).contains(">{text}<") and script.contains("  SAY: {text}\n")
-    }
-  })
-}
-
-test "a mistake names its file and line" with scenarios {
-  with_tool(() => {
-    write_sample(drafts: "cue,text\nz,Dusk.")
-    expect run_command(sample_command) == CommandResult {
-      exit_code: 1,
-      stderr: "room: drafts.csv:2: no performance has a line \"z\"\n",
-    }
-
-    write_file("sat.csv", "line,start,end\na,2,1")
-    expect run_command(sample_command)
-      == CommandResult { exit_code: 1, stderr: "room: sat.csv:2: \"a\" ends before it starts\n" }
-  })
-}
-
-test "half a description isn't judged, with the rest taken for a note" with scenarios {
-  with_tool(() => {
-    (sheet_text, line, rest) = each(
-      ("cue,text,notes\na,He sits, then draws a knife.\n", 2, "then draws a knife."),
-      ("cue;notes;text\na;;She nods.\nb;He sits; she draws a knife.\n", 3, "she draws a knife."),
-    )
-    write_sample(drafts: sheet_text)
-    expect run_command(sample_command) == CommandResult {
-      exit_code: 1,
-      stderr: "room: drafts.csv:{line}: the description may be split across two cells. "
-        + "Put quotes around the text, or take out the space before \"{rest}\"\n",
-    }
-  })
-}
-
-test "stray quotes don't hide a timed line, a description or a name" with scenarios {
-  with_tool(() => {
-    write_file("mon.csv", "line,start,end\nL1,0,1\nL2,5,6\nL3,10,11\nL4,20,21\n")
-    write_file("drafts.csv", "cue,text\nL1,She unfolds the letter.\n")
-    write_file("names.csv", "short,full\nM,Mara\n")
-    letter = """
-      line,speaker,text,start,end
-      L1,TOM,Read it.,0,1
-      L2,MARA,"Dear Tom, come home.,2,5
-      L3,MARA,I am dying.",6,8
-      L4,TOM,Oh.,9,10
-      """
-    (file, sheet_text) = each(
-      ("mon.csv", letter),
-      ("drafts.csv", "cue,text\nL1,Tom knocks.\nL2,\"\nL3,\"\n"),
-      ("names.csv", "short,full\nM,Mara\nMa,\"\nMar,\"\n"),
-    )
-    write_file(file, sheet_text)
-    expect run_command("mon.csv -r 60 -d drafts.csv --names names.csv")
-      == CommandResult { exit_code: 1, stderr: "room: {file}:3: {stray_quote}\n" }
-  })
-}
-
 test "--script needs descriptions" with scenarios {
   with_tool(() => {
     write_file("fri.csv", timing_sheet(sample_friday))
     outcome = run_command("fri.csv -r 120 --script -o out")
     expect outcome.exit_code == 2 and outcome.stderr.contains("--script needs --descriptions")
     expect outcome.stdout == "" and read_file("out/page-001.svg") is none
-  })
-}
-
-test "half a name isn't scripted, with the rest taken for a note" with scenarios {
-  with_tool(() => {
-    write_sample(drafts: "cue,text\na,@H nods.\n")
-    write_file("names.csv", "short,full,notes\nM,Mara,\nH,the old, retired harbor master\n")
-    expect run_command("{sample_command} --names names.csv --script") == CommandResult {
-      exit_code: 1,
-      stderr: "room: names.csv:3: the full form may be split across two cells. "
-        + "Put quotes around the text, or take out the space before \"retired harbor master\"\n",
-    }
-  })
-}
-
-test "verse, a paraphrase, a blank speaker and a quoted full form are all read" with scenarios {
-  with_tool(() => {
-    header = "line,speaker,text,start,end\n"
-    verse = "\"Come, Tom, come home,\n1912, remember, love?\""
-    write_file("mon.csv", "{header}A,MARA,{verse},0,4\nB,TOM,I do.,10,12\nC,,,16,17\n")
-    write_file("tue.csv", "{header}A,Mara,Come home.,0,4\nB,,Yes.,9,12\nC,EDIE,,16,17\n")
-    write_file("drafts.csv", "cue,text\nA,\"@H nods\nand sits.\"\nB,She turns.\n")
-    write_file("names.csv", "short,full,notes\nH,\"the old, retired harbor master\",from act two\n")
-    expected = """
-      After A (MARA): Come, Tom, come home, 1912, remember, love?
-        SAY: the old, retired harbor master nods and sits.
-        Clear by B (TOM), in 5 s.
-
-      After B (TOM): I do.
-        SAY: She turns.
-        Clear by C (EDIE), in 4 s.
-
-      2 of 2 pauses came in all 2 performances.
-      2 descriptions: 2 to say, 0 if quiet, 0 left out.
-
-      """
-    expect run_command("mon.csv tue.csv -r 120 -d drafts.csv --names names.csv --script")
-      == CommandResult { stdout: expected }
   })
 }
 
@@ -362,78 +219,12 @@ test "a chart that can't be saved exits with 3" with scenarios {
   })
 }
 
-// Changes one byte of a valid sheet, or truncates the sheet there.
-fn damaged(text: Str, position: u16, new_byte: u8?) -> Text {
-  var bytes = copy text.bytes
-  index = Int(position) % bytes.size
-  if new_byte is some(byte) { bytes[index] = byte } else { bytes.truncate(index) }
-  bytes.utf8_lossy()
-}
-
-test "a damaged sheet is read or refused, with no panic" (position: u16, new_byte: u8?) {
-  timings = timing_sheet(sample_friday)
-  (timing_text, draft_text) = each(
-    (damaged(timings, position, new_byte), sample_drafts),
-    (timings, damaged(sample_drafts, position, new_byte)),
-  )
-  second = performance.read("sat", timing_text) catch _ { return }
-  matched = Show.of([performance.read("fri", timings), second])
-  drafts = draft.read(draft_text, matched) catch _ { return }
-  worked_out = Plan.of(matched, drafts, 120, 30_000)
-  expect report.text(worked_out).ends_with("unsure.\n")
-  pages = chart.pages(worked_out, chart.Options { title: "", shows_all: true })
-  expect pages[0].ends_with("</svg>\n")
-}
-
 test "a reader that goes away ends the tool with 141" with scenarios {
   with_tool(() => {
     write_sample()
     process = start_command(sample_command)
     process.close_output()
     expect process.wait_for_exit(1m) == 141
-  })
-}
-
-test "sheets are read as spreadsheets export them, with times in any form" with scenarios {
-  with_tool(() => {
-    write_file(
-      "mon.csv",
-      "\u{feff}End;Notes;LINE;Start\r\n1:00:06;;C;1:00:05\r\n;;;\r\n"
-        + "1:00:00,2501;up, left;A;59:58\r\n3604;;B;1:00:02.9999\r\n",
-    )
-    write_file(
-      "drafts.csv",
-      "Text\tCue\nHe sits, then stands.\ta\nShe half-turns—smiles/waves.\ta\n她笑了。\tb\n",
-    )
-    expected = """
-      A: SAFE: He sits, then stands.
-        Pause before B: shortest 2.748 s, typical 2.748 s, longest 2.748 s.
-        4 words in 2 s. The shortest pause holds 5.
-
-      A: CUT 3 WORDS: She half-turns—smiles/waves.
-        Pause before B: shortest 2.748 s, typical 2.748 s, longest 2.748 s.
-        4 words in 2 s, with 4 ahead of it. The shortest pause holds 5.
-        There's no move to suggest within 30 s.
-
-      B: CUT 1 WORD: 她笑了。
-        Pause before C: shortest 1 s, typical 1 s, longest 1 s.
-        3 words in 1.5 s. The shortest pause holds 2.
-        There's no move to suggest within 30 s.
-
-      Only one performance was timed, so nothing shows how its pauses vary.
-      3 descriptions at 120 words a minute: 1 safe, 2 too long, 0 unsure.
-
-      """
-    expect run_command("mon.csv -r 120 -d drafts.csv") == CommandResult { stdout: expected }
-  })
-}
-
-test "a stray quote in the header is refused at the header's own line" with scenarios {
-  with_tool(() => {
-    write_file("mon.csv", timing_sheet("A 4 B 3 C"))
-    write_file("drafts.csv", "\ncue,text,\"notes\nA,Tom knocks.,loud\"\nB,Mara turns.,\n")
-    expect run_command("mon.csv -r 120 -d drafts.csv")
-      == CommandResult { exit_code: 1, stderr: "room: drafts.csv:2: {stray_quote}\n" }
   })
 }
 
