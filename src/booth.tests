@@ -1,17 +1,14 @@
 import random
 import unicode
 import ./chart
-import ./draft
-import ./fixtures { nights }
+import ./fixtures { draft_sheet, nights, plan_of }
 import ./performance { Performance }
 import ./report
 import ./runs { Description, Run, Stage, Wish }
 import ./shorthand
 
-// At this rate a word takes a second.
 fn script_of(performances: [Performance], rows: Str) -> Text {
-  matched = Show.of(performances)
-  text(Plan.of(matched, draft.read("cue,earliest,text\n{rows}", matched), 60, 30_000))
+  text(plan_of(performances, draft_sheet(rows)))
 }
 
 test "the blocks come first, then what's left out, and then the totals" {
@@ -64,10 +61,9 @@ fn unmarked(text: Str) -> Text { unicode.split_where(text, c => marks.has(c)).jo
 // Returns the findings, the script and the page for one description, which has room for `room`
 // words.
 fn outputs(typed: Str, room: Int) -> List<Text> {
-  matched = Show.of(nights(["a {room} b"]))
   names = shorthand.read("short,full\nM,Mara\nMo,the harbor master")
-  drafts = draft.read("cue|text\na|{typed}", matched, names, is_for_booth: true)
-  plan = Plan.of(matched, drafts, 60, 0, names)
+  drafts = "cue|text\na|{typed}"
+  plan = plan_of(nights(["a {room} b"]), drafts, reach: 0, names: names, is_for_booth: true)
   [report.text(plan), text(plan)] + chart.pages(plan, chart.Options { title: "", shows_all: true })
 }
 

@@ -1,15 +1,10 @@
 import random
-import ./draft
-import ./fixtures { nights }
+import ./fixtures { draft_sheet, nights, plan_of }
 import ./performance
 import ./runs { Run }
-import ./show { Show }
 
-// At this rate a word takes a second.
-fn chart_of(outlines: [Str], drafts: Str) -> List<Text> {
-  matched = Show.of(nights(outlines))
-  plan = Plan.of(matched, draft.read("cue,earliest,text\n{drafts}", matched), 60, 30_000)
-  pages(plan, Options { title: "Test", shows_all: false })
+fn chart_of(outlines: [Str], rows: Str) -> List<Text> {
+  pages(plan_of(nights(outlines), draft_sheet(rows)), Options { title: "Test", shows_all: false })
 }
 
 // Returns where each box of a class starts and ends, in pixels from the plot's left edge. It leaves
@@ -39,7 +34,7 @@ test "words and lengths are drawn to one scale" {
 
 test "a row gives the words that she listens for, and the first performance's time" {
   first = performance.read("fri", "line,start,end,speaker,text\na,0,65,Ann,Go.\nb,70,71,Bo,No.")
-  plan = Plan.of(Show.of([first] + nights(["a 2 b"])), [], 60, 0)
+  plan = plan_of([first] + nights(["a 2 b"]))
   [drawn] = rows_of(pages(plan, Options { title: "", shows_all: false })[0]) else panic("one row")
   expect texts(drawn.drawing, "strong") + texts(drawn.drawing, "") == ["a · Ann", "Go."]
   expect texts(drawn.drawing, "small strong") == ["b · Bo"]
@@ -196,8 +191,7 @@ test "every row of a description or a line reads as most of its letters do, in i
     (cue, next, said) =
       (mixed_text("#", edit rng), mixed_text("*", edit rng), mixed_text("~", edit rng))
     night = performance.read("fri", "line,start,end,text\na,0,1,{cue.0}\nb,1,2,{next.0}\nc,99,100,")
-    matched = Show.of([night])
-    plan = Plan.of(matched, draft.read("cue,text\na,{said.0}", matched), 60, 30_000)
+    plan = plan_of([night], "cue,text\na,{said.0}")
     drawn = drawn_texts(pages(plan, Options { title: "", shows_all: false })[0])
 
     // The description is drawn in its own row, and again where it could move to.

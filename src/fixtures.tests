@@ -1,5 +1,11 @@
-// Short ways to write the inputs of a test.
+// Short ways to write the inputs of a test, and to have the program read them.
+import ./clock { Millis }
+import ./draft
+import ./fit { Rate }
 import ./performance { Performance }
+import ./plan { Plan }
+import ./shorthand { Names }
+import ./show { Show }
 
 pub const stray_quote =
   "a quote in this row may take in the rows below it. Mend the quote, or put the cell on one line"
@@ -27,4 +33,21 @@ pub fn nights(outlines: [Str]) -> List<Performance> {
   }
 
   performances
+}
+
+// Each row has a cue, an earliest cue and a text.
+pub fn draft_sheet(rows: Str) -> Text { "cue,earliest,text\n{rows}" }
+
+// Takes main's steps from the performances and a sheet of descriptions to a plan. At the default
+// rate, a word takes a second.
+pub fn plan_of(
+  performances: [Performance],
+  drafts: Str = "cue,text",
+  rate: Rate = 60,
+  reach: Millis = 30_000,
+  names: Names? = none,
+  is_for_booth: Bool = false,
+) -> Plan {
+  matched = Show.of(performances)
+  Plan.of(matched, draft.read(drafts, matched, names, is_for_booth), rate, reach, names)
 }

@@ -1,9 +1,7 @@
-import ./fixtures { nights }
-import ./show { Show }
+import ./fixtures { nights, plan_of }
 
 fn charted(outline: Str, shows_all: Bool) -> List<Size> {
-  plan = Plan.of(Show.of(nights([outline])), [], 60, 0)
-  Layout.of(plan, shows_all, 1000).pages[0].map(each => each.pause)
+  Layout.of(plan_of(nights([outline])), shows_all, 1000).pages[0].map(each => each.pause)
 }
 
 test "breaths are left out unless they're asked for" {

@@ -1,7 +1,4 @@
-import ./draft
-import ./fixtures { nights }
-import ./plan { Plan }
-import ./show { Show }
+import ./fixtures { nights, plan_of }
 
 // Each draft is a cue, an earliest cue and a number of words, which take a second each. Returns
 // the cue that each is moved to, or "-".
@@ -12,10 +9,13 @@ fn moved(outlines: [Str], drafts: [(Str, Str, Int)], reach: Millis = 60_000) -> 
 }
 
 fn moved_by_sheet(outlines: [Str], text: Str, reach: Millis = 60_000) -> Text {
-  matched = Show.of(nights(outlines))
-  Plan.of(matched, draft.read(text, matched), 60, reach).findings
-    .map(found => {
-      if found.move is some(to) { "{matched.line(matched.pauses[to].cue).label}" } else { "-" }
+  plan = plan_of(nights(outlines), text, reach: reach)
+  show = plan.show
+  plan.findings
+    .map(found => if found.move is some(to) {
+      "{show.line(show.pauses[to].cue).label}"
+    } else {
+      "-"
     })
     .join(" ")
 }

@@ -1,12 +1,7 @@
-import ./draft
-import ./fixtures { nights }
-import ./show { Show }
+import ./fixtures { draft_sheet, nights, plan_of }
 
-fn overview(outlines: [Str], drafts: Str = "") -> Overview {
-  matched = Show.of(nights(outlines))
-  Overview.of(Plan.of(matched, draft.read("cue,text\n{drafts}", matched), 60, 0), Scale {
-    span: 4000,
-  })
+fn overview(outlines: [Str], rows: Str = "") -> Overview {
+  Overview.of(plan_of(nights(outlines), draft_sheet(rows), reach: 0), Scale { span: 4000 })
 }
 
 test "pauses are placed by the first performance's clock" {
@@ -19,7 +14,7 @@ test "a pause that it lacked goes with the one before, or at the start" {
 }
 
 test "a safe description doesn't hide an overrun beside it" {
-  drawing = overview(["a 0 b 1 c 9000 d 1 e"], "a,too long\nb,fine").drawing
+  drawing = overview(["a 0 b 1 c 9000 d 1 e"], "a,,too long\nb,,fine").drawing
   expect drawing.text().contains("'overrun'") and not drawing.text().contains("'safe'")
 }
 
@@ -35,9 +30,7 @@ test "a stroke is as tall as its pause's shortest length, and is dark only if th
 }
 
 test "a description is marked below its own pause, and the page's pauses are shaded" {
-  matched = Show.of(nights(["a 1 b 5 c 1 d"]))
-  plan = Plan.of(matched, draft.read("cue,earliest,text\nb,a,Dusk.", matched), 60, 0)
-  strip = Overview.of(plan, Scale { span: 4000 })
+  strip = overview(["a 1 b 5 c 1 d"], "b,a,Dusk.")
   drawing = strip.for_page([0, 1].map(pause => Row { pause, height: 0, drawing: "" })).text()
   expect drawing.contains(box("safe", 45, baseline + 2, 3))
   expect drawing.contains("'here' x='{left - 2}' y='101' width='{46 * column_width + 3}'")

@@ -1,12 +1,7 @@
-import ./fixtures { nights }
-import ./show { Show }
+import ./fixtures { draft_sheet, nights, plan_of }
 
-// At this rate a word takes a second.
 fn entries_of(outlines: [Str], rows: Str, names: Names? = none) -> List<Entry> {
-  matched = Show.of(nights(outlines))
-  entries(
-    Plan.of(matched, draft.read("cue,earliest,text\n{rows}", matched, names), 60, 30_000, names)
-  )
+  entries(plan_of(nights(outlines), draft_sheet(rows), names: names))
 }
 
 fn places(outlines: [Str], rows: Str) -> List<Place> {

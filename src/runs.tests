@@ -1,12 +1,11 @@
 // Made-up runs of performances, and a slow model of what happened on stage in them. The model
 // follows NOTES.md, and calls none of the program's code.
 import random
-import ./draft
 import ./fit { Verdict }
+import ./fixtures { plan_of }
 import ./performance
 import ./plan { Plan }
 import ./shorthand { Names }
-import ./show { Show }
 
 const labels: List<Text> = ["a", "b", "c", "d", "e", "f", "g", "h"]
 
@@ -254,8 +253,7 @@ pub fn Stage.plan_with(self, texts: [Text], names: Names? = none) -> Plan {
     text.add("{each.cue},{each.earliest},{each.latest else ""},{texts[at]}\n")
   }
 
-  matched = Show.of(performances)
-  Plan.of(matched, draft.read(text, matched, names), @rate, @reach, names)
+  plan_of(performances, text, @rate, @reach, names)
 }
 
 fn random_slip(edit rng: random.Rng) -> Slip? {

@@ -1,9 +1,7 @@
-import ./draft
-import ./fixtures { nights }
+import ./fixtures { draft_sheet, nights, plan_of }
 
-fn all_advice(outline: Str, drafts: Str) -> List<Text> {
-  matched = Show.of(nights([outline]))
-  plan = Plan.of(matched, draft.read("cue,earliest,text\n{drafts}", matched), 60, 30_000)
+fn all_advice(outline: Str, rows: Str) -> List<Text> {
+  plan = plan_of(nights([outline]), draft_sheet(rows))
   plan.findings.filter_map(found => advice(plan, found))
 }
 

@@ -1,13 +1,10 @@
 // Sheets that are refused. Wrong brackets and wrong names are with their own subjects.
 import server/scenarios { CommandResult, run_command, write_file }
 import ../chart
-import ../draft
-import ../fixtures { stray_quote, timing_sheet }
+import ../fixtures { plan_of, stray_quote, timing_sheet }
 import ../main { sample_command, sample_drafts, sample_friday, with_tool, write_sample }
 import ../performance
-import ../plan { Plan }
 import ../report
-import ../show { Show }
 
 // Changes one byte of a valid sheet, or truncates the sheet there.
 fn damaged(text: Str, position: u16, new_byte: u8?) -> Text {
@@ -112,9 +109,8 @@ test "a damaged sheet is read or refused, with no panic" (position: u16, new_byt
     (timings, damaged(sample_drafts, position, new_byte)),
   )
   second = performance.read("sat", timing_text) catch _ { return }
-  matched = Show.of([performance.read("fri", timings), second])
-  drafts = draft.read(draft_text, matched) catch _ { return }
-  worked_out = Plan.of(matched, drafts, 120, 30_000)
+  performances = [performance.read("fri", timings), second]
+  worked_out = plan_of(performances, draft_text, rate: 120) catch _ { return }
   expect report.text(worked_out).ends_with("unsure.\n")
   pages = chart.pages(worked_out, chart.Options { title: "", shows_all: true })
   expect pages[0].ends_with("</svg>\n")
