@@ -1,13 +1,8 @@
-import ./fixtures { nights, stray_quote }
+import ./fixtures { draft_sheet, mistake_in, nights, stray_quote }
 
-fn drafts(rows: Str) -> List<Draft> {
-  read("cue,earliest,text\n{rows}", Show.of(nights(["a 1 b 1 c 1 d"])))
-}
+fn whole_sheet(text: Str) -> List<Draft> { read(text, Show.of(nights(["a 1 b 1 c 1 d"]))) }
 
-fn mistake_in(rows: Str) -> Text {
-  _ = drafts(rows) catch mistake { return "{mistake.line}: {mistake.message}" }
-  "no mistake"
-}
+fn drafts(rows: Str) -> List<Draft> { whole_sheet(draft_sheet(rows)) }
 
 test "drafts are put in running order, and keep the sheet's within a cue" {
   expect drafts("c,a,She goes.\nB,,Wow.\nb,,He sits down.") == [
@@ -23,8 +18,7 @@ test "the earliest column may be left out" {
 
 test "a latest cue is optional, and may be the cue itself" {
   text = "cue,Latest,text\na,,Dusk.\na,C,Dawn.\nb,b,Noon."
-  expect read(text, Show.of(nights(["a 1 b 1 c 1 d"]))).map(draft => draft.latest)
-    == [none, some(2), some(1)]
+  expect whole_sheet(text).map(draft => draft.latest) == [none, some(2), some(1)]
 }
 
 test "a latest cue is refused as an earliest one is" {
@@ -34,25 +28,21 @@ test "a latest cue is refused as an earliest one is" {
     ("a", `the cue "b" comes after the latest, "a"`),
   )
   text = "cue,latest,text\na,b,He sits.\nb,{latest},She stands."
-  _ = read(text, Show.of(nights(["a 1 b 1 c 1 d"]))) catch mistake {
-    expect mistake == sheet.Mistake { line: 3, message }
-    return
-  }
-
-  panic("it was accepted")
+  expect mistake_in(whole_sheet, text) == "3: {message}"
 }
 
 test "each mistake is reported with its line" {
-  expect mistake_in("a,,Dusk.\nz,,Dawn.") == `3: no performance has a line "z"`
-  expect mistake_in("a,z,Dusk.") == `2: no performance has a line "z"`
-  expect mistake_in("d,,Dusk.") == `2: no pause follows "d". Time what ends it, such as a blackout`
-  expect mistake_in("a,b,Dusk.") == `2: the cue "a" comes before the earliest, "b"`
-  expect mistake_in("a,,") == `2: the "text" cell is blank`
-  expect mistake_in("a,,...") == "2: the description has no words"
+  expect mistake_in(drafts, "a,,Dusk.\nz,,Dawn.") == `3: no performance has a line "z"`
+  expect mistake_in(drafts, "a,z,Dusk.") == `2: no performance has a line "z"`
+  expect mistake_in(drafts, "d,,Dusk.")
+    == `2: no pause follows "d". Time what ends it, such as a blackout`
+  expect mistake_in(drafts, "a,b,Dusk.") == `2: the cue "a" comes before the earliest, "b"`
+  expect mistake_in(drafts, "a,,") == `2: the "text" cell is blank`
+  expect mistake_in(drafts, "a,,...") == "2: the description has no words"
 }
 
 test "an unquoted comma can't shorten a description unnoticed" {
-  expect mistake_in("a,,He sits, then stands.").starts_with("2: ")
+  expect mistake_in(drafts, "a,,He sits, then stands.").starts_with("2: ")
 }
 
 test "a whole description may have a note beside it" {
@@ -77,7 +67,7 @@ test "a column with no name can't take half a description either" {
 }
 
 test "a stray quote can't hide a description" {
-  expect mistake_in("a,,\"Gone fishing.\nb,,Back soon.\"") == "2: {stray_quote}"
+  expect mistake_in(drafts, "a,,\"Gone fishing.\nb,,Back soon.\"") == "2: {stray_quote}"
 }
 
 test "nor can it in the script, where the hidden rows have half a phrase each" {
@@ -114,7 +104,7 @@ test "any other control code in a description is replaced" {
 }
 
 test "direction marks alone aren't a description" {
-  expect mistake_in("a,,\u{200e} \u{200f} \u{61c}") == "2: the description has no words"
+  expect mistake_in(drafts, "a,,\u{200e} \u{200f} \u{61c}") == "2: the description has no words"
 }
 
 fn named_drafts(text: Str) -> List<Draft> {
@@ -127,12 +117,8 @@ test "a draft keeps its short forms, but its words are those that she says" {
 }
 
 test "an unknown short form is refused, even in a phrase" {
-  _ = named_drafts("cue,text\na,@H sits.\nb,{each("@Ho stands.", "@H stands[ by @Ho].")}") catch e {
-    expect e == sheet.Mistake { line: 3, message: `the names sheet has no short form "Ho"` }
-    return
-  }
-
-  panic("it was accepted")
+  text = "cue,text\na,@H sits.\nb,{each("@Ho stands.", "@H stands[ by @Ho].")}"
+  expect mistake_in(named_drafts, text) == `3: the names sheet has no short form "Ho"`
 }
 
 test "a stray quote in a note can't hide a description with an unknown short form" {

@@ -4,6 +4,7 @@ import ./draft
 import ./fit { Rate }
 import ./performance { Performance }
 import ./plan { Plan }
+import ./sheet { Mistake }
 import ./shorthand { Names }
 import ./show { Show }
 
@@ -50,4 +51,10 @@ pub fn plan_of(
 ) -> Plan {
   matched = Show.of(performances)
   Plan.of(matched, draft.read(drafts, matched, names, is_for_booth), rate, reach, names)
+}
+
+// Returns the line and the message that `read` refuses a text with, or else "no mistake".
+pub fn mistake_in<T>(read: fn(Str) -> T fails Mistake, text: Str) -> Text {
+  _ = read(text) catch mistake { return "{mistake.line}: {mistake.message}" }
+  "no mistake"
 }

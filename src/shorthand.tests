@@ -1,12 +1,7 @@
 import random
-import ./fixtures { stray_quote }
+import ./fixtures { mistake_in, stray_quote }
 
 fn names(rows: Str) -> Names { read("short,full\n{rows}") }
-
-fn mistake_in(rows: Str) -> Text {
-  _ = names(rows) catch mistake { return "{mistake.line}: {mistake.message}" }
-  "no mistake"
-}
 
 test "the names sheet is read like the others" {
   known = read("notes; Full ;SHORT\n\nlead;Mara,  the elder ; M \n;  the harbor master;h2\n")
@@ -22,24 +17,24 @@ test "a short form's letters and digits may be of any language" {
 
 test "a short form has nothing but letters and digits" {
   short = each("@T", "T.", "T 2", "T-2", "T_2", "T's", "T²", "\u{301}T")
-  expect mistake_in("M,Mara\n{short},Tom")
+  expect mistake_in(names, "M,Mara\n{short},Tom")
     == "3: the short form \"{short}\" may only have letters and digits"
 }
 
 test "a short form can't be there twice, however it's typed" {
   (first, second) = each(("M", "M"), ("M", "m"), ("É", "e\u{301}"))
-  expect mistake_in("{first},Mara\nT,Tom\n{second},Mara")
+  expect mistake_in(names, "{first},Mara\nT,Tom\n{second},Mara")
     == "4: \"{second}\" is on line 2 too. Give each name its own short form"
 }
 
 test "a name needs a short form, and a word in its full form" {
-  expect mistake_in(" ,Mara") == `2: the "short" cell is blank`
-  expect mistake_in("M,") == `2: the "full" cell is blank`
-  expect mistake_in("M,{each("...", "—", "[ ]")}") == "2: the full form has no words"
+  expect mistake_in(names, " ,Mara") == `2: the "short" cell is blank`
+  expect mistake_in(names, "M,") == `2: the "full" cell is blank`
+  expect mistake_in(names, "M,{each("...", "—", "[ ]")}") == "2: the full form has no words"
 }
 
 test "a stray quote can't hide a name" {
-  expect mistake_in("M,\"Mara\nT,Tom\"") == "2: {stray_quote}"
+  expect mistake_in(names, "M,\"Mara\nT,Tom\"") == "2: {stray_quote}"
 }
 
 const cast = "M,Mara\nMo,Maureen\nH,the harbor master\nE,Edie\nÉ,Émile\nS,@M\n7,the [old] cook["
