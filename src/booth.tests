@@ -156,8 +156,8 @@ fn Trial.of(run: Run, seed: u64, has_names: Bool = false) -> Trial {
 
 data Spoken { cue: Text, mark: Text, needed: Int, parts: List<Part> }
 
-// A slow model of the script, in lower case, up to the line about the performances. It follows the
-// ticket's words, and calls none of the program's code.
+// A slow model of the script, in lower case, up to the line about the performances. It follows
+// "The booth script" in README.md, and calls none of the program's code.
 fn Trial.expected(self) -> Text {
   var placed = List<Spoken>(), left_out = ""
   for at, each in @typed {

@@ -7,6 +7,27 @@ fn chart_of(outlines: [Str], rows: Str) -> List<Text> {
   pages(plan_of(nights(outlines), draft_sheet(rows)), Options { title: "Test", shows_all: false })
 }
 
+// The helpers from here to the first test read a page back.
+
+// Returns what's between each `from` and the `to` that follows it.
+fn between(drawing: Str, from: Str, to: Str) -> List<Text> {
+  drawing.split_text(from).list()[1..].map(rest => "{rest.cut_text(to).0}")
+}
+
+fn texts(drawing: Str, class: Str) -> List<Text> {
+  between(drawing, "<text class='{class}' ", "</text>")
+    .map(element => between(element, ">", "<")[0])
+}
+
+fn numbers(text: Str) -> List<Int> {
+  text.split_in(ascii_set(" MHQVlvz")).filter_map(piece => piece.to_int())
+}
+
+// Returns the numbers in each path of a class. The second is the height that it starts at.
+fn paths(page: Str, class: Str) -> List<List<Int>> {
+  between(page, "<path class='{class}' d='", "'").map(steps => numbers(steps))
+}
+
 // Returns where each box of a class starts and ends, in pixels from the plot's left edge. It leaves
 // out the legend's.
 fn boxes(page: Str, class: Str) -> List<(Int, Int)> {
@@ -15,6 +36,33 @@ fn boxes(page: Str, class: Str) -> List<(Int, Int)> {
     x = parts[1].to_int() else panic("x is a number")
     width = parts[5].to_int() else panic("width is a number")
     if x >= plot_left { (x - plot_left, x - plot_left + width) } else { none }
+  })
+}
+
+// A row as it's read back from a page. Like the arrows, it's measured from the top of the rows.
+data DrawnRow { cue: Text, top: Int, bottom: Int, drawing: Text }
+
+fn rows_of(page: Str) -> List<DrawnRow> {
+  page.split_text("<g transform='translate(0 ").filter_map(drawing => {
+    cue = try texts(drawing, "strong").first()
+    top = numbers(drawing.cut(')').0)[0] - rows_top
+    height = numbers(between(drawing, "<line class='rule' x1='{margin}' y1='", "'")[0])[0]
+    DrawnRow { cue: cue.lower_ascii(), top, bottom: top + height, drawing }
+  })
+}
+
+fn cue_at(rows: [DrawnRow], y: Int) -> Text {
+  (rows.first_where(each => each.top <= y < each.bottom) else panic("no row is there")).cue
+}
+
+// A row of text as it's read back from a page. It starts at `x`, whichever way it reads.
+data DrawnText { words: Text, x: Int, is_from_right: Bool }
+
+fn drawn_texts(page: Str) -> List<DrawnText> {
+  between(page, "<text ", "</text>").map(element => DrawnText {
+    words: between(element, ">", "<")[0],
+    x: numbers(between(element, " x='", "'")[0])[0],
+    is_from_right: element.contains(" direction='rtl'"),
   })
 }
 
@@ -108,52 +156,6 @@ test "every description is on the chart once, however short its pause" (cues: Li
   for at, (_, is_long) in cues {
     expect whole.count(">draft{at}{if is_long { " goes on" } else { "" }}.<") == 1
   }
-}
-
-// Returns what's between each `from` and the `to` that follows it.
-fn between(drawing: Str, from: Str, to: Str) -> List<Text> {
-  drawing.split_text(from).list()[1..].map(rest => "{rest.cut_text(to).0}")
-}
-
-fn texts(drawing: Str, class: Str) -> List<Text> {
-  between(drawing, "<text class='{class}' ", "</text>")
-    .map(element => between(element, ">", "<")[0])
-}
-
-fn numbers(text: Str) -> List<Int> {
-  text.split_in(ascii_set(" MHQVlvz")).filter_map(piece => piece.to_int())
-}
-
-// Returns the numbers in each path of a class. The second is the height that it starts at.
-fn paths(page: Str, class: Str) -> List<List<Int>> {
-  between(page, "<path class='{class}' d='", "'").map(steps => numbers(steps))
-}
-
-// A row as it's read back from a page. Like the arrows, it's measured from the top of the rows.
-data DrawnRow { cue: Text, top: Int, bottom: Int, drawing: Text }
-
-fn rows_of(page: Str) -> List<DrawnRow> {
-  page.split_text("<g transform='translate(0 ").filter_map(drawing => {
-    cue = try texts(drawing, "strong").first()
-    top = numbers(drawing.cut(')').0)[0] - rows_top
-    height = numbers(between(drawing, "<line class='rule' x1='{margin}' y1='", "'")[0])[0]
-    DrawnRow { cue: cue.lower_ascii(), top, bottom: top + height, drawing }
-  })
-}
-
-fn cue_at(rows: [DrawnRow], y: Int) -> Text {
-  (rows.first_where(each => each.top <= y < each.bottom) else panic("no row is there")).cue
-}
-
-// A row of text as it's read back from a page. It starts at `x`, whichever way it reads.
-data DrawnText { words: Text, x: Int, is_from_right: Bool }
-
-fn drawn_texts(page: Str) -> List<DrawnText> {
-  between(page, "<text ", "</text>").map(element => DrawnText {
-    words: between(element, ">", "<")[0],
-    x: numbers(between(element, " x='", "'")[0])[0],
-    is_from_right: element.contains(" direction='rtl'"),
-  })
 }
 
 // Makes up a text of words in several alphabets, each of which ends in `tag`. Returns it along with

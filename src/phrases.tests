@@ -36,7 +36,8 @@ test "words are counted as they're left, if a number closes up" {
   expect shortened("At 10[ or so]:30 [sharp]", 2) == "At 10:30"
 }
 
-// Drops one phrase, in the ticket's words. Returns none if there's none left.
+// A slow model, which drops the last phrase. It and the spaces around it become one space, or none
+// at either end or before a stop. Returns none if there's no phrase left.
 fn without_last(text: Str) -> Text? {
   (before, some(phrase_on)) = text.cut_last('[') else return none
   left = before.trim_end()

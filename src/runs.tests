@@ -1,5 +1,5 @@
 // Made-up runs of performances, and a slow model of what happened on stage in them. The model
-// follows NOTES.md, and calls none of the program's code.
+// follows README.md and NOTES.md, and calls none of the program's code.
 import random
 import ./fit { Verdict }
 import ./fixtures { plan_of }
