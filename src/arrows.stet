@@ -1,12 +1,13 @@
 // The arrows in the margin, from a description to the pause that's suggested for it. Moves never
 // pass one another, so they can all use one lane.
 import markup
+import ./geometry { bar_height, bar_top, plot_right }
 import ./plan { Plan }
 import ./row { Row }
 import ./svg
 
-const edge = row.plot_right + 6
-const lane = row.plot_right + 28
+const edge = plot_right + 6
+const lane = plot_right + 28
 
 // The middle of a pause's bars, below the top of its page's rows.
 data Spot { page: Size, y: Int }
@@ -18,7 +19,7 @@ pub fn draw(plan: Plan, pages: [List<Row>]) -> List<Html> {
   for page, rows in pages {
     var top = 0
     for each in rows {
-      spots[each.pause] = Spot { page, y: top + row.bar_top + row.bar_height / 2 }
+      spots[each.pause] = Spot { page, y: top + bar_top + bar_height / 2 }
       top += each.height
     }
 

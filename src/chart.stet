@@ -2,10 +2,11 @@
 import markup
 import ./arrows
 import ./clock
+import ./geometry { Scale, lines_left, margin, plot_left, plot_right }
 import ./layout { Layout }
 import ./overview { Overview }
 import ./plan { Plan }
-import ./row { Row, Scale, margin, plot_left }
+import ./row { Row }
 import ./svg
 import ./typeset
 import ./wording
@@ -92,9 +93,9 @@ fn legend() -> Html {
 }
 
 fn axis(scale: Scale) -> Html {
-  var drawing = svg.line("rule", margin, rows_top, row.plot_right, rows_top)
+  var drawing = svg.line("rule", margin, rows_top, plot_right, rows_top)
   drawing.add(svg.text("small", margin, rows_top - 7, "Time"))
-  drawing.add(svg.text("small", row.lines_left, rows_top - 7, "The cue, and the next line"))
+  drawing.add(svg.text("small", lines_left, rows_top - 7, "The cue, and the next line"))
   for millis in 0..=scale.span by 2000 {
     x = scale.x(millis)
     drawing.add(svg.line("rule", x, rows_top - 4, x, rows_top))

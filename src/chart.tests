@@ -199,9 +199,9 @@ test "every row of a description or a line reads as most of its letters do, in i
     // The description is drawn in its own row, and again where it could move to.
     expect drawn.sum(each => each.words.count("~")) == 2 * said.0.count("~")
     for (tag, (_, is_from_right), from, to) in [
-      ("#", cue, row.lines_left, plot_left),
-      ("*", next, row.lines_left, plot_left),
-      ("~", said, plot_left + 92, row.plot_right),
+      ("#", cue, lines_left, plot_left),
+      ("*", next, lines_left, plot_left),
+      ("~", said, plot_left + 92, plot_right),
     ] {
       rows = drawn.filter(each => each.words.contains(tag))
       expect not rows.is_empty()
@@ -257,7 +257,7 @@ fn check_row(drawn: DrawnRow, stage: runs.Stage, plan: Plan) {
     expect end <= edge
   }
 
-  for (_, end) in boxes(drawn.drawing, "spills") { expect edge < end <= row.plot_width }
+  for (_, end) in boxes(drawn.drawing, "spills") { expect edge < end <= geometry.plot_width }
 
   is_dependable = stage.is_dependable(drawn.cue)
   recordings = stage.recordings(drawn.cue)
@@ -282,7 +282,7 @@ test "each row shows what was worked out for its pause, and each arrow joins the
       cues.extend(rows.map(each => each.cue))
 
       // The rest of an arrow from another page starts further out than a head's point.
-      starts = paths(page, "arrow").filter(steps => steps[0] < row.plot_right + 10)
+      starts = paths(page, "arrow").filter(steps => steps[0] < plot_right + 10)
       tails.extend(starts.map(steps => cue_at(rows, steps[1])))
       heads.extend(paths(page, "advice").map(steps => cue_at(rows, steps[1])))
     }

@@ -1,6 +1,7 @@
 // Which pauses are charted, at what scale, and on which page.
+import ./geometry { Scale }
 import ./plan { Plan }
-import ./row { Row, Scale }
+import ./row { Row }
 
 // The breaths between lines would bury the pauses that matter.
 pub const least_charted = 1000

@@ -3,12 +3,13 @@
 import markup
 import ./clock { Millis }
 import ./fit { Verdict }
+import ./geometry { Scale }
 import ./plan { Plan }
-import ./row { Row, Scale }
+import ./row { Row }
 import ./svg
 
-const left = row.margin
-const width = row.plot_right - left
+const left = geometry.margin
+const width = geometry.plot_right - left
 const baseline = 128
 const tallest = 24
 

@@ -4,6 +4,7 @@ import markup
 import ./clock
 import ./direction
 import ./fit
+import ./geometry { Scale, bar_height, bar_top, lines_left, margin, plot_left, plot_right }
 import ./pause { Pause }
 import ./performance { Line }
 import ./plan { Occupants, Plan }
@@ -12,29 +13,12 @@ import ./svg
 import ./typeset
 import ./wording
 
-pub const margin = 36
-pub const lines_left = margin + 44
-pub const plot_left = 296
-pub const plot_width = 464
-pub const plot_right = plot_left + plot_width
-pub const bar_top = 24
-pub const bar_height = 22
-
 const badge_width = 92
 const text_left = plot_left + badge_width + 8
 const lines_width = plot_left - lines_left - 14
 
 // The drawing's top is at 0. `pause` is a position in the show's pauses.
 pub data Row { pause: Size, height: Int, drawing: Html }
-
-// The plot is `span` milliseconds wide.
-pub data Scale { span: Int } where span > 0
-
-pub fn Scale.width(self, millis: Int) -> Int {
-  millis.mul_div(plot_width, @span, :half_up) else panic("what's drawn fits in the plot")
-}
-
-pub fn Scale.x(self, millis: Int) -> Int { plot_left + @width(millis) }
 
 // Returns how much time a pause's row has to show.
 pub fn extent(plan: Plan, at: Size, occupants: Occupants) -> Int {
