@@ -2,16 +2,16 @@
 import markup
 import ./arrows
 import ./clock
+import ./column { Column }
 import ./geometry { Scale, lines_left, margin, plot_left, plot_right }
 import ./layout { Layout }
 import ./overview { Overview }
 import ./plan { Plan }
 import ./row { Row }
+import ./style { Font }
 import ./svg
 import ./typeset
 import ./wording
-
-const style: Html = embed "style.html"
 
 // Every page says this.
 pub const signature = "Drawn by Room Between the Lines"
@@ -55,7 +55,7 @@ fn document(title: Str, height: Int, drawing: Html) -> Text {
     <svg xmlns="http://www.w3.org/2000/svg" viewBox="0 0 {page_width} {height}" width="{page_width}" height="{height}">
     <title>{title}</title>
     <desc>{signature}</desc>
-    {style}{svg.box("paper", 0, 0, page_width, height)}{drawing}</svg>
+    {style.sheet}{svg.box("paper", 0, 0, page_width, height)}{drawing}</svg>
 
     """
   file.xml()
@@ -63,7 +63,7 @@ fn document(title: Str, height: Int, drawing: Html) -> Text {
 
 fn header(plan: Plan, title: Str) -> Html {
   Html.join([
-    svg.text("title", margin, 50, typeset.keep_start(title, 24, right - margin)),
+    Column { left: margin, right }.label(:title, title, 50),
     svg.text("lead", margin, 72, wording.evidence(plan.show)),
     svg.text("lead strong", margin, 90, wording.totals(plan)),
   ])
@@ -86,7 +86,7 @@ fn legend() -> Html {
   for (sample, meaning) in entries {
     drawing.add(svg.shifted(x, y, sample))
     drawing.add(svg.text("small", x + 19, y + 9, meaning))
-    x += 28 + (typeset.width(meaning, 10).to_int() else panic("these words are short"))
+    x += 28 + (typeset.width(meaning, Font.small.size).to_int() else panic("these words are short"))
   }
 
   drawing
@@ -120,7 +120,8 @@ fn stacked(rows: [Row]) -> Html {
 }
 
 fn footnote(plan: Plan, options: Options) -> Text {
-  source = "Times are from {typeset.keep_start(plan.show.performance_names[0], 10, 240)}."
+  first = typeset.keep_start(plan.show.performance_names[0], Font.small.size, 240)
+  source = "Times are from {first}."
   if options.shows_all { return source }
   "{source} Unused pauses that never reach {clock.seconds(layout.least_charted)} are left out."
 }

@@ -6,6 +6,7 @@ import ./fit { Verdict }
 import ./geometry { Scale }
 import ./plan { Plan }
 import ./row { Row }
+import ./style
 import ./svg
 
 const left = geometry.margin
@@ -94,7 +95,7 @@ fn marks(plan: Plan, columns: [Size]) -> Html {
   for column, verdict in worst {
     height = 3 + 2 * severity(verdict)
     drawing.add(
-      svg.box(row.verdict_class(verdict), x(column), baseline + 2, column_width - 1, height)
+      svg.box(style.verdict_class(verdict), x(column), baseline + 2, column_width - 1, height)
     )
   }
 

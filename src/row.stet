@@ -2,20 +2,22 @@
 // its descriptions laid over them.
 import markup
 import ./clock
-import ./direction
+import ./column { Column }
 import ./fit
 import ./geometry { Scale, bar_height, bar_top, lines_left, margin, plot_left, plot_right }
 import ./pause { Pause }
 import ./performance { Line }
 import ./plan { Occupants, Plan }
 import ./review { Finding }
+import ./style { Font }
 import ./svg
-import ./typeset
 import ./wording
 
 const badge_width = 92
-const text_left = plot_left + badge_width + 8
-const lines_width = plot_left - lines_left - 14
+
+const lines_column = Column { left: lines_left, right: plot_left - 14 }
+const under_bars = Column { left: plot_left, right: plot_right }
+const beside_badge = Column { left: plot_left + badge_width + 8, right: plot_right }
 
 // The drawing's top is at 0. `pause` is a position in the show's pauses.
 pub data Row { pause: Size, height: Int, drawing: Html }
@@ -40,15 +42,15 @@ pub fn draw(plan: Plan, at: Size, occupants: Occupants, page_scale: Scale) -> Ro
 
   var y = bar_top + bar_height + 4
   if wording.wait(plan.show, pause) is some(sentence) {
-    drawing.add(paragraph("strong", sentence, 12, plot_left, edit y))
+    drawing.add(under_bars.paragraph(:strong, sentence, edit y))
   }
 
   if shrink > 1 {
-    drawing.add(paragraph("small", "Drawn at 1/{shrink} of the scale.", 10, plot_left, edit y))
+    drawing.add(under_bars.paragraph(:small, "Drawn at 1/{shrink} of the scale.", edit y))
   }
 
   for sentence in wording.departures(plan.show, pause) {
-    drawing.add(paragraph("small", sentence, 10, plot_left, edit y))
+    drawing.add(under_bars.paragraph(:small, sentence, edit y))
   }
 
   for found in occupants.drafted { drawing.add(description(plan, found, edit y)) }
@@ -59,30 +61,6 @@ pub fn draw(plan: Plan, at: Size, occupants: Occupants, page_scale: Scale) -> Ro
   Row { pause: at, height, drawing }
 }
 
-// Writes text from `left` to the plot's right edge, below `y`, and moves `y` down past it.
-fn paragraph(
-  class: Str,
-  text: Str,
-  size: Int,
-  left: Int,
-  edit y: Int,
-  is_from_right: Bool = false,
-) -> Html {
-  var drawing: Html = ""
-  for words in typeset.wrap(text, size, plot_right - left) {
-    y += size + 3
-    drawing.add(
-      if is_from_right {
-        svg.text_from_right(class, plot_right, y, words)
-      } else {
-        svg.text(class, left, y, words)
-      }
-    )
-  }
-
-  drawing
-}
-
 // She listens for the end of the cue, and has to be done by the start of the next line.
 fn lines(plan: Plan, pause: Pause) -> Html {
   cue = plan.show.line(pause.cue)
@@ -90,25 +68,15 @@ fn lines(plan: Plan, pause: Pause) -> Html {
   time = if pause.gaps[0] is some(gap) { clock.running_time(gap.start) } else { "" }
   Html.join([
     svg.text("small", margin, 16, time),
-    svg.text("strong", lines_left, 16, name(cue)),
-    excerpt("", cue, 29, typeset.keep_end(cue.text, 11, lines_width)),
-    svg.text("small strong", lines_left, 44, name(next)),
-    excerpt("small", next, 56, typeset.keep_start(next.text, 10, lines_width)),
+    lines_column.label(:strong, name(cue), 16),
+    lines_column.excerpt(:plain, cue.text, :end, 29),
+    lines_column.label(:small_strong, name(next), 44),
+    lines_column.excerpt(:small, next.text, :start, 56),
   ])
 }
 
-// Writes some of a line's words, which read the same way as its whole text.
-fn excerpt(class: Str, line: Line, y: Int, words: Str) -> Html {
-  if direction.reads_from_right(line.text) {
-    svg.text_from_right(class, lines_left + lines_width, y, words)
-  } else {
-    svg.text(class, lines_left, y, words)
-  }
-}
-
 fn name(line: Line) -> Text {
-  both = if line.speaker.is_empty() { line.label } else { "{line.label} · {line.speaker}" }
-  typeset.keep_start(both, 12, lines_width)
+  if line.speaker.is_empty() { line.label } else { "{line.label} · {line.speaker}" }
 }
 
 fn heading(plan: Plan, pause: Pause, occupants: Occupants) -> Html {
@@ -188,13 +156,12 @@ fn word_cells(class: Str, from: Int, to: Int, rate: fit.Rate, scale: Scale) -> H
 
 fn description(plan: Plan, found: Finding, edit y: Int) -> Html {
   y += 4
-  var drawing = badge(verdict_class(found.verdict), wording.verdict(found.verdict), y)
-  is_from_right = direction.reads_from_right(found.draft.text)
-  drawing.add(paragraph("spoken", found.draft.text, 12, text_left, edit y, is_from_right))
-  drawing.add(paragraph("small", wording.reason(plan, found), 10, text_left, edit y))
+  var drawing = badge(style.verdict_class(found.verdict), wording.verdict(found.verdict), y)
+  drawing.add(beside_badge.quotation(:spoken, found.draft.text, edit y))
+  drawing.add(beside_badge.paragraph(:small, wording.reason(plan, found), edit y))
   if wording.advice(plan, found) is some(advice) {
-    class = if found.move is none { "small" } else { "small advice" }
-    drawing.add(paragraph(class, advice, 10, text_left, edit y))
+    font: Font = if found.move is none { :small } else { :advice }
+    drawing.add(beside_badge.paragraph(font, advice, edit y))
   }
 
   drawing
@@ -205,26 +172,10 @@ fn arrival(plan: Plan, found: Finding, edit y: Int) -> Html {
   cue = plan.show.line(plan.show.pauses[found.draft.pause].cue)
   var drawing = badge("offer", "ROOM FOR", y)
   offer = "{wording.words(found.draft.words)} from after {cue.label}:"
-  text = found.draft.text
   y += 1
-  if direction.reads_from_right(text) {
-    // A row only reads one way, so the description starts on its own.
-    drawing.add(paragraph("small advice", offer, 10, text_left, edit y))
-    drawing.add(paragraph("small advice", text, 10, text_left, edit y, is_from_right: true))
-  } else {
-    drawing.add(paragraph("small advice", "{offer} {text}", 10, text_left, edit y))
-  }
-
+  drawing.add(beside_badge.quotation(:advice, found.draft.text, edit y, lead: offer))
   y += 2
   drawing
-}
-
-pub fn verdict_class(verdict: fit.Verdict) -> Str {
-  match verdict {
-    :safe => "safe"
-    :overrun(_) => "overrun"
-    :unsure => "unsure"
-  }
 }
 
 fn badge(class: Str, label: Str, y: Int) -> Html {
