@@ -69,9 +69,8 @@ fn Names.full_form(self, short: Str) -> Text? { try @full_forms.get(label_key(sh
 
 // Returns the first of a description's short forms that has no full form, without its @.
 pub fn Names.first_unknown(self, text: Str) -> Text? {
-  for piece in text.split('@').list()[1..] {
-    short = leading_short(direction.without_marks(piece))
-    if not short.is_empty() and @full_form(short) is none { return short }
+  for mention in mentions(text) {
+    if not mention.short.is_empty() and @full_form(mention.short) is none { return mention.short }
   }
 
   none
@@ -82,17 +81,15 @@ pub fn written_out(text: Str, names: Names?) -> Text {
   claim if names is none { result == text }
 
   known = names else return text
-  pieces = text.split('@').list()
-  var result = "{pieces[0]}"
-  for piece in pieces[1..] {
-    short = leading_short(direction.without_marks(piece))
-    if short.is_empty() {
+  var result = "{text.cut('@').0}"
+  for mention in mentions(text) {
+    if mention.short.is_empty() {
       result.add("@")
     } else {
-      result.add(known.full_form(short) else panic("an unknown short form was refused"))
+      result.add(known.full_form(mention.short) else panic("an unknown short form was refused"))
     }
 
-    result.add(after_short(piece, short))
+    result.add(mention.rest())
   }
 
   result
@@ -101,18 +98,22 @@ pub fn written_out(text: Str, names: Names?) -> Text {
 // Counts the words that she says for a description.
 pub fn spoken_words(text: Str, names: Names?) -> Size { fit.count_words(written_out(text, names)) }
 
-// Returns the letters and digits that a text starts with.
-fn leading_short(text: Str) -> Str {
-  if text.decode_char(0) is some((first, _)) and is_mark(first) { return "" }
-  unicode.split_prefix_where(text, c => unicode.is_letter(c) or unicode.is_digit(c) or is_mark(c)).0
+// What's typed after one @, as far as the next. `short` is the short form that it starts with, and
+// is empty if the @ is ordinary text.
+data Mention { typed: Str, short: Text }
+
+// She can't see a direction mark, so one inside a short form doesn't make it another name.
+fn mentions(text: Str) -> List<Mention> {
+  text.split('@')
+    .list()[1..]
+    .map(typed => Mention { typed, short: leading_short(direction.without_marks(typed)) })
 }
 
-// Returns what follows the short form that a text starts with, after any direction marks that were
-// inside it. She can't see those, so they don't make it another name.
-fn after_short(text: Str, short: Str) -> Text {
+// Returns what follows the short form, after any direction marks that were inside it.
+fn Mention.rest(self) -> Text {
   var rest = "", skipped = 0
-  for c in text.chars {
-    if skipped < short.size and not direction.is_mark(c) {
+  for c in @typed.chars {
+    if skipped < @short.size and not direction.is_mark(c) {
       skipped += c.utf8_size()
     } else {
       rest.push_char(c)
@@ -122,6 +123,14 @@ fn after_short(text: Str, short: Str) -> Text {
   rest
 }
 
-// An accent may be a character of its own, after its letter. If it ended a short form, @É could be
-// taken for @E, who is somebody else.
-fn is_mark(c: Char) -> Bool { unicode.category(c) is :nonspacing_mark | :spacing_mark }
+// Returns the letters and digits that a text starts with.
+fn leading_short(text: Str) -> Str {
+  if text.decode_char(0) is some((first, _)) and is_accent(first) { return "" }
+  unicode.split_prefix_where(text, c => is_in_short_form(c)).0
+}
+
+fn is_in_short_form(c: Char) -> Bool { unicode.is_letter(c) or unicode.is_digit(c) or is_accent(c) }
+
+// An accent or a vowel sign may be a character of its own, after its letter. If it ended a short
+// form, @É could be taken for @E, who is somebody else.
+fn is_accent(c: Char) -> Bool { unicode.category(c) is :nonspacing_mark | :spacing_mark }
