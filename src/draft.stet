@@ -1,7 +1,6 @@
 // The describer's draft descriptions, each tied to the pause after its cue.
-import ./performance { label_key }
 import ./phrases
-import ./sheet
+import ./sheet { match_key }
 import ./shorthand { Names }
 import ./show { Show }
 
@@ -133,5 +132,5 @@ fn read_cue(row: sheet.Row, column: Str, show: Show) -> Size {
 // Whether a pause is the one after the line with this label.
 spec fn follows(pause: Int, label: Str, show: Show) -> Bool {
   show.pauses.get(pause) is some(found)
-    and label_key(show.running_order.lines[found.cue].label) == label_key(label)
+    and match_key(show.running_order.lines[found.cue].label) == match_key(label)
 }

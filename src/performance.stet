@@ -1,7 +1,6 @@
 // The line timings of one performance, and the silences between its lines.
-import unicode
 import ./clock { Millis }
-import ./sheet
+import ./sheet { match_key }
 
 // A line of the play. Its label is what identifies it from one performance to the next.
 pub data Line { label: Text, speaker: Text = "", text: Text = "" }
@@ -14,7 +13,7 @@ pub data Silence { last: Size, start: Millis, length: Millis }
 
 pub type Performance { pub readonly name: Text, pub readonly timings: List<Timing> }
   // This lets a spec function compare the labels.
-  claim every timing in @timings { label_key(timing.line.label) returns _ }
+  claim every timing in @timings { match_key(timing.line.label) returns _ }
 
   claim every timing in @timings { timing.start <= timing.end }
 
@@ -24,7 +23,7 @@ pub type Performance { pub readonly name: Text, pub readonly timings: List<Timin
   }
   claim every j in 0..@timings.size {
     every i in 0..j {
-      label_key(@timings[i].line.label) != label_key(@timings[j].line.label)
+      match_key(@timings[i].line.label) != match_key(@timings[j].line.label)
     }
   }
 
@@ -32,9 +31,6 @@ const format = sheet.Format {
   columns: sheet.Columns { required: ["line", "start", "end"], optional: ["speaker", "text"] },
   quote_rule: :refuse_if_two_times,
 }
-
-// Two labels name the same line if they have the same key.
-pub fn label_key(label: Str) -> Text { unicode.name_key(label) }
 
 pub fn read(name: Str, text: Str) -> Performance {
   // No row is lost.
@@ -49,22 +45,22 @@ pub fn read(name: Str, text: Str) -> Performance {
   for at, row in rows {
     invariant timings.size == at
       and every i in 0..at { read_timing(rows[i]) returns timing and timing == timings[i] }
-    invariant every each in timings { label_key(each.line.label) returns _ }
+    invariant every each in timings { match_key(each.line.label) returns _ }
     invariant every each in timings { each.start <= each.end }
-    invariant every each in timings { seen_at.has(label_key(each.line.label)) }
+    invariant every each in timings { seen_at.has(match_key(each.line.label)) }
     invariant every j in 0..timings.size {
       every i in 0..j {
-        label_key(timings[i].line.label) != label_key(timings[j].line.label)
+        match_key(timings[i].line.label) != match_key(timings[j].line.label)
       }
     }
 
     timing = read_timing(row)
     label = timing.line.label
-    if seen_at.get(label_key(label)) is some(earlier) {
+    if seen_at.get(match_key(label)) is some(earlier) {
       fail row.mistake("\"{label}\" is on line {earlier} too. Give a repeat a label of its own")
     }
 
-    seen_at[label_key(label)] = row.line
+    seen_at[match_key(label)] = row.line
     timings.push(timing)
   }
 

@@ -1,11 +1,12 @@
 // The running order of the lines, pieced together from the performances.
-import ./performance { Line, Performance, label_key }
+import ./performance { Line, Performance }
 import ./precedence
+import ./sheet { match_key }
 
 // Elsewhere, a line is known by its position in `lines`.
 pub type RunningOrder { pub readonly lines: List<Line>, positions: Map<Text, Size> }
-  claim every line in @lines { label_key(line.label) returns _ }  // So that specs can compare them.
-  claim every key, at in @positions { at < @lines.size and label_key(@lines[at].label) == key }
+  claim every line in @lines { match_key(line.label) returns _ }  // So that specs can compare them.
+  claim every key, at in @positions { at < @lines.size and match_key(@lines[at].label) == key }
 
 // Keeps to the first guess, except where the performances show that a line must precede another.
 pub fn RunningOrder.of(performances: [Performance]) -> RunningOrder {
@@ -26,10 +27,10 @@ fn RunningOrder.first_guess(performances: [Performance]) -> RunningOrder {
 
 pub fn RunningOrder.find(self, label: Str) -> Size? {
   claim if result is some(at) {
-    at < @lines.size and label_key(@lines[at].label) == label_key(label)
+    at < @lines.size and match_key(@lines[at].label) == match_key(label)
   }
 
-  try @positions.get(label_key(label))
+  try @positions.get(match_key(label))
 }
 
 fn RunningOrder.with_lines_of(self, performance: Performance) -> RunningOrder {
@@ -61,7 +62,7 @@ fn RunningOrder.with_lines_of(self, performance: Performance) -> RunningOrder {
 
   // It's enough for one of the sheets to have the words.
   for timing in performance.timings {
-    edit line = lines[positions[label_key(timing.line.label)]]
+    edit line = lines[positions[match_key(timing.line.label)]]
     if line.speaker.is_empty() { line.speaker = timing.line.speaker }
     if line.text.is_empty() { line.text = timing.line.text }
   }
@@ -71,7 +72,7 @@ fn RunningOrder.with_lines_of(self, performance: Performance) -> RunningOrder {
 
 fn positions_of(lines: [Line]) -> Map<Text, Size> {
   var positions = Map<Text, Size>()
-  for position, line in lines { positions[label_key(line.label)] = position }
+  for position, line in lines { positions[match_key(line.label)] = position }
   positions
 }
 

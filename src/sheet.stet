@@ -34,6 +34,9 @@ pub data SplitCheck { column: Text, noun: Text }
 
 const separators: List<csv.Separator> = [',', ';', '\t', '|']
 
+// Two labels, speakers, short forms or column names are the same if they have the same key.
+pub fn match_key(cell: Str) -> Text { unicode.name_key(cell) }
+
 // Returns the rows that aren't blank. Column names may be in any case, and in any order.
 pub fn rows(text: Str, format: Format) -> List<Row> {
   // The header decides, since the rows may have more punctuation than separators. If nothing makes
@@ -74,7 +77,7 @@ fn read_rows(text: Str, separator: csv.Separator, format: Format) -> List<Row> {
 fn read_header<E>(edit reader: csv.Reader, check: fn(csv.Reader) fails E) -> List<Text> {
   while reader.next() {
     check(reader)
-    if not is_blank(reader.row) { return reader.row.map(name => unicode.name_key(name)) }
+    if not is_blank(reader.row) { return reader.row.map(name => match_key(name)) }
   }
 
   []

@@ -2,8 +2,7 @@
 import unicode
 import ./direction
 import ./fit
-import ./performance { label_key }
-import ./sheet
+import ./sheet { match_key }
 
 // Each full form is kept under its short form's key.
 pub type Names { full_forms: Map<Text, Text> }
@@ -29,7 +28,7 @@ pub fn read(text: Str) -> Names {
     invariant every key, _ in full_forms { seen_at.has(key) }
 
     name = read_name(row)
-    key = label_key(name.short)
+    key = match_key(name.short)
     if seen_at.get(key) is some(earlier) {
       fail row.mistake(
         "\"{name.short}\" is on line {earlier} too. Give each name its own short form"
@@ -45,8 +44,8 @@ pub fn read(text: Str) -> Names {
 
 spec fn is_kept(row: sheet.Row, full_forms: Map<Text, Text>) -> Bool {
   read_name(row) returns name
-    and label_key(name.short) returns _
-    and full_forms.get(label_key(name.short)) == name.full
+    and match_key(name.short) returns _
+    and full_forms.get(match_key(name.short)) == name.full
 }
 
 fn read_name(row: sheet.Row) -> Name {
@@ -65,7 +64,7 @@ fn read_name(row: sheet.Row) -> Name {
 }
 
 // `short` is without its @.
-fn Names.full_form(self, short: Str) -> Text? { try @full_forms.get(label_key(short)) }
+fn Names.full_form(self, short: Str) -> Text? { try @full_forms.get(match_key(short)) }
 
 // Returns the first of a description's short forms that has no full form, without its @.
 pub fn Names.first_unknown(self, text: Str) -> Text? {

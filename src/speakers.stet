@@ -1,5 +1,6 @@
 // Who speaks each line. If two sheets disagree, their labels may not mean the same lines.
-import ./performance { Line, Performance, label_key }
+import ./performance { Line, Performance }
+import ./sheet { match_key }
 
 // A speaker, and the position of the performance that named them.
 pub data Credit { night: Size, speaker: Text }
@@ -35,8 +36,8 @@ pub fn first_clash(performances: [Performance]) -> Clash? {
       line = timing.line
       if line.speaker.is_empty() { continue }
       here = Credit { night, speaker: line.speaker }
-      earlier = credits.get_or_insert(label_key(line.label), here)
-      if label_key(earlier.speaker) == label_key(line.speaker) { continue }
+      earlier = credits.get_or_insert(match_key(line.label), here)
+      if match_key(earlier.speaker) == match_key(line.speaker) { continue }
 
       // The timings are in the order that they start, which may not be the sheet's.
       if first is some(found) and found.row < timing.row { continue }
@@ -62,17 +63,17 @@ pub spec fn are_agreed(performances: [Performance]) -> Bool {
 
 // A blank matches any speaker.
 spec fn disagree(one: Line, other: Line) -> Bool {
-  label_key(one.label) == label_key(other.label)
+  match_key(one.label) == match_key(other.label)
     and not one.speaker.is_empty()
     and not other.speaker.is_empty()
-    and label_key(one.speaker) != label_key(other.speaker)
+    and match_key(one.speaker) != match_key(other.speaker)
 }
 
 // Whether a line has no speaker, or the one that's credited with its label.
 spec fn is_credited(line: Line, credits: Map<Text, Credit>) -> Bool {
   line.speaker.is_empty()
-    or (credits.get(label_key(line.label)) is some(credit)
-      and label_key(credit.speaker) == label_key(line.speaker))
+    or (credits.get(match_key(line.label)) is some(credit)
+      and match_key(credit.speaker) == match_key(line.speaker))
 }
 
 // Whether each credit is for a line in its own performance.
@@ -81,7 +82,7 @@ spec fn are_given(credits: Map<Text, Credit>, performances: [Performance]) -> Bo
     not credit.speaker.is_empty()
       and credit.night < performances.size
       and any timing in performances[credit.night].timings {
-        label_key(timing.line.label) == key and timing.line.speaker == credit.speaker
+        match_key(timing.line.label) == key and timing.line.speaker == credit.speaker
       }
   }
 }

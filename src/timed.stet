@@ -4,14 +4,15 @@ part proofs/timed
 
 import ./fit { Verdict, can_say }
 import ./pause { Pause }
-import ./performance { Line, Performance, Timing, label_key }
+import ./performance { Line, Performance, Timing }
+import ./sheet { match_key }
 import ./show { Show }
 
 // Whether `cue` is the line at that position, and `next` is the first to start after it.
 pub spec fn are_neighbors(timings: [Timing], at: Int, cue: Str, next: Str) -> Bool {
   0 <= at < timings.size - 1
-    and label_key(timings[at].line.label) == label_key(cue)
-    and label_key(timings[at + 1].line.label) == label_key(next)
+    and match_key(timings[at].line.label) == match_key(cue)
+    and match_key(timings[at + 1].line.label) == match_key(next)
 }
 
 // Whether the words can be said after every line up to `at` has ended, and before any other starts.
