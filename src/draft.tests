@@ -63,7 +63,7 @@ test "a space after a cell is only suspect between a description and a note" {
 test "a column with no name can't take half a description either" {
   expect read("cue,text,\na,He sits, then stands.", Show.of(nights([
     "a 1 b",
-  ]))) fails sheet.Mistake { line: 2, .. }
+  ]))) fails sheet.Mistake { file_line: 2, .. }
 }
 
 test "a stray quote can't hide a description" {
@@ -73,7 +73,7 @@ test "a stray quote can't hide a description" {
 test "nor can it in the script, where the hidden rows have half a phrase each" {
   text = "cue,text\na,\"He [sits.\nb,She] stands.\""
   expect read(text, Show.of(nights(["a 1 b 1 c"])), is_for_booth: true) fails sheet.Mistake {
-    line: 2,
+    file_line: 2,
     ..,
   }
 }
@@ -81,14 +81,14 @@ test "nor can it in the script, where the hidden rows have half a phrase each" {
 test "a cell with a line break and a separator is refused, even if its quotes were meant" {
   row = each("\",go\",a,\" 1,5\n,\nword\",a", "\"1,5 1,5 go\",a,\",\n1,51,5\",a")
   expect read("text,earliest,notes,cue\n{row}", Show.of(nights(["a 1 b"]))) fails sheet.Mistake {
-    line: 2,
+    file_line: 2,
     message: stray_quote,
   }
 }
 
 test "so is one in a row that's otherwise blank" {
   expect read("cue\ttext\na\tDusk.\n\t\"\n\t\"", Show.of(nights(["a 1 b"]))) fails sheet.Mistake {
-    line: 3,
+    file_line: 3,
     message: stray_quote,
   }
 }
@@ -123,5 +123,5 @@ test "an unknown short form is refused, even in a phrase" {
 
 test "a stray quote in a note can't hide a description with an unknown short form" {
   text = "cue,text,notes,more\na,@H sits.,,\"so\nb,@Ho stands.,,so\""
-  expect named_drafts(text) fails sheet.Mistake { line: 2, .. }
+  expect named_drafts(text) fails sheet.Mistake { file_line: 2, .. }
 }

@@ -55,6 +55,6 @@ pub fn plan_of(
 
 // Returns the line and the message that `read` refuses a text with, or else "no mistake".
 pub fn mistake_in<T>(read: fn(Str) -> T fails Mistake, text: Str) -> Text {
-  _ = read(text) catch mistake { return "{mistake.line}: {mistake.message}" }
+  _ = read(text) catch mistake { return "{mistake.file_line}: {mistake.message}" }
   "no mistake"
 }

@@ -59,7 +59,7 @@ fn read_sheet(file: cli.File) -> Text {
 }
 
 fn mistake_in(file: cli.File, mistake: sheet.Mistake) -> Failure {
-  Failure { trouble: :mistake, message: "{file.text()}:{mistake.line}: {mistake.message}" }
+  Failure { trouble: :mistake, message: "{file.text()}:{mistake.file_line}: {mistake.message}" }
 }
 
 // A performance goes by its file's name, with its folder only if another file has that name too.
@@ -90,7 +90,7 @@ fn refuse_other_speakers(performances: [Performance], files: [cli.File]) {
   message = "\"{clash.label}\" is spoken by \"{clash.here.speaker}\" here, but by "
     + "\"{clash.earlier.speaker}\" in {files[clash.earlier.night].text()}. "
     + "Give a line the same label and speaker in every performance"
-  fail mistake_in(files[clash.here.night], sheet.Mistake { line: clash.row, message })
+  fail mistake_in(files[clash.here.night], sheet.Mistake { file_line: clash.file_line, message })
 }
 
 fn read_names(named: cli.File?) -> Names? {

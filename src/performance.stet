@@ -5,8 +5,8 @@ import ./sheet { match_key }
 // A line of the play. Its label is what identifies it from one performance to the next.
 pub data Line { label: Text, speaker: Text = "", text: Text = "" }
 
-// `row` is the line of its file that it was read from.
-pub data Timing { line: Line, start: Millis, end: Millis, row: Int }
+// `file_line` is where its row starts in its sheet.
+pub data Timing { line: Line, start: Millis, end: Millis, file_line: Int }
 
 // `last` is the position of the timing whose end starts the silence.
 pub data Silence { last: Size, start: Millis, length: Millis }
@@ -60,12 +60,12 @@ pub fn read(name: Str, text: Str) -> Performance {
       fail row.mistake("\"{label}\" is on line {earlier} too. Give a repeat a label of its own")
     }
 
-    seen_at[match_key(label)] = row.line
+    seen_at[match_key(label)] = row.file_line
     timings.push(timing)
   }
 
   if timings.size < 2 {
-    fail sheet.Mistake { line: 1, message: "it takes two timed lines to make a pause" }
+    fail sheet.Mistake { file_line: 1, message: "it takes two timed lines to make a pause" }
   }
 
   timings.sort_by(timing => timing.start)
@@ -81,7 +81,7 @@ fn read_timing(row: sheet.Row) -> Timing {
   if end < start { fail row.mistake("\"{label}\" ends before it starts") }
 
   line = Line { label, speaker: row.optional("speaker"), text: row.optional("text") }
-  Timing { line, start, end, row: row.line }
+  Timing { line, start, end, file_line: row.file_line }
 }
 
 fn read_time(row: sheet.Row, column: Str, rounding: clock.Rounding) -> Millis {

@@ -22,8 +22,8 @@ test "a spreadsheet's export is read as it comes" {
   text =
     "\u{feff}End; LINE ;Start;Text;Notes\r\n1,5;a;0;\"Who's\n there?\";x\r\n;;;;\r\n4;b;3;;\r\n"
   expect night(text).timings == [
-    Timing { line: Line { label: "a", text: "Who's there?" }, start: 0, end: 1500, row: 2 },
-    Timing { line: Line { label: "b" }, start: 3000, end: 4000, row: 5 },
+    Timing { line: Line { label: "a", text: "Who's there?" }, start: 0, end: 1500, file_line: 2 },
+    Timing { line: Line { label: "b" }, start: 3000, end: 4000, file_line: 5 },
   ]
 }
 

@@ -5,9 +5,9 @@ import ./clock
 import ./direction
 
 // Something that's wrong with a sheet, and the line of its file to look at.
-pub data Mistake { line: Int, message: Text }
+pub data Mistake { file_line: Int, message: Text }
 
-pub type Row { pub readonly line: Int, cells: Cells }
+pub type Row { pub readonly file_line: Int, cells: Cells }
 
 type Cells = Map<Text, Text>
 
@@ -44,7 +44,7 @@ pub fn rows(text: Str, format: Format) -> List<Row> {
   separator = separators.first_where(each => makes_header(each, text, format.columns))
     else csv.guess_separator(text)
   read_rows(text, separator, format) catch csv.ParseError(error) {
-    fail Mistake { line: error.line, message: "{error.kind.message()}" }
+    fail Mistake { file_line: error.line, message: "{error.kind.message()}" }
   }
 }
 
@@ -66,7 +66,10 @@ fn read_rows(text: Str, separator: csv.Separator, format: Format) -> List<Row> {
     if is_blank(reader.row) { continue }
     refuse_wrong_cell_count(reader, header)
     if format.split_check is some(check) { refuse_split(reader, header, format.columns, check) }
-    found.push(Row { line: reader.line, cells: named(reader.row, header, format.marks_kept_in) })
+    found.push(Row {
+      file_line: reader.line,
+      cells: named(reader.row, header, format.marks_kept_in),
+    })
   }
 
   found
@@ -83,12 +86,15 @@ fn read_header<E>(edit reader: csv.Reader, check: fn(csv.Reader) fails E) -> Lis
   []
 }
 
-fn refuse_wrong_columns(header: [Text], line: Size, columns: Columns) {
+fn refuse_wrong_columns(header: [Text], file_line: Size, columns: Columns) {
   for column in columns.required + columns.optional {
     count = header.count(name => name == column)
-    if count > 1 { fail csv.ParseError { line, kind: :duplicate_column } }
+    if count > 1 {
+      fail csv.ParseError { line: file_line, kind: :duplicate_column }
+    }
+
     if count == 0 and columns.required.has(column) {
-      fail Mistake { line, message: "the header has no column named \"{column}\"" }
+      fail Mistake { file_line, message: "the header has no column named \"{column}\"" }
     }
   }
 }
@@ -103,7 +109,7 @@ fn refuse_stray_quotes(reader: csv.Reader, separator: csv.Separator, rule: Quote
   if reader.row.any(cell => may_hide_rows(cell, separator, rule)) {
     message = "a quote in this row may take in the rows below it. "
       + "Mend the quote, or put the cell on one line"
-    fail Mistake { line: reader.line, message }
+    fail Mistake { file_line: reader.line, message }
   }
 }
 
@@ -130,7 +136,7 @@ fn refuse_split(reader: csv.Reader, header: [Text], columns: Columns, check: Spl
     if is_filled(row[own]) and is_filled(row[beside]) and starts_with_space(second) {
       message = "the {check.noun} may be split across two cells. "
         + "Put quotes around the text, or take out the space before \"{tidy(second)}\""
-      fail Mistake { line: reader.line, message }
+      fail Mistake { file_line: reader.line, message }
     }
   }
 }
@@ -178,4 +184,4 @@ pub fn Row.required(self, column: Str) -> Text {
   cell
 }
 
-pub fn Row.mistake(self, message: Str) -> Mistake { Mistake { line: @line, message } }
+pub fn Row.mistake(self, message: Str) -> Mistake { Mistake { file_line: @file_line, message } }

@@ -184,7 +184,7 @@ fn check_split(seed: Int, columns: [Text], column: Str, read: fn(Str) -> List<Te
   expect read(sample.exported(edit rng)) == whole
 
   for note in left_out.reversed() { _ = sample.cells[at].remove(note) }
-  expect read(sample.typed()) fails Mistake { line: at + 1, .. }
+  expect read(sample.typed()) fails Mistake { file_line: at + 1, .. }
 }
 
 test "a typed description with separators in it is refused, and with quotes is read whole" {
@@ -275,10 +275,10 @@ test "a quote that takes in a row is refused where it opens, whatever it's on" {
     check_names(shorthand.read(named.typed()))
 
     timed_line = timed.run_on(edit rng)
-    expect performance.read("night", timed.typed()) fails Mistake { line: timed_line, .. }
+    expect performance.read("night", timed.typed()) fails Mistake { file_line: timed_line, .. }
     drafted_line = drafted.run_on(edit rng)
-    expect draft.read(drafted.typed(), show()) fails Mistake { line: drafted_line, .. }
+    expect draft.read(drafted.typed(), show()) fails Mistake { file_line: drafted_line, .. }
     named_line = named.run_on(edit rng)
-    expect shorthand.read(named.typed()) fails Mistake { line: named_line, .. }
+    expect shorthand.read(named.typed()) fails Mistake { file_line: named_line, .. }
   }
 }

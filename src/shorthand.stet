@@ -35,7 +35,7 @@ pub fn read(text: Str) -> Names {
       )
     }
 
-    seen_at[key] = row.line
+    seen_at[key] = row.file_line
     full_forms[key] = name.full
   }
 

@@ -7,7 +7,7 @@ test "the names sheet is read like the others" {
   known = read("notes; Full ;SHORT\n\nlead;Mara,  the elder ; M \n;  the harbor master;h2\n")
   expect known.full_form("m") == "Mara, the elder" and known.full_form("H2") == "the harbor master"
   expect known.full_form("H") is none
-  expect read("short,name\nM,Mara") fails sheet.Mistake { line: 1, .. }
+  expect read("short,name\nM,Mara") fails sheet.Mistake { file_line: 1, .. }
 }
 
 test "a short form's letters and digits may be of any language" {

@@ -6,7 +6,7 @@ import ./sheet { match_key }
 pub data Credit { night: Size, speaker: Text }
 
 // A row that gives its label another speaker than an earlier performance does.
-pub data Clash { row: Int, label: Text, here: Credit, earlier: Credit }
+pub data Clash { file_line: Int, label: Text, here: Credit, earlier: Credit }
 
 // Returns the first such row, in the first performance that has one.
 pub fn first_clash(performances: [Performance]) -> Clash? {
@@ -40,8 +40,8 @@ pub fn first_clash(performances: [Performance]) -> Clash? {
       if match_key(earlier.speaker) == match_key(line.speaker) { continue }
 
       // The timings are in the order that they start, which may not be the sheet's.
-      if first is some(found) and found.row < timing.row { continue }
-      first = Clash { row: timing.row, label: line.label, here, earlier }
+      if first is some(found) and found.file_line < timing.file_line { continue }
+      first = Clash { file_line: timing.file_line, label: line.label, here, earlier }
     }
 
     if first is not none { return first }

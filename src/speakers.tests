@@ -16,7 +16,7 @@ test "speakers match whatever their case, and a blank matches any" {
 test "a blank in between doesn't hide a clash, and the first to name the speaker is given" {
   sheets = ["a,0,1,\nb,2,3,", "a,0,1,Tom\nb,2,3,", "a,0,1,TOM\nb,2,3,", "a,0,1,\nb,2,3,"]
   expect clash_in(sheets + ["b,2,3,Edie\nA,0,1,Mara"]) == Clash {
-    row: 3,
+    file_line: 3,
     label: "A",
     here: Credit { night: 4, speaker: "Mara" },
     earlier: Credit { night: 1, speaker: "Tom" },
@@ -29,5 +29,5 @@ test "it's the first row of the first such sheet, whenever its line starts" {
     "d,6,7,TOM\nb,2,3,MARA\nc,4,5,MARA\na,0,1,MARA",
     "a,0,1,EDIE\nb,2,3,TOM",
   ]) else panic("they disagree")
-  expect (found.here.night, found.row, found.label) == (1, 3, "b")
+  expect (found.here.night, found.file_line, found.label) == (1, 3, "b")
 }
