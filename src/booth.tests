@@ -109,7 +109,7 @@ fn Typed.of(row: Int, description: Description, edit rng: random.Rng) -> Typed {
   Typed { row, description, parts }
 }
 
-fn written_out(parts: [Part]) -> Text {
+fn with_brackets(parts: [Part]) -> Text {
   parts
     .map(each => if each.is_optional { "[{each.words.join(" ")}]" } else { each.words.join(" ") })
     .join(" ")
@@ -139,7 +139,7 @@ fn abbreviated(whole: Part, edit sheet: Text, edit rng: random.Rng) -> Part {
 fn plan_in_shorthand(stage: Stage, typed: [Typed], edit rng: random.Rng) -> Plan {
   var sheet = "short,full\n"
   texts =
-    typed.map(each => written_out(each.parts.map(one => abbreviated(one, edit sheet, edit rng))))
+    typed.map(each => with_brackets(each.parts.map(one => abbreviated(one, edit sheet, edit rng))))
   stage.plan_with(texts, shorthand.read(sheet))
 }
 
@@ -147,7 +147,7 @@ fn Trial.of(run: Run, seed: u64, has_names: Bool = false) -> Trial {
   var rng = random.new(seed), typed = List<Typed>()
   stage = run.stage()
   for row, each in stage.written { typed.push(Typed.of(row, each, edit rng)) }
-  by_hand = stage.plan_with(typed.map(each => written_out(each.parts)))
+  by_hand = stage.plan_with(typed.map(each => with_brackets(each.parts)))
   plan = if has_names { plan_in_shorthand(stage, typed, edit rng) } else { by_hand }
   typed.sort_by(each => stage.place(each.description.cue))
   moves = by_hand.findings.map(found => found.move.map(to => "{stage.cues[to]}"))
@@ -175,7 +175,7 @@ fn Trial.expected(self) -> Text {
       var cut = 1
       while cut < needed and ahead + needed - cut > @stage.room(own) { cut += 1 }
       verdict = runs.printed(:overrun(cut)).lower_ascii()
-      left_out.add("left out {own}, {verdict}: {written_out(each.parts)}\n")
+      left_out.add("left out {own}, {verdict}: {with_brackets(each.parts)}\n")
     }
   }
 
@@ -196,7 +196,7 @@ fn expected_block(stage: Stage, cue: Str, take here: List<Spoken>) -> Text {
 
   var lines = "after {cue}\n"
   if stage.wait(cue) is some(sentence) { lines.add("  {sentence}\n") }
-  for each in here { lines.add("  {each.mark}: {written_out(each.parts)}\n") }
+  for each in here { lines.add("  {each.mark}: {with_brackets(each.parts)}\n") }
   recordings = stage.recordings(cue)
   shortest = recordings.map(lull => lull.length).min() else panic("it was recorded")
   lines + "  clear by {recordings[0].next}, in {F64(shortest) / 1000.0} s.\n\n"
@@ -347,7 +347,7 @@ test "the findings are those of the full forms, but show what she typed" (seed: 
   stage = Run.likely(seed).stage()
   var rng = random.new(seed), typed = List<Typed>()
   for row, each in stage.written { typed.push(Typed.of(row, each, edit rng)) }
-  by_hand = stage.plan_with(typed.map(each => written_out(each.parts)))
+  by_hand = stage.plan_with(typed.map(each => with_brackets(each.parts)))
   plan = plan_in_shorthand(stage, typed, edit rng)
 
   var expected = report.text(by_hand)
