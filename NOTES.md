@@ -10,7 +10,7 @@
 4. My descriptions stay in order in the booth script, and whichever of the suggested moves I take. That's
    both the running order and the order that they'd have had in each performance.
 5. A move goes to a dependable pause with room for it, and crowds out nothing that's there. It never goes
-   before its earliest cue or past its latest, in any performance. The booth script only takes suggested moves.
+   before its earliest cue or past its latest, in any performance. The booth script takes no other.
 6. Every description that I wrote is on the chart. The booth script places or lists it exactly once, and it
    loses only words that I put in brackets.
 7. My folder never mixes pages from two runs, so a new chart has no page left from an earlier draft. However
@@ -22,41 +22,38 @@
 11. If some order of the lines agrees with every performance, the running order does.
 
 ## Other rules
-- Labels and column names match whatever their case. A label that's twice in one performance is refused.
+- Labels and column names match whatever their case. Case never follows Turkish rules, so `i` matches `I`.
 - Speakers are compared once all the performances have been read, so any other mistake in one is reported
   first. The earlier sheet that's named is the first that gave the label a speaker.
-- Cells may be separated by commas, semicolons, tabs or bars, whichever the header uses. Blank rows and
-  unknown columns are ignored.
+- Cells may be separated by commas, semicolons, tabs or bars, whichever the header uses. Blank rows are
+  ignored.
 - Any kind of space, such as a no-break one, can show that a description or a full form is split. A tab
-  or a line break doesn't, nor a space after a direction mark. A column with no name is an ignored one.
+  or a line break doesn't. A column with no name is an ignored one.
 - In the rule for stray quotes, a carriage return by itself is a line break too, and a row that's
   otherwise blank is checked like any other.
-- A time's fraction may follow a comma. Below a millisecond, it's rounded to make the pause shorter.
-- Lines are taken in the order that they start, and in a tie, the sheet's. Where they overlap, a pause
-  belongs to the one that's taken last, and begins when all have ended.
+- A time's fraction may follow a comma, so `1,001` is just over a second. Below a millisecond, it's rounded
+  to make the pause shorter.
+- Lines that start together are taken in the sheet's order, so the pause belongs to the later row.
 - "Wait for" names one line from each recording of a pause: the last to end among its cue and the lines
   taken before it, and in a tie, the later one that night. The cue itself isn't named, and the others
-  are named once, in running order. A night on which another line came next doesn't count.
-- The running order starts from a first guess, which is the first performance's order. There, a line that
-  it lacks goes after the one that it followed where it first appears. If that recording opens with it,
-  it goes just before the recording's first known line, or else last.
+  are named once, in running order. A night on which another line came next doesn't count. It's said
+  in the pause's row, in the findings whatever the verdict, and in any advice to move there.
+- In the running order's first guess, a line that the first performance lacks goes after the one that it
+  followed where it first appears. If that recording opens with it, it goes just before the recording's
+  first known line, or else last.
 - If different lines followed a cue, its pause is the one before the commonest, and in a tie the
   tightest. The others are noted beside it, and don't count toward its lengths.
 - With an even number of recordings, the typical length is halfway between the middle two.
-- A pause that some night lacked, as when a line was dropped or ad-libbed, is unsure at best, and nothing
-  is moved there. So a recording of only one act makes the other acts unsure.
+- A recording of only one act makes the other acts unsure, so nothing is moved there.
 - A copy of a sheet is another performance. Only the same file is refused.
 - One performance is enough, with a warning that nothing shows how its pauses vary.
-- Each Chinese or Japanese character is a word. A digit may be of any script, so `٣.٥` is one word.
+- Each Chinese or Japanese character is a word. A digit may be of any language, so `٣.٥` is one word.
 - A direction mark inside a short form doesn't end it, and is printed after the full form. One inside a
   dropped phrase goes with it. One beside it stays, and so does a space on the far side of the mark.
 - A line's text that's shortened on the pages reads the way that the whole of it does. Labels, speakers and
   the title read from the left. Under ROOM FOR, a description that reads from the right starts a new row.
 - No time is allowed for a breath. To leave some, give a lower rate.
-- Descriptions go in the order of their cues, and with the same cue, in the sheet's order. They share
-  its pause, and the cuts fall on the later ones.
-- A description is refused if its cue, its earliest or its latest is unknown or has no line after it, if
-  its cue comes before its earliest or after its latest, or if it has no words.
+- Descriptions with the same cue share its pause, and the cuts fall on the later ones.
 - Only `[` and `]` are brackets. They separate words even between digits, and whether or not they pair.
 - Unsure descriptions get moves too. A move is for the whole description, uncut.
 - Two descriptions whose cues changed sides on some night get no move.
@@ -66,16 +63,19 @@
   description's cue, earliest cue or latest cue.
 - The script counts a description's words as it prints them. So if dropping a phrase closes up a number,
   as `10[ or so]:30` does, that's one word.
+- A dropped phrase and the spaces around it become one space, or none at either end or before one of
+  `. , ; : ! ?`. Punctuation outside it stays, so `Tom sits, [shivering], waits.` is left with two commas.
 - Brackets with no word in them are a phrase too, and are dropped in their turn.
+- IF QUIET doesn't say which line broke the quiet, or when. The findings do.
 - A description that's left out is told what to cut to fit behind those that were placed before it.
   Later ones may have used the room since.
-- A script that's refused for its brackets saves no pages, though the same run without `--script` would.
 - Phrases are dropped from a description as I typed it, and then its names are written out. So square
   brackets in a full form aren't an optional phrase, and needn't pair.
-- A short form's letters and digits may be of any script, and an accent or a vowel sign is part of the
+- A short form's letters and digits may be of any language, and an accent or a vowel sign is part of the
   letter that it's on. So in Chinese or Japanese, a short form needs a space or punctuation after it.
 - A short form that the names sheet lacks is refused even in a phrase that would be dropped.
 - The names sheet is checked even without `--descriptions`. One with no rows lacks every short form.
+- A label that's too long for its column loses its end on the pages, so two may look alike.
 - All pages have one scale, of up to 20 seconds. A longer row is shrunk by itself, and says so.
 - A page that was edited by hand is still replaced, if it keeps this program's signature.
 - Pages are removed and made anew, so a link or a permission that was put on one isn't kept.

@@ -1,0 +1,3 @@
+short,full
+M,Mara
+T,her brother
